@@ -1,0 +1,72 @@
+// How a captain reads a letter of instruction: from the top, following the first clause that
+// applies.
+import ./clauses { Clause, Order, applies }
+import ./goods { Good }
+import ./ports { Port, can_sail }
+import ./situation { Situation }
+
+// A step buys or sells one lot, or waits one month. Then the letter is read again.
+pub type Step = buy(Good) | sell(Good) | sail(Port) | wait | finish
+
+// `clause` is the position of the clause that was followed, or none if custom decided.
+pub data Choice { clause: Size?, step: Step }
+
+fn step_for(order: Order) -> Step {
+  match order {
+    :buy(good, _) => :buy(good)
+    :sell(good, _) => :sell(good)
+    :sail(port) => :sail(port)
+    :wait(_) => :wait
+  }
+}
+
+// With no clause to follow, a captain makes for home, and there sells whatever is aboard.
+fn customary_step(here: Situation) -> Step {
+  if here.port() != :kilwa {
+    return if can_sail(here.port(), :kilwa, here.month()) { :sail(:kilwa) } else { :wait }
+  }
+
+  if Good.all.first_where(good => here.cargo.of(good) > 0) is some(good) {
+    :sell(good)
+  } else {
+    :finish
+  }
+}
+
+pub fn choose(letter: [Clause], here: Situation) -> Choice {
+  // The captain follows the first clause that applies, and goes by custom only if none does.
+  claim if result.clause is some(followed) {
+    followed < letter.size
+      and applies(letter[followed], here)
+      and (every earlier in 0..followed { not applies(letter[earlier], here) })
+      and is_as_ordered(result.step, letter[followed].order)
+  } else {
+    every clause in letter { not applies(clause, here) }
+  }
+
+  // Whatever the letter says, the captain never attempts the impossible, or abandons a cargo.
+  claim match result.step {
+    :buy(good) => here.prices.of(good) <= here.purse and here.cargo.total() < here.hold
+    :sell(good) => here.cargo.of(good) > 0
+    :sail(port) => can_sail(here.port(), port, here.month())
+    :wait => true
+    :finish => here.port() == :kilwa and (every good: Good { here.cargo.of(good) <= 0 })
+  }
+
+  for position, clause in letter {
+    if clause.obstacle(here) is none {
+      return Choice { clause: position, step: step_for(clause.order) }
+    }
+  }
+
+  Choice { clause: none, step: customary_step(here) }
+}
+
+spec fn is_as_ordered(step: Step, order: Order) -> Bool {
+  match order {
+    :buy(good, _) => step == :buy(good)
+    :sell(good, _) => step == :sell(good)
+    :sail(port) => step == :sail(port)
+    :wait(_) => step == :wait
+  }
+}
