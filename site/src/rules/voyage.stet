@@ -1,0 +1,208 @@
+// One ship's voyage, from the sealing of its letter to the sale of its last lot at home.
+import json { Json }
+import ./captains { Captain }
+import ./clauses { Clause }
+import ./fortune { Weather }
+import ./goods { Good, PerGood }
+import ./letter { Choice, choose }
+import ./market { Market, usual_weight }
+import ./news { News }
+import ./ports { Port, can_sail, months_between }
+import ./shares { Coins, Settlement }
+import ./situation { Situation }
+
+// What a captain is sent away with.
+pub data Commission { captain: Captain, stake: Coins, letter: List<Clause> }
+pub Commission is Json
+
+// One choice in a journal, with what the captain knew on making it. A run of lots that are traded
+// for the same reason is one entry, and `coins` is what they added to the purse.
+pub data Entry { situation: Situation, choice: Choice, lots: Int = 0, coins: Int = 0 }
+
+// One crossing, with whatever storms and pirates took on the way.
+pub data Passage {
+  from: Port,
+  to: Port,
+  left: Int,
+  landed: Int,
+  was_becalmed: Bool = false,
+  jettisoned: PerGood = PerGood {},
+  plundered: PerGood = PerGood {},
+  ransom: Int = 0,
+}
+
+pub type Stage = in_port | at_sea | finished
+
+pub type Voyage {
+  pub readonly commission: Commission,
+  pub readonly began: Int,
+  pub readonly stage: Stage = :in_port,
+  pub readonly situation: Situation,
+  pub readonly journal: List<Entry> = [],
+  pub readonly passages: List<Passage> = [],
+}
+  // Every choice in the journal is the one that the letter gives for what the captain knew.
+  claim every entry in @journal { entry.choice == choose(@commission.letter, entry.situation) }
+  // Every coin that has entered or left the purse is written down.
+  claim @situation.purse
+    == @commission.stake
+      + @journal.sum(entry => entry.coins)
+      - @passages.sum(passage => passage.ransom)
+  claim is_shipshape(@situation) and @situation.hold == @commission.captain.hold
+
+// The captain isn't in debt, hasn't sold more than was aboard, and hasn't overloaded the ship.
+spec fn is_shipshape(here: Situation) -> Bool {
+  PerGood { cloth, gold, porcelain } = here.cargo
+  here.purse >= 0
+    and min(cloth, min(gold, porcelain)) >= 0
+    and cloth + gold + porcelain <= here.hold
+}
+
+pub fn Voyage.new(take commission: Commission, take news: News) -> Voyage {
+  claim result.commission == commission
+
+  began = news.month
+  prices = news.of(news.place).scene.prices
+  situation = Situation { news, prices, purse: commission.stake, hold: commission.captain.hold }
+  Voyage { commission, began, situation }
+}
+
+// Whether the ship is in port this month, or lands in it.
+pub fn Voyage.is_due(self, month: Int) -> Bool {
+  @stage != :finished and @situation.month() == month
+}
+
+// Trades for as long as the letter says to, and then waits, sails or ends the voyage.
+pub fn Voyage.spend_month(edit self, edit market: Market, weather: Weather) {
+  claim @commission == old @commission
+
+  loop {
+    invariant @commission == old @commission
+
+    @situation.prices = market.prices()
+    entry = decide_and_trade(edit @situation, edit market, @commission)
+    step = entry.choice.step
+    @journal.push(entry)
+    match step {
+      :buy(_) | :sell(_) => continue
+      :wait => pass_month(edit @situation)
+      :sail(port) => @sail(port, weather)
+      :finish => @stage = :finished
+    }
+
+    return
+  }
+}
+
+// Makes a choice. If it's to buy or sell, this does so a lot at a time, until reading the letter
+// again gives a different choice.
+fn decide_and_trade(edit here: Situation, edit market: Market, commission: Commission) -> Entry {
+  proved require is_shipshape(here) and every good: Good { here.prices.of(good) >= 1 }
+  claim result.situation == old here and result.choice == choose(commission.letter, old here)
+  claim is_shipshape(here) and here.hold == old here.hold
+  claim here.purse == old here.purse + result.coins
+
+  var entry = Entry { situation: here, choice: choose(commission.letter, here) }
+  weight = if commission.captain.talent == :haggler { usual_weight / 2 } else { usual_weight }
+  while choose(commission.letter, here) == entry.choice {
+    invariant is_shipshape(here) and here.purse == old here.purse + entry.coins
+    invariant every good: Good { here.prices.of(good) >= 1 }
+
+    (good, lots) = match entry.choice.step {
+      :buy(good) => (good, 1)
+      :sell(good) => (good, -1)
+      else => break
+    }
+
+    entry.coins += deal(edit here, good, lots)
+    entry.lots += 1
+    market.press(good, lots * weight)
+    here.prices = market.prices()
+  }
+
+  entry
+}
+
+// Takes lots aboard, or sells them if the number is negative. Returns what the purse gained.
+fn deal(edit here: Situation, good: Good, lots: Int) -> Int {
+  coins = -lots * here.prices.of(good)
+  here.purse += coins
+  here.cargo.add(good, lots)
+  if lots > 0 and not here.bought_here.has(good) { here.bought_here.push(good) }
+  if lots < 0 and not here.sold_here.has(good) { here.sold_here.push(good) }
+  coins
+}
+
+fn pass_month(edit here: Situation) {
+  here.news.pass_month()
+  here.months_here += 1
+  here.months_away += 1
+}
+
+// A passage of one month stays close to land, and always has fair weather.
+fn Voyage.sail(edit self, to: Port, weather: Weather) {
+  (from, left) = (@situation.port(), @situation.month())
+  is_open_sea = months_between(from, to) > 1
+  talent = @commission.captain.talent
+  was_becalmed = is_open_sea and weather == :calm and talent != :pilot
+  is_storm_tossed = is_open_sea and weather == :storm and talent != :stower
+
+  var news = @situation.news.carried_to(to)
+  if was_becalmed { news.pass_month() }
+  landed = news.month
+  jettisoned = if is_storm_tossed { take_part(edit @situation.cargo, 5) } else { PerGood {} }
+  @passages.push(Passage { from, to, left, landed, was_becalmed, jettisoned })
+  @stage = :at_sea
+  @situation = Situation {
+    ..@situation,
+    news,
+    bought_here: [],
+    sold_here: [],
+    months_here: 0,
+    months_away: landed - @began,
+    has_sailed: true,
+  }
+}
+
+// Hears the port's news, and meets any pirates that lie off it if the ship is just landing.
+pub fn Voyage.go_ashore(edit self, port_news: News) {
+  claim @commission == old @commission
+
+  @situation.news.hear(port_news)
+  if @stage != :at_sea { return }
+  @stage = :in_port
+
+  has_pirates = port_news.of(port_news.place).scene.happening == :pirates
+  if has_pirates and @commission.captain.talent != :guarded and @passages.pop() is some(passage) {
+    ransom = @situation.purse / 4
+    @situation.purse -= ransom
+    plundered = take_part(edit @situation.cargo, 4)
+    @passages.push(Passage { ..passage, plundered, ransom: passage.ransom + ransom })
+  }
+}
+
+// Takes one lot in every `out_of` from each good, and returns what was taken.
+fn take_part(edit cargo: PerGood, out_of: Int) -> PerGood {
+  taken = PerGood.from(good => cargo.of(good) / out_of)
+  cargo = PerGood.from(good => cargo.of(good) - taken.of(good))
+  taken
+}
+
+// How the purse is divided, once the voyage has finished.
+pub fn Voyage.settlement(self) -> Settlement {
+  claim result.wages
+      + result.stake_repaid
+      + result.house
+      + result.captain
+      + result.crew
+      + result.alms
+    == @situation.purse
+
+  captain = @commission.captain
+  shares.settle(
+    @situation.purse,
+    @commission.stake,
+    captain.wages * @situation.months_away,
+    captain.qirats,
+  )
+}

@@ -1,0 +1,75 @@
+import ./goods { Happening }
+import ./news { Scene }
+
+const prices = PerGood { cloth: 20, gold: 50, porcelain: 100 }
+
+fn news_at(port: Port, month: Int, happening: Happening? = none) -> News {
+  var news = News.old(port, month, (_, _) => Scene { prices })
+  news.witness(Scene { prices, happening })
+  news
+}
+
+// The captain buys ten lots of gold at Kilwa, and sails in this weather.
+fn leave_for(port: Port, captain: Captain, weather: Weather) -> Voyage {
+  letter = [
+    Clause { port: :kilwa, condition: :cargo(:gold, :below, 10), order: :buy(:gold, 60) },
+    Clause { port: :kilwa, order: :sail(port) },
+  ]
+
+  var voyage = Voyage(Commission { captain, stake: 1000, letter }, news_at(:kilwa, 0))
+  var market = Market(:kilwa, prices)
+  voyage.spend_month(edit market, weather)
+  voyage
+}
+
+test "the letter is read again after every lot, and the run is one journal entry" {
+  voyage = leave_for(:cambay, :baraka, :fair)
+
+  // Four lots cost 50 and six cost 51, as the price creeps up by 50/320 with each.
+  expect voyage.journal.map(entry => (entry.choice.clause else -1, entry.lots, entry.coins))
+    == [(0, 10, -506), (1, 0, 0)]
+  expect voyage.situation.purse == 494 and voyage.situation.cargo == PerGood { gold: 10 }
+  expect voyage.passages == [Passage { from: :kilwa, to: :cambay, left: 0, landed: 3 }]
+  expect not voyage.is_due(2) and voyage.is_due(3)
+}
+
+test "a quiet dealer moves the price half as fast" {
+  expect leave_for(:cambay, :ramisht, :fair).journal[0].coins == -503
+}
+
+test "a calm adds a month, except for a star pilot or on a short hop" {
+  expect leave_for(:cambay, :baraka, :calm).is_due(4)
+  expect leave_for(:cambay, :kanji, :calm).is_due(3)
+  expect leave_for(:mogadishu, :baraka, :calm).is_due(1)
+}
+
+test "a storm takes a fifth of the cargo, except from a careful stower" {
+  tossed = leave_for(:cambay, :baraka, :storm)
+  expect tossed.situation.cargo.gold == 8 and tossed.passages[0].jettisoned.gold == 2
+  expect leave_for(:cambay, :zuhura, :storm).situation.cargo.gold == 10
+}
+
+test "pirates take a quarter of the purse and the cargo, once, unless there are archers" {
+  var robbed = leave_for(:cambay, :baraka, :fair)
+  robbed.go_ashore(news_at(:cambay, 3, happening: :pirates))
+  robbed.go_ashore(news_at(:cambay, 3, happening: :pirates))
+  expect robbed.situation.purse == 371 and robbed.situation.cargo.gold == 8
+  expect robbed.passages[0].ransom == 123 and robbed.passages[0].plundered.gold == 2
+
+  var guarded = leave_for(:cambay, :mithqal, :fair)
+  guarded.go_ashore(news_at(:cambay, 3, happening: :pirates))
+  expect guarded.situation.purse == 494 and guarded.situation.cargo.gold == 10
+}
+
+test "a letter that never sails ends at Kilwa in the same month, even if it would trade in circles" {
+  letter = [
+    Clause { port: none, order: :sell(:gold, 0) },
+    Clause { port: none, order: :buy(:gold, 999) },
+  ]
+  var voyage = Voyage(Commission { captain: :baraka, stake: 120, letter }, news_at(:kilwa, 0))
+  var market = Market(:kilwa, prices)
+  voyage.spend_month(edit market, :fair)
+
+  expect voyage.journal.map(entry => entry.choice.step) == [:buy(:gold), :sell(:gold), :finish]
+  expect voyage.stage == :finished and voyage.settlement().paid_to_house() == 120
+}
