@@ -1,0 +1,39 @@
+// A port as it is this month: its market, and the news that has reached it.
+import ./captains { Captain }
+import ./market { Market }
+import ./news { News, Scene, Sighting }
+import ./voyage { Voyage }
+
+pub data Harbor { market: Market, news: News, sightings: List<Sighting> = [] }
+
+pub fn Harbor.new(take news: News) -> Harbor {
+  Harbor { market: Market(news.place, news.of(news.place).scene.prices), news }
+}
+
+// Moves on to the next month, in which the port looks like `scene`. The ships that land in that
+// month bring their news, and the house's own are noted down for the next letter to mention.
+pub fn Harbor.begin_month(edit self, take scene: Scene, mail: [News], voyages: [Voyage]) {
+  @news.pass_month()
+  @market.pass_month(scene.prices)
+  for news in mail {
+    if @is_landing(news) { @news.hear(news) }
+  }
+
+  for voyage in voyages {
+    if @is_landing(voyage.situation.news) {
+      @news.hear(voyage.situation.news)
+      @sight(voyage.commission.captain)
+    }
+  }
+
+  @news.witness(Scene { ..scene, sightings: @sightings })
+}
+
+fn Harbor.is_landing(self, news: News) -> Bool {
+  news.place == @news.place and news.month == @news.month
+}
+
+fn Harbor.sight(edit self, captain: Captain) {
+  @sightings.retain(sighting => sighting.captain != captain)
+  @sightings.push(Sighting { captain, month: @news.month })
+}

@@ -1,0 +1,104 @@
+import ./captains { Captain }
+import ./clauses { Clause }
+
+const to_cambay = Clause { port: :kilwa, order: :sail(:cambay) }
+
+fn sail(seed: Int, months: Int, commissions: [Commission]) -> Ocean {
+  var ocean = Ocean(Fortune { seed })
+  for commission in commissions { ocean.launch(commission) }
+  for _ in 0..months { ocean.pass_month() }
+  ocean
+}
+
+// Whether any chain of ships could leave `from` in the month `left` and be at `to` by `month`. This
+// knows about the wind, which the claim on News leaves out.
+fn could_arrive(from: Port, left: Int, to: Port, month: Int) -> Bool {
+  var reached = Map<Port, Int>()
+  reached[from] = left
+  for now in left..month {
+    for port in Port.all {
+      if (reached.get(port) else continue) > now { continue }
+      for next in Port.all {
+        if can_sail(port, next, now) {
+          reached[next] = min(reached.get(next) else 9999, now + ports.months_between(port, next))
+        }
+      }
+    }
+  }
+
+  (reached.get(to) else 9999) <= month
+}
+
+fn is_honest(news: News, fortune: Fortune) -> Bool {
+  news.reports.all(report => {
+    truth = fortune.scene(report.port, report.month)
+    report.scene.prices == truth.prices
+      and report.scene.happening == truth.happening
+      and could_arrive(report.port, report.month, news.place, news.month)
+  })
+}
+
+test "all news was true when it was written, and a ship could have brought it" (
+  seed: u16,
+  letter: List<Clause>,
+  months: u8,
+) {
+  ocean = sail(seed, months % 30, [
+    Commission { captain: :baraka, stake: 900, letter: letter + [to_cambay] },
+  ])
+  for port in Port.all { expect is_honest(ocean.news_at(port), ocean.fortune) }
+  for entry in ocean.voyages[0].journal { expect is_honest(entry.situation.news, ocean.fortune) }
+}
+
+test "whatever the letters say, every ship is home within 31 months" (
+  seed: u16,
+  first_port: Port,
+  fleet: List<(Captain, u16, List<Clause>)>,
+) {
+  setting_out = Clause { port: :kilwa, order: :sail(first_port) }
+  commissions = fleet.map(((captain, stake, letter)) => Commission {
+    captain,
+    stake,
+    letter: letter + [setting_out],
+  })
+
+  expect sail(seed, 31, commissions).voyages.all(voyage => voyage.stage == :finished)
+}
+
+test "a letter that would shuttle along the coast forever lapses" {
+  letter = [
+    to_cambay,
+    Clause { port: :cambay, order: :sail(:hormuz) },
+    Clause { port: none, order: :sail(:cambay) },
+  ]
+  voyage = sail(1, 24, [Commission { captain: :kanji, stake: 100, letter }]).voyages[0]
+  expect voyage.stage == :finished and voyage.situation.month() == 21
+}
+
+test "a captain who waits past January misses the monsoon, and is a year late" {
+  for (months, home) in [(6, 12), (7, 21)] {
+    letter = [to_cambay, Clause { port: :cambay, order: :wait(months) }]
+    voyage = sail(1, 24, [Commission { captain: :kanji, stake: 100, letter }]).voyages[0]
+    expect voyage.situation.month() == home
+  }
+}
+
+test "a returning ship brings Kilwa the news of its last port" {
+  ocean = sail(1, 9, [Commission { captain: :kanji, stake: 100, letter: [to_cambay] }])
+  report = ocean.news_at(:kilwa).of(:cambay)
+  expect report.month >= 6 and report.scene.sightings.map(it => it.captain) == [Captain.kanji]
+}
+
+test "two ships in one market push up each other's price" {
+  letter = [
+    Clause { port: :kilwa, condition: :cargo(:gold, :below, 30), order: :buy(:gold, 999) },
+    to_cambay,
+  ]
+  ocean = sail(1, 1, [Captain.baraka, :zuhura].map(captain => Commission {
+    captain,
+    stake: 5000,
+    letter,
+  }))
+
+  expect ocean.voyages[1].journal[0].coins < ocean.voyages[0].journal[0].coins
+}
