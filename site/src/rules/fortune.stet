@@ -77,8 +77,9 @@ pub fn Fortune.weather(self, port: Port, month: Int) -> Weather {
 }
 
 // Whether some other merchant makes this passage this month, supposing that the wind allows it.
+// One always does on Kilwa's own coast, or the house could go a whole year without a letter.
 pub fn Fortune.has_sailing(self, from: Port, to: Port, month: Int) -> Bool {
-  @roll(:sailing, from, Int(to), month, 100) < 45
+  from == :kilwa or to == :kilwa or @roll(:sailing, from, Int(to), month, 2) == 0
 }
 
 test "every price stays within sight of its usual level" (seed: Int, port: Port, month: i16) {

@@ -1,0 +1,68 @@
+// A game joins the house to the ocean, which it keeps private. Only news and returning ships get
+// from one to the other.
+import json { Json }
+import ./calendar
+import ./captains { Captain }
+import ./fortune { Fortune }
+import ./house { House }
+import ./ocean { Ocean }
+import ./voyage { Commission }
+
+pub type Game { pub readonly house: House, ocean: Ocean }
+  // Each ship carries the very letter and stake that the house has in its books.
+  claim @ocean.commissions() == @house.commissions()
+
+pub fn Game.new(seed: Int) -> Game {
+  ocean = Ocean(Fortune { seed })
+  Game { house: House(ocean.news_at(:kilwa)), ocean }
+}
+
+pub fn Game.hire(edit self, captain: Captain) {
+  claim @ocean.commissions() == old @ocean.commissions()
+
+  @house.hire(captain)
+}
+
+pub fn Game.send(edit self, commission: Commission) {
+  // A captain who is away can't be given anything new, and no earlier letter is ever changed.
+  claim if old @house.is_away(commission.captain) { identical(self, old self) }
+  claim @ocean.commissions() == old @ocean.commissions()
+    or @ocean.commissions() == old @ocean.commissions() + [commission]
+
+  if @house.send(commission) { @ocean.launch(commission) }
+}
+
+pub fn Game.pass_month(edit self) {
+  claim @ocean.commissions() == old @ocean.commissions()
+
+  @ocean.pass_month()
+  for position, voyage in @ocean.voyages {
+    if voyage.stage == :finished { @house.welcome(position, voyage) }
+  }
+
+  @house.read_news(@ocean.news_at(:kilwa))
+}
+
+// A move either buys a captain's ship, or sends out a fleet and lets a year go by.
+pub type Move = hire(Captain) | sail(List<Commission>)
+
+// A game is saved as its seed and its moves, from which everything else follows.
+pub data Chronicle { seed: Int, moves: List<Move> = [] }
+pub Chronicle is Json
+
+pub fn Game.play(edit self, move: Move) {
+  if @house.is_closed() { return }
+  match move {
+    :hire(captain) => @hire(captain)
+    :sail(commissions) => {
+      for commission in commissions { @send(commission) }
+      for _ in 0..calendar.months_in_year { @pass_month() }
+    }
+  }
+}
+
+pub fn replay(chronicle: Chronicle) -> Game {
+  var game = Game(chronicle.seed)
+  for move in chronicle.moves { game.play(move) }
+  game
+}

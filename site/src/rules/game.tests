@@ -1,0 +1,94 @@
+import ./clauses { Clause }
+import ./house { closing_month }
+import ./ports { Port }
+
+const gold_for_cloth: List<Clause> = [
+  Clause { port: :kilwa, order: :buy(:gold, 99) },
+  Clause { port: :kilwa, order: :sail(:cambay) },
+  Clause { port: :cambay, order: :sell(:gold, 1) },
+  Clause { port: :cambay, order: :buy(:cloth, 99) },
+]
+
+const overstays: List<Clause> = [
+  Clause { port: :kilwa, order: :sail(:aden) },
+  Clause { port: :aden, order: :wait(12) },
+]
+
+fn sailing(captain: Captain, stake: u16, letter: List<Clause>) -> Move {
+  :sail([Commission { captain, stake, letter }])
+}
+
+test "the house learns nothing of a voyage until the ship is home" {
+  var game = Game(1)
+  game.send(Commission { captain: :zuhura, stake: 1500, letter: gold_for_cloth })
+  for _ in 0..8 { game.pass_month() }
+  expect game.house.ventures[0].is_away() and game.house.coin == 500 and game.house.worth() == 2000
+
+  for _ in 0..4 { game.pass_month() }
+  home = game.house.ventures[0].homecoming else panic("the ship isn't home")
+  expect home.settlement.profit() > 0
+  expect game.house.coin == 2000 + home.settlement.house
+    and game.house.worths == [2000, game.house.coin]
+}
+
+test "a captain who is away can't be sent new orders, but letters may say where the ship was seen" {
+  moves = [sailing(:baraka, 300, overstays)]
+  var game = replay(Chronicle { seed: 1, moves })
+  expect game.house.in_harbor() == [Captain.zuhura]
+  expect game.house.last_heard_of(game.house.ventures[0]) is some((:aden, 6..=10))
+
+  game.play(sailing(:baraka, 500, gold_for_cloth))
+  expect game.house.ventures.map(it => it.homecoming?.voyage.commission.letter) == [some(overstays)]
+}
+
+test "a stake or a ship that the house can't pay for is refused" {
+  game = replay(Chronicle {
+    seed: 1,
+    moves: [
+      :hire(:ramisht),
+      :hire(:kanji),
+      :hire(:kanji),
+      sailing(:kanji, 801, []),
+      sailing(:nadim, 1, []),
+    ],
+  })
+
+  expect game.house.fleet == [Captain.baraka, :zuhura, :kanji]
+  expect game.house.coin == 800 and game.house.ventures.is_empty()
+}
+
+test "the books close after ten years, but not until the last ship is in" {
+  idle = List.filled(9, Move.sail([]))
+  var game = replay(Chronicle { seed: 1, moves: idle + [sailing(:baraka, 300, overstays)] })
+  expect game.house.month() == closing_month and not game.house.is_closed()
+
+  game.play(sailing(:zuhura, 300, gold_for_cloth))
+  expect game.house.is_closed() and game.house.ventures.size == 1
+  game.play(:sail([]))
+  expect game.house.month() == closing_month + 12
+}
+
+test "each purse goes to someone, and the strongbox gets just the house's part" (
+  seed: u16,
+  years: List<(Port, u8, List<Clause>)>,
+) {
+  moves = years[..min(3, years.size)].map(
+    ((port, stake, letter)) => sailing(
+      :zuhura,
+      u16(stake) * 7,
+      letter + gold_for_cloth[..1] + [Clause { port: :kilwa, order: :sail(port) }],
+    )
+  )
+
+  books = replay(Chronicle { seed, moves }).house
+  var coin = 2000
+  for venture in books.ventures {
+    coin -= venture.commission.stake
+    home = venture.homecoming else continue
+    paid = home.settlement
+    coin += home.voyage.situation.purse - paid.wages - paid.captain - paid.crew - paid.alms
+    expect home.voyage.situation.cargo.total() == 0
+  }
+
+  expect books.coin == coin
+}
