@@ -20,7 +20,7 @@ table usual_prices(port: Port) -> PerGood {
   :hormuz    => PerGood { cloth: 28, gold: 90, porcelain: 104 }
   :cambay    => PerGood { cloth: 19, gold: 82, porcelain: 86 }
   :calicut   => PerGood { cloth: 27, gold: 86, porcelain: 68 }
-  :malacca   => PerGood { cloth: 44, gold: 72, porcelain: 42 }
+  :malacca   => PerGood { cloth: 44, gold: 72, porcelain: 52 }
 }
 
 table possible_happenings(port: Port) -> List<Happening> {

@@ -10,9 +10,9 @@ pub const usual_weight = 2
 
 // How many lots it takes to double a price, or to halve it.
 pub table depth_in_lots(port: Port) -> PerGood {
-  :kilwa     => PerGood { cloth: 220, gold: 320, porcelain: 110 }
-  :mogadishu => PerGood { cloth: 90, gold: 80, porcelain: 70 }
-  else       => PerGood { cloth: 160, gold: 130, porcelain: 110 }
+  :kilwa     => PerGood { cloth: 400, gold: 640, porcelain: 220 }
+  :mogadishu => PerGood { cloth: 140, gold: 140, porcelain: 120 }
+  else       => PerGood { cloth: 240, gold: 260, porcelain: 180 }
 }
 
 pub fn Market.new(port: Port, town_prices: PerGood) -> Market { Market { port, town_prices } }
@@ -43,8 +43,8 @@ pub fn Market.pass_month(edit self, town_prices: PerGood) {
 test "buying raises a price and selling lowers it, until the market forgets" {
   town_prices = PerGood { cloth: 20, gold: 90, porcelain: 80 }
   var market = Market(:cambay, town_prices)
-  market.press(:cloth, 80 * usual_weight)
-  market.press(:gold, -130 * usual_weight)
+  market.press(:cloth, 120 * usual_weight)
+  market.press(:gold, -260 * usual_weight)
   expect market.prices() == PerGood { cloth: 30, gold: 45, porcelain: 80 }
 
   market.pass_month(town_prices)

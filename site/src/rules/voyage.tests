@@ -25,16 +25,16 @@ fn leave_for(port: Port, captain: Captain, weather: Weather) -> Voyage {
 test "the letter is read again after every lot, and the run is one journal entry" {
   voyage = leave_for(:cambay, :baraka, :fair)
 
-  // Four lots cost 50 and six cost 51, as the price creeps up by 50/320 with each.
+  // Seven lots cost 50 and three cost 51, as the price creeps up by 50/640 with each.
   expect voyage.journal.map(entry => (entry.choice.clause else -1, entry.lots, entry.coins))
-    == [(0, 10, -506), (1, 0, 0)]
-  expect voyage.situation.purse == 494 and voyage.situation.cargo == PerGood { gold: 10 }
+    == [(0, 10, -503), (1, 0, 0)]
+  expect voyage.situation.purse == 497 and voyage.situation.cargo == PerGood { gold: 10 }
   expect voyage.passages == [Passage { from: :kilwa, to: :cambay, left: 0, landed: 3 }]
   expect not voyage.is_due(2) and voyage.is_due(3)
 }
 
 test "a quiet dealer moves the price half as fast" {
-  expect leave_for(:cambay, :ramisht, :fair).journal[0].coins == -503
+  expect leave_for(:cambay, :ramisht, :fair).journal[0].coins == -500
 }
 
 test "a calm adds a month, except for a star pilot or on a short hop" {
@@ -53,12 +53,12 @@ test "pirates take a quarter of the purse and the cargo, once, unless there are 
   var robbed = leave_for(:cambay, :baraka, :fair)
   robbed.go_ashore(news_at(:cambay, 3, happening: :pirates))
   robbed.go_ashore(news_at(:cambay, 3, happening: :pirates))
-  expect robbed.situation.purse == 371 and robbed.situation.cargo.gold == 8
-  expect robbed.passages[0].ransom == 123 and robbed.passages[0].plundered.gold == 2
+  expect robbed.situation.purse == 373 and robbed.situation.cargo.gold == 8
+  expect robbed.passages[0].ransom == 124 and robbed.passages[0].plundered.gold == 2
 
   var guarded = leave_for(:cambay, :mithqal, :fair)
   guarded.go_ashore(news_at(:cambay, 3, happening: :pirates))
-  expect guarded.situation.purse == 494 and guarded.situation.cargo.gold == 10
+  expect guarded.situation.purse == 497 and guarded.situation.cargo.gold == 10
 }
 
 test "a letter that never sails ends at Kilwa in the same month, even if it would trade in circles" {
