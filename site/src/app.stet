@@ -1,3 +1,15 @@
+import ./chart/chart { Chart }
+import ./rules/game { Game }
+
+var game_now = Game(1402)
+
 view Page() {
-  <main class="flow"><h1>"Letters From Kilwa"</h1></main>
+  <div class="page light">
+    <header class="masthead"><h1>"Letters From Kilwa"</h1></header>
+    <main>
+      <section class="ocean" aria-label="The ocean">
+        <Chart news={@game_now.house.news}></Chart>
+      </section>
+    </main>
+  </div>
 }

@@ -1,0 +1,15 @@
+// Small pieces of English that several parts of the page share.
+import ../rules/calendar { Wind }
+
+pub fn capitalized(text: Str) -> Text { text[..1].upper_ascii() + text[1..] }
+
+pub fn months(count: Int) -> Text { count.with_noun("month", "months") }
+
+pub fn age(months_old: Int) -> Text {
+  if months_old == 0 { "today" } else { "{months(months_old)} old" }
+}
+
+pub table wind(blowing: Wind) -> Str {
+  :kusi    => "the kusi blows north"
+  :kaskazi => "the kaskazi blows home"
+}
