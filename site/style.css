@@ -21,9 +21,22 @@
 
 body { background: var(--night); }
 
-.page { min-height: 100dvh; background: var(--night); color: var(--ink); }
+.page { --background: var(--paper); --card: var(--paper); --popover: var(--paper); --border: var(--rule); min-height: 100dvh; background: var(--night); color: var(--ink); }
 
 .masthead { display: flex; flex-wrap: wrap; align-items: center; gap: 0.5rem 2rem; padding: 0.6rem 1.25rem; color: var(--paper); }
 .masthead h1 { font-size: 1.6rem; font-weight: 400; letter-spacing: 0.02em; color: var(--gold); }
 
 .page > main { display: grid; grid-template-columns: minmax(0, 46fr) minmax(0, 54fr); gap: 1rem; padding: 0 1.25rem 1.25rem; }
+
+.ocean, .desk { background: var(--paper-shade); border-radius: 6px; }
+.ocean { background: var(--paper); align-self: start; overflow: hidden; }
+
+.sheet { padding: 0.8rem 1rem; background: var(--paper); border: 1px solid var(--rule); border-radius: 3px; box-shadow: 0 1px 3px #5a3f1422; }
+.hint { color: var(--faded-ink); font-style: italic; }
+.good-icon { display: inline-block; width: 1.1em; height: 1.1em; margin-inline-end: 0.2em; vertical-align: -0.18em; }
+
+.markets table { min-width: 0; table-layout: auto; font-size: 0.95rem; }
+.markets :is(th, td) { height: auto; padding: 0.22rem 0.35rem; white-space: nowrap; }
+.markets :is(th, td):first-child { padding-inline-start: 0.9rem; }
+.markets :is(th, td):last-child { padding-inline-end: 0.9rem; }
+.markets, .markets :is(table, thead, tr, th, td) { background: var(--paper); }

@@ -1,5 +1,7 @@
 import ./chart/chart { Chart }
 import ./rules/game { Game }
+import ./views/letter_book { LetterBook }
+import ./views/markets { MarketKey, Markets }
 
 var game_now = Game(1402)
 
@@ -9,7 +11,10 @@ view Page() {
     <main>
       <section class="ocean" aria-label="The ocean">
         <Chart news={@game_now.house.news}></Chart>
+        <Markets known={@game_now.house.news}/>
+        <MarketKey/>
       </section>
+      <section class="desk"><LetterBook house={@game_now.house}/></section>
     </main>
   </div>
 }

@@ -7,3 +7,12 @@ test "the chart shows the date, the wind and the news of each port" with test_ta
   expect tab.texts(css(".chart .happening")) == ["New coinage", "Treasure fleet", "Pilgrims"]
   expect tab.texts(css(".chart .months")) == ["1", "1", "2", "2", "2", "1", "1", "1", "2"]
 }
+
+test "the table and the letters give the same old prices" with test_tabs {
+  tab = open_tab("/")
+  expect tab.texts(css(".markets td"))[12..18]
+    == ["Aden", "2 months", "3 months old", "32", "81", "53"]
+  expect tab.texts(css(".markets .cheapest")) == ["59", "53", "18"]
+  expect tab.has_text(css("[data-port=aden]"), "Cloth is 32 here, gold 81 and porcelain 53.")
+  expect tab.texts(css("[data-port=aden] small")) == ["January 1405 · 3 months old"]
+}

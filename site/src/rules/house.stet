@@ -49,11 +49,7 @@ pub type House {
 pub fn House.new(take news: News) -> House {
   claim result.ventures.is_empty()
 
-  letter_book = news.reports.map(report => Delivery {
-    report,
-    received: report.month + ports.months_between(report.port, :kilwa),
-  })
-
+  letter_book = news.reports.map(report => Delivery { report, received: news.month })
   House { news, letter_book }
 }
 
