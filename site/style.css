@@ -40,3 +40,8 @@ body { background: var(--night); }
 .markets :is(th, td):first-child { padding-inline-start: 0.9rem; }
 .markets :is(th, td):last-child { padding-inline-end: 0.9rem; }
 .markets, .markets :is(table, thead, tr, th, td) { background: var(--paper); }
+
+.desk > [role="tablist"] { padding: 0.2rem 1rem 0; border-color: var(--rule); }
+.desk [role="tab"] { font-size: 1.05rem; }
+.desk > [role="tabpanel"] { display: flex; flex-direction: column; gap: 0.7rem; margin: 0; padding: 0.8rem 1rem 1rem; }
+.portrait { width: 2.6rem; height: 2.6rem; flex: none; border-radius: 50%; }

@@ -1,20 +1,42 @@
+// The page: the chart and the markets on one side, and the merchant's desk on the other.
+import widgets/tabs
 import ./chart/chart { Chart }
-import ./rules/game { Game }
+import ./screen { Tab }
+import ./state
 import ./views/letter_book { LetterBook }
 import ./views/markets { MarketKey, Markets }
-
-var game_now = Game(1402)
+import ./views/orders { Orders }
 
 view Page() {
   <div class="page light">
     <header class="masthead"><h1>"Letters From Kilwa"</h1></header>
     <main>
       <section class="ocean" aria-label="The ocean">
-        <Chart news={@game_now.house.news}></Chart>
-        <Markets known={@game_now.house.news}/>
+        <Chart news={state.house.news}></Chart>
+        <Markets known={state.house.news}/>
         <MarketKey/>
       </section>
-      <section class="desk"><LetterBook house={@game_now.house}/></section>
+      <Desk/>
     </main>
   </div>
+}
+
+view Desk() {
+  <section class="desk" aria-label="Your desk">
+    <tabs.Tabs
+      id="desk"
+      aria-label="Desk"
+      items={Tab.all}
+      selected={screen.tab}
+      on.select={screen.show(value)}
+    >
+      view label(tab) { {tab.label} }
+    </tabs.Tabs>
+    <tabs.Panel id="desk">
+      match screen.tab {
+        :orders => <Orders/>
+        :letters => <LetterBook house={state.house}/>
+      }
+    </tabs.Panel>
+  </section>
 }

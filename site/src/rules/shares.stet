@@ -4,7 +4,7 @@
 pub const qirats = 24
 pub const crew_qirats = 2
 
-pub type Coins = Int where it >= 0
+pub type Coins = Int where it >= 0, "A sum of coins can’t be negative."
 pub type CaptainQirats = Int where 0 <= it <= qirats - crew_qirats
 
 pub fn house_qirats(captain: CaptainQirats) -> Int { qirats - crew_qirats - captain }

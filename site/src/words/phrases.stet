@@ -13,3 +13,7 @@ pub table wind(blowing: Wind) -> Str {
   :kusi    => "the kusi blows north"
   :kaskazi => "the kaskazi blows home"
 }
+
+pub fn dinars(coins: Int) -> Text {
+  if coins == 1 { "1 dinar" } else { "{coins.with_commas()} dinars" }
+}
