@@ -21,7 +21,7 @@
 
 body { background: var(--night); }
 
-.page { --background: var(--paper); --card: var(--paper); --popover: var(--paper); --border: var(--rule); min-height: 100dvh; background: var(--night); color: var(--ink); }
+.page { --background: var(--paper); --card: var(--paper); --popover: var(--paper); --border: var(--rule); --secondary: #e3d0a3; --muted: #e3d0a3; --accent: #e3d0a3; min-height: 100dvh; background: var(--night); color: var(--ink); }
 
 .masthead { display: flex; flex-wrap: wrap; align-items: center; gap: 0.5rem 2rem; padding: 0.6rem 1.25rem; color: var(--paper); }
 .masthead h1 { font-size: 1.6rem; font-weight: 400; letter-spacing: 0.02em; color: var(--gold); }
@@ -31,6 +31,7 @@ body { background: var(--night); }
 .ocean, .desk { background: var(--paper-shade); border-radius: 6px; }
 .ocean { background: var(--paper); align-self: start; overflow: hidden; }
 
+.page p { margin: 0; }
 .sheet { padding: 0.8rem 1rem; background: var(--paper); border: 1px solid var(--rule); border-radius: 3px; box-shadow: 0 1px 3px #5a3f1422; }
 .hint { color: var(--faded-ink); font-style: italic; }
 .good-icon { display: inline-block; width: 1.1em; height: 1.1em; margin-inline-end: 0.2em; vertical-align: -0.18em; }
@@ -45,3 +46,14 @@ body { background: var(--night); }
 .desk [role="tab"] { font-size: 1.05rem; }
 .desk > [role="tabpanel"] { display: flex; flex-direction: column; gap: 0.7rem; margin: 0; padding: 0.8rem 1rem 1rem; }
 .portrait { width: 2.6rem; height: 2.6rem; flex: none; border-radius: 50%; }
+
+/* A letter of instruction, whether it's being written or has been sealed. */
+.letter { display: grid; gap: 0.35rem; }
+.letter .formula { font-style: italic; font-size: 0.92rem; color: var(--faded-ink); }
+.letter > footer { display: flex; flex-wrap: wrap; gap: 0.4rem; margin-top: 0.2rem; }
+.clauses { display: grid; gap: 0; margin: 0; padding: 0; list-style: none; counter-reset: clause; }
+.clauses > li { display: flex; align-items: center; gap: 0.4rem; margin: 0; padding: 0.15rem 0; border: 0; border-radius: 0; background: var(--paper); box-shadow: none; counter-increment: clause; }
+.clauses .numeral { min-width: 1.1em; color: var(--wax); font-weight: 700; }
+.clauses .numeral::before { content: counter(clause); }
+.clauses .sentence { flex: 1; }
+.clauses .strike { color: var(--faded-ink); }

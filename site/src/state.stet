@@ -2,7 +2,7 @@
 import json { Json }
 import storage
 import ./rules/captains { Captain }
-import ./rules/desk { Desk }
+import ./rules/desk { Desk, Line }
 import ./rules/game { Chronicle, replay }
 import ./rules/shares { Coins }
 
@@ -12,7 +12,10 @@ const first_seed = 1402
 data Saved { chronicle: Chronicle = Chronicle { seed: first_seed }, desk: Desk = Desk {} }
 Saved is Json
 
-live store = storage.slot("letters-from-kilwa", Saved {})
+// This goes up when the drafts are replaced from elsewhere, after which Undo mustn't reach back.
+pub var edition = 0
+
+live store = storage.slot("letters-from-kilwa", Saved {}, on.outside_change: @edition += 1)
 live chronicle = @store.value.chronicle
 live current = replay(@chronicle)
 
@@ -26,6 +29,10 @@ pub fn stake_of(captain: Captain) -> Coins {
 
 pub fn set_stake(captain: Captain, coins: Coins) {
   @store.change(saved => saved.desk.wish(captain, coins))
+}
+
+pub fn set_lines(captain: Captain, lines: List<Line>) {
+  @store.change(saved => saved.desk.drafts[captain] = lines)
 }
 
 pub fn divide_by_hold() {

@@ -2,6 +2,7 @@
 import ../screen
 import ../state
 import ./fleet { Capital, Fleet, Offer, StakeField, Terms }
+import ./letter_editor { LetterEditor }
 
 pub view Orders() {
   live captain = screen.captain
@@ -13,5 +14,6 @@ pub view Orders() {
     <Offer captain={@captain}/>
   } else {
     <StakeField key={@captain} captain={@captain}/>
+    <LetterEditor key={(@captain, state.edition)} captain={@captain}/>
   }
 }

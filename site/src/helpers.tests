@@ -1,0 +1,22 @@
+import json { Json }
+import test_tabs { BrowserTab }
+import ./rules/captains { Captain }
+import ./rules/desk { Desk }
+import ./words/instructions
+
+pub const storage_key = "letters-from-kilwa"
+
+data SavedDesk { desk: Desk }
+SavedDesk is Json
+
+// The letter that the browser has saved for a captain.
+pub fn saved_letter(tab: BrowserTab, captain: Captain) -> List<Text> {
+  text = tab.stored(:local, storage_key) else panic("nothing is saved")
+  json.decode<SavedDesk>(text).desk.letter(captain).map(instructions.clause_text)
+}
+
+// Types in a field, and then leaves it.
+pub fn enter(tab: BrowserTab, field: Str, text: Str) {
+  tab.type(field, text)
+  tab.press("tab")
+}

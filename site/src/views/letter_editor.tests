@@ -1,0 +1,119 @@
+import test_tabs { BrowserTab, css, open_tab }
+import ../helpers { enter, saved_letter }
+
+with test_tabs
+
+fn start_blank() -> BrowserTab {
+  tab = open_tab("/")
+  tab.click("Copy from…")
+  tab.click("A blank sheet")
+  tab
+}
+
+test "a whole voyage can be written by adding clauses, with limits from the old letters" {
+  tab = start_blank()
+  for _ in 0..4 { tab.click("Add a clause") }
+  tab.type("Clause 4 good", "porcelain")
+
+  // Gold is 59 at Kilwa and 87 at Calicut, where porcelain is 60. Each limit allows 15%.
+  expect saved_letter(tab, :baraka) == [
+    "At Kilwa, buy gold at 67 or less.",
+    "At Kilwa, sail for Calicut.",
+    "At Calicut, sell gold at 73 or more.",
+    "At Calicut, buy porcelain at 69 or less.",
+  ]
+}
+
+test "each field changes its own word of the clause" {
+  tab = start_blank()
+  tab.click("Add a clause")
+  edits = [
+    ("port", "any port", "At any port, buy gold at 67 or less."),
+    ("amount", "70", "At any port, buy gold at 70 or less."),
+    ("order", "sell", "At any port, sell gold at 68 or more."),
+    ("amount", "75", "At any port, sell gold at 75 or more."),
+    ("order", "wait", "At any port, wait up to 1 month."),
+    ("months", "3", "At any port, wait up to 3 months."),
+    ("order", "sail for", "At any port, sail for Calicut."),
+    ("place", "Aden", "At any port, sail for Aden."),
+  ]
+
+  for (field, typed, clause) in edits {
+    enter(tab, "Clause 1 {field}", typed)
+    expect saved_letter(tab, :baraka) == [clause]
+  }
+}
+
+test "every kind of condition can be written" {
+  tab = open_tab("/")
+  conditions: List<(Str, List<(Str, Str)>, Str)> = [
+    (
+      "if the price of",
+      [("good", "cloth"), ("side", "above"), ("amount", "9")],
+      "if the price of cloth is above 9",
+    ),
+    (
+      "if you carry",
+      [("side", "below"), ("amount", "8"), ("good", "cloth")],
+      "if you carry below 8 lots of cloth",
+    ),
+    ("if your purse holds", [("amount", "70"), ("side", "below")], "if your purse holds below 70"),
+    ("if the wind blows", [("wind", "home")], "if the wind blows home"),
+    ("if you hear of pirates off", [("place", "Aden")], "if you hear of pirates off Aden"),
+    (
+      "if the news from",
+      [("place", "Aden"), ("good", "cloth"), ("side", "below"), ("amount", "30")],
+      "if the news from Aden puts cloth below 30",
+    ),
+  ]
+
+  for (kind, fields, words) in conditions {
+    tab.type("Clause 2 condition", kind)
+    for (field, typed) in fields { enter(tab, "Clause 2 condition {field}", typed) }
+    expect saved_letter(tab, :baraka)[1] == "At Kilwa, {words}, sail for Cambay."
+  }
+}
+
+test "a limit that isn't a whole number is refused" {
+  tab = open_tab("/")
+  enter(tab, "Clause 1 amount", "61")
+  for typed in ["", "lots", "-3", "100000"] {
+    enter(tab, "Clause 1 amount", typed)
+    expect tab.value("Clause 1 amount") == "61"
+  }
+}
+
+test "clauses can be moved and struck out, and each change undone" {
+  tab = open_tab("/")
+  expect tab.is_disabled("Undo")
+  tab.focus(css(".clauses li:first-of-type button:not(.strike)"))
+  for key in ["space", "down", "space"] { tab.press(key) }
+  tab.click("Strike out clause 3")
+  expect saved_letter(tab, :baraka) == [
+    "At Kilwa, sail for Cambay.",
+    "At Kilwa, buy gold at 66 or less.",
+    "At Cambay, buy cloth at 26 or less.",
+  ]
+
+  for _ in 0..2 { tab.click("Undo") }
+  expect tab.is_disabled("Undo") and tab.value("Clause 1 order") == "buy"
+  expect saved_letter(tab, :baraka).size == 4
+}
+
+test "a letter can be copied from another captain, and Undo doesn't cross between them" {
+  tab = open_tab("/")
+  enter(tab, "Clause 1 amount", "61")
+  tab.click("Zuhura")
+  expect tab.is_disabled("Undo") and tab.value("Clause 1 amount") == "66"
+  tab.click("Copy from…")
+  tab.click("Baraka’s letter")
+  expect saved_letter(tab, :zuhura) == saved_letter(tab, :baraka)
+}
+
+test "Undo can't erase what was written in another tab" {
+  (first, second) = (open_tab("/"), open_tab("/"))
+  enter(first, "Clause 1 amount", "61")
+  enter(second, "Clause 4 amount", "21")
+  expect first.is_disabled("Undo")
+  expect first.value("Clause 1 amount") == "61" and first.value("Clause 4 amount") == "21"
+}
