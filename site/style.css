@@ -23,9 +23,6 @@ body { background: var(--night); }
 
 .page { --background: var(--paper); --card: var(--paper); --popover: var(--paper); --border: var(--rule); --secondary: #e3d0a3; --muted: #e3d0a3; --accent: #e3d0a3; min-height: 100dvh; background: var(--night); color: var(--ink); }
 
-.masthead { display: flex; flex-wrap: wrap; align-items: center; gap: 0.5rem 2rem; padding: 0.6rem 1.25rem; color: var(--paper); }
-.masthead h1 { font-size: 1.6rem; font-weight: 400; letter-spacing: 0.02em; color: var(--gold); }
-
 .page > main { display: grid; grid-template-columns: minmax(0, 46fr) minmax(0, 54fr); gap: 1rem; padding: 0 1.25rem 1.25rem; }
 
 .ocean, .desk { background: var(--paper-shade); border-radius: 6px; }
@@ -57,3 +54,5 @@ body { background: var(--night); }
 .clauses .numeral::before { content: counter(clause); }
 .clauses .sentence { flex: 1; }
 .clauses .strike { color: var(--faded-ink); }
+.gain { color: var(--gain); font-weight: 700; }
+.gain.loss { color: var(--wax); }

@@ -3,13 +3,15 @@ import widgets/tabs
 import ./chart/chart { Chart }
 import ./screen { Tab }
 import ./state
+import ./views/harbor { Harbor }
+import ./views/masthead { Masthead }
 import ./views/letter_book { LetterBook }
 import ./views/markets { MarketKey, Markets }
 import ./views/orders { Orders }
 
 view Page() {
   <div class="page light">
-    <header class="masthead"><h1>"Letters From Kilwa"</h1></header>
+    <Masthead/>
     <main>
       <section class="ocean" aria-label="The ocean">
         <Chart news={state.house.news}></Chart>
@@ -34,6 +36,7 @@ view Desk() {
     </tabs.Tabs>
     <tabs.Panel id="desk">
       match screen.tab {
+        :harbor => <Harbor/>
         :orders => <Orders/>
         :letters => <LetterBook house={state.house}/>
       }

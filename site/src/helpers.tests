@@ -1,5 +1,5 @@
 import json { Json }
-import test_tabs { BrowserTab }
+import test_tabs { BrowserTab, open_tab }
 import ./rules/captains { Captain }
 import ./rules/desk { Desk }
 import ./words/instructions
@@ -19,4 +19,15 @@ pub fn saved_letter(tab: BrowserTab, captain: Captain) -> List<Text> {
 pub fn enter(tab: BrowserTab, field: Str, text: Str) {
   tab.type(field, text)
   tab.press("tab")
+}
+
+pub fn open_orders() -> BrowserTab {
+  tab = open_tab("/")
+  tab.click("Orders")
+  tab
+}
+
+pub fn sail_a_year(tab: BrowserTab) {
+  tab.click("Send the fleet")
+  tab.click("Seal and sail")
 }

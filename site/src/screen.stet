@@ -2,11 +2,12 @@
 import ./rules/captains { Captain }
 
 pub table Tab | label: Str {
+  harbor      | "Harbor"
   orders      | "Orders"
   letters     | "Letters"
 }
 
-pub var tab = Tab.orders
+pub var tab = Tab.harbor
 pub var captain = Captain.baraka
 
 pub fn show(chosen: Tab) { @tab = chosen }

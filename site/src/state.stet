@@ -3,7 +3,7 @@ import json { Json }
 import storage
 import ./rules/captains { Captain }
 import ./rules/desk { Desk, Line }
-import ./rules/game { Chronicle, replay }
+import ./rules/game { Chronicle, Move, replay }
 import ./rules/shares { Coins }
 
 // Everyone's first game has the same winds. It opens on a year in which the model letters do well.
@@ -22,6 +22,7 @@ live current = replay(@chronicle)
 pub live house = @current.house
 pub live drafts = @store.value.desk
 pub live stakes = @drafts.stakes(@house)
+pub live commissions = @drafts.commissions(@house)
 
 pub fn stake_of(captain: Captain) -> Coins {
   @stakes.first_where(stake => stake.captain == captain)?.coins else 0
@@ -40,8 +41,14 @@ pub fn divide_by_hold() {
   @store.change(saved => saved.desk.divide_by_hold(books))
 }
 
-pub fn hire(captain: Captain) {
-  if @house.can_hire(captain) {
-    @store.change(saved => saved.chronicle.moves.push(:hire(captain)))
-  }
+// A move that was chosen before another tab moved on is dropped.
+fn play(move: Move) {
+  seen = @chronicle
+  @store.change(saved => if saved.chronicle == seen { saved.chronicle.moves.push(move) })
 }
+
+pub fn hire(captain: Captain) {
+  if @house.can_hire(captain) { play(:hire(captain)) }
+}
+
+pub fn sail() { play(:sail(@commissions)) }

@@ -12,6 +12,11 @@ pub const closing_month = years_of_trade * calendar.months_in_year
 
 pub data Homecoming { voyage: Voyage, settlement: Settlement }
 
+pub fn Homecoming.month(self) -> Int { @voyage.situation.month() }
+
+// What the house made on the voyage, which is negative for a loss.
+pub fn Homecoming.gain(self) -> Int { @settlement.paid_to_house() - @voyage.commission.stake }
+
 // A voyage as Kilwa sees it. Until the ship is home, there's only a copy of its commission.
 pub data Venture { commission: Commission, began: Int, homecoming: Homecoming? = none }
 
@@ -68,6 +73,11 @@ pub fn House.is_away(self, captain: Captain) -> Bool {
   @ventures.any(venture => venture.is_away() and venture.commission.captain == captain)
 }
 
+// The voyage that a captain is away on.
+pub fn House.venture_of(self, captain: Captain) -> Venture? {
+  @ventures.first_where(venture => venture.is_away() and venture.commission.captain == captain)
+}
+
 pub fn House.in_harbor(self) -> List<Captain> { @fleet.filter(captain => not @is_away(captain)) }
 
 pub fn House.at_sea(self) -> Int {
@@ -116,6 +126,9 @@ pub fn House.welcome(edit self, position: Size, voyage: Voyage) {
   @ventures[position].homecoming = Homecoming { voyage, settlement }
   @coin += settlement.paid_to_house()
 }
+
+// The voyages that have ended, in the order that they were sent.
+pub fn House.homecomings(self) -> List<Homecoming> { @ventures.filter_map(it => it.homecoming) }
 
 pub fn House.commissions(self) -> List<Commission> { @ventures.map(venture => venture.commission) }
 

@@ -1,9 +1,10 @@
-import test_tabs { css, open_tab }
+import test_tabs { css }
+import ../helpers { open_orders }
 
 with test_tabs
 
 test "raising one stake takes from the other, and stakes last through a reload" {
-  tab = open_tab("/")
+  tab = open_orders()
   expect tab.texts(css(".fleet small"))[..3] == ["900 dinars", "1,100 dinars", "ship for 1,200"]
   tab.type("Stake slider", "1500")
   expect tab.texts(css(".fleet small"))[..2] == ["1,500 dinars", "500 dinars"]
@@ -12,6 +13,7 @@ test "raising one stake takes from the other, and stakes last through a reload" 
   tab.type("Stake", "0")
   tab.press("enter")
   tab.reload()
+  tab.click("Orders")
   expect tab.texts(css(".fleet small"))[..2] == ["1,500 dinars", "stays in port"]
   expect tab.is_visible("500 dinars kept back")
 
@@ -20,7 +22,7 @@ test "raising one stake takes from the other, and stakes last through a reload" 
 }
 
 test "a stake is cut down to what the strongbox has, and a negative one is refused" {
-  tab = open_tab("/")
+  tab = open_orders()
   tab.type("Stake", "50000")
   tab.press("enter")
   expect tab.value("Stake") == "2000"
@@ -31,7 +33,7 @@ test "a stake is cut down to what the strongbox has, and a negative one is refus
 }
 
 test "buying a ship leaves less to stake, and a dear one can't be bought" {
-  tab = open_tab("/")
+  tab = open_orders()
   tab.click("Kanji")
   tab.click("Buy the ship for 1,200 dinars")
   tab.click("Stake it all")

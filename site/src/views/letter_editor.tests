@@ -1,10 +1,10 @@
-import test_tabs { BrowserTab, css, open_tab }
-import ../helpers { enter, saved_letter }
+import test_tabs { BrowserTab, css }
+import ../helpers { enter, open_orders, saved_letter }
 
 with test_tabs
 
 fn start_blank() -> BrowserTab {
-  tab = open_tab("/")
+  tab = open_orders()
   tab.click("Copy from…")
   tab.click("A blank sheet")
   tab
@@ -45,7 +45,7 @@ test "each field changes its own word of the clause" {
 }
 
 test "every kind of condition can be written" {
-  tab = open_tab("/")
+  tab = open_orders()
   conditions: List<(Str, List<(Str, Str)>, Str)> = [
     (
       "if the price of",
@@ -75,7 +75,7 @@ test "every kind of condition can be written" {
 }
 
 test "a limit that isn't a whole number is refused" {
-  tab = open_tab("/")
+  tab = open_orders()
   enter(tab, "Clause 1 amount", "61")
   for typed in ["", "lots", "-3", "100000"] {
     enter(tab, "Clause 1 amount", typed)
@@ -84,7 +84,7 @@ test "a limit that isn't a whole number is refused" {
 }
 
 test "clauses can be moved and struck out, and each change undone" {
-  tab = open_tab("/")
+  tab = open_orders()
   expect tab.is_disabled("Undo")
   tab.focus(css(".clauses li:first-of-type button:not(.strike)"))
   for key in ["space", "down", "space"] { tab.press(key) }
@@ -101,7 +101,7 @@ test "clauses can be moved and struck out, and each change undone" {
 }
 
 test "a letter can be copied from another captain, and Undo doesn't cross between them" {
-  tab = open_tab("/")
+  tab = open_orders()
   enter(tab, "Clause 1 amount", "61")
   tab.click("Zuhura")
   expect tab.is_disabled("Undo") and tab.value("Clause 1 amount") == "66"
@@ -111,7 +111,7 @@ test "a letter can be copied from another captain, and Undo doesn't cross betwee
 }
 
 test "Undo can't erase what was written in another tab" {
-  (first, second) = (open_tab("/"), open_tab("/"))
+  (first, second) = (open_orders(), open_orders())
   enter(first, "Clause 1 amount", "61")
   enter(second, "Clause 4 amount", "21")
   expect first.is_disabled("Undo")

@@ -3,15 +3,20 @@ import ../screen
 import ../state
 import ./fleet { Capital, Fleet, Offer, StakeField, Terms }
 import ./letter_editor { LetterEditor }
+import ./sealed_letter { SealedLetter }
 
 pub view Orders() {
   live captain = screen.captain
 
   <Fleet/>
-  <Capital/>
+  if state.house.is_sailing_season() { <Capital/> }
   <Terms captain={@captain}/>
   if not state.house.fleet.has(@captain) {
     <Offer captain={@captain}/>
+  } else if state.house.venture_of(@captain) is some(venture) {
+    <SealedLetter venture={venture}/>
+  } else if not state.house.is_sailing_season() {
+    <p class="hint">"{@captain.label} is home, and no ship sails from Kilwa now."</p>
   } else {
     <StakeField key={@captain} captain={@captain}/>
     <LetterEditor key={(@captain, state.edition)} captain={@captain}/>

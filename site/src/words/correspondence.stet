@@ -24,7 +24,7 @@ table greeting(port: Port) -> Str {
   :malacca   => "I do not know if this will ever reach you."
 }
 
-table gossip(happening: Happening) -> Str {
+pub table gossip(happening: Happening) -> Str {
   :cotton_harvest => "The cotton came in heavy, and the weavers will take any price."
   :pilgrims       => "The town is full of pilgrims, and all of them want new cloth."
   :gold_caravan   => "So much gold has come in that the changers turn it away."
@@ -32,6 +32,16 @@ table gossip(happening: Happening) -> Str {
   :treasure_fleet => "The treasure fleet of China has called, and porcelain is stacked in the streets."
   :royal_wedding  => "There is to be a royal wedding, and the court wants porcelain."
   :pirates        => "Pirates lie off the harbor, and take a quarter from all who land."
+}
+
+pub table all_clear(happening: Happening) -> Str {
+  :cotton_harvest => "The glut of cloth is over."
+  :pilgrims       => "The pilgrims have gone."
+  :gold_caravan   => "The glut of gold is over."
+  :new_coinage    => "The mint has all the gold that it wants."
+  :treasure_fleet => "The treasure fleet’s porcelain has all been sold."
+  :royal_wedding  => "The wedding is over."
+  :pirates        => "The pirates have been driven off."
 }
 
 // A sighting is worth a mention for a year.

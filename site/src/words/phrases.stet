@@ -17,3 +17,13 @@ pub table wind(blowing: Wind) -> Str {
 pub fn dinars(coins: Int) -> Text {
   if coins == 1 { "1 dinar" } else { "{coins.with_commas()} dinars" }
 }
+
+pub fn signed(coins: Int) -> Text {
+  "{if coins < 0 { "−" } else { "+" }}{coins.abs().with_commas()}"
+}
+
+// Gives "a", "a and b" or "a, b and c".
+pub fn listed(items: [Text]) -> Text {
+  if items.size < 2 { return items.join("") }
+  "{items[..items.size - 1].join(", ")} and {items[items.size - 1]}"
+}

@@ -1,0 +1,62 @@
+import test_tabs { BrowserTab, css, open_tab }
+import ../helpers { enter, open_orders, sail_a_year }
+
+with test_tabs
+
+fn figures(tab: BrowserTab) -> List<Text> { tab.texts(css(".masthead dd")) }
+
+// Baraka is told to wait at Cambay until the wind for home has gone.
+fn strand_baraka() -> BrowserTab {
+  tab = open_orders()
+  tab.click("Add a clause")
+  tab.type("Clause 5 order", "wait")
+  enter(tab, "Clause 5 months", "8")
+  sail_a_year(tab)
+  tab
+}
+
+test "the first year can be sailed as it stands, and the strongbox gains what the log says" {
+  tab = open_tab("/")
+  expect figures(tab) == ["1 of 10", "2,000", "0", "2,000"]
+  sail_a_year(tab)
+  expect tab.texts(css(".ship p")) == ["Baraka is home Cambay", "Zuhura is home Calicut"]
+
+  // These were worked out apart from the game, lot by lot from each month's town prices.
+  expect tab.texts(css(".ship .gain")) == ["+636", "+882"]
+  expect figures(tab) == ["2 of 10", "3,518", "0", "3,518"]
+  expect tab.texts(css(".word"))
+    .has("From Aden: A new coin is being struck, and the mint is hungry for gold.")
+}
+
+test "nothing is sent until the letters are sealed" {
+  tab = open_orders()
+  enter(tab, "Stake", "0")
+  tab.click("Send the fleet")
+  expect tab.has_text(css("dialog"), "Baraka stays in port, with no stake.")
+  expect tab.has_text(css("dialog"), "Zuhura takes 1,200 dinars.")
+  expect tab.is_visible("That leaves 800 dinars in the strongbox.")
+  tab.click("Not yet")
+  expect figures(tab) == ["1 of 10", "2,000", "0", "2,000"]
+}
+
+test "the letter of a captain who is away can be read but not changed, even after a reload" {
+  tab = strand_baraka()
+  tab.reload()
+  expect figures(tab)[2] == "900" and tab.is_visible("Baraka is away")
+  tab.click("Orders")
+  expect tab.texts(css(".sealed li")).last() == "At Cambay, wait up to 8 months."
+  expect tab.count(css(".desk select, .desk input")) == 0
+  expect tab.has_text(css(".whereabouts"), "Last heard of at Cambay")
+
+  sail_a_year(tab)
+  tab.click("Orders")
+  expect tab.value("Clause 5 months") == "8"
+}
+
+test "sailing in one tab takes away the question in another, so that a year isn't sent twice" {
+  (first, second) = (open_tab("/"), open_tab("/"))
+  second.click("Send the fleet")
+  expect second.is_visible("Seal and sail")
+  sail_a_year(first)
+  expect not second.is_visible("Seal and sail") and figures(second) == figures(first)
+}

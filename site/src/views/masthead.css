@@ -1,0 +1,13 @@
+.masthead { display: flex; flex-wrap: wrap; align-items: center; gap: 0.5rem 1.5rem; min-height: 3.7rem; padding: 0.5rem 1.25rem; color: var(--paper); }
+h1 { margin-inline-end: auto; font-size: 1.6rem; font-weight: 400; letter-spacing: 0.02em; color: var(--gold); }
+
+dl { display: flex; gap: 1.6rem; margin: 0; line-height: 1.15; }
+dt { font-size: 0.72rem; font-weight: 400; letter-spacing: 0.09em; text-transform: uppercase; color: #a3c2c2; }
+dd { margin: 0; font-size: 1.2rem; font-variant-numeric: lining-nums tabular-nums; }
+
+.next { min-width: 11rem; background: var(--gold); color: var(--night); font-weight: 700; font-size: 1rem; }
+.next:hover { background: #f0ca76; }
+
+hgroup { display: grid; justify-items: center; text-align: center; }
+.sealing ul { display: grid; gap: 0.5rem; margin: 1rem 0; padding: 0; list-style: none; }
+.sealing li { display: flex; align-items: center; gap: 0.7rem; margin: 0; line-height: 1.3; }

@@ -1,0 +1,82 @@
+// The bar along the top, with the house's figures and the button that lets a year go by.
+import icons { Icon }
+import widgets/dialog
+import ../rules/calendar
+import ../rules/house
+import ../screen
+import ../state
+import ../words/phrases
+import ./portrait { Portrait }
+import ./sealed_letter { Seal }
+
+pub view Masthead() {
+  live year = min(state.house.month() / calendar.months_in_year + 1, house.years_of_trade)
+
+  <header class="masthead">
+    <h1>"Letters From Kilwa"</h1>
+    <dl>
+      <div><dt>"Year"</dt><dd>"{@year} of {house.years_of_trade}"</dd></div>
+      <div><dt>"Strongbox"</dt><dd>{state.house.coin.with_commas()}</dd></div>
+      <div><dt>"At sea"</dt><dd>{state.house.at_sea().with_commas()}</dd></div>
+      <div><dt>"Worth"</dt><dd>{state.house.worth().with_commas()}</dd></div>
+    </dl>
+    <NextYear key={state.edition}/>
+  </header>
+}
+
+fn let_year_pass() {
+  state.sail()
+  screen.show(:harbor)
+}
+
+view NextYear() {
+  var is_asking = false
+
+  if state.house.is_sailing_season() {
+    <button class="next" on.click={@is_asking = true}>
+      <Icon name={icons.sailboat}/>"Send the fleet"
+    </button>
+  } else if not state.house.is_closed() {
+    <button class="next" on.click={let_year_pass()}>"Wait for the last ships"</button>
+  }
+  if @is_asking { <Sealing on.close={@is_asking = false}/> }
+}
+
+view Sealing(on.close) {
+  live kept = state.house.coin - state.commissions.sum(commission => commission.stake)
+
+  fn seal() {
+    let_year_pass()
+    on.close()
+  }
+
+  <dialog.Dialog class="sealing" aria-label="Seal the letters" on.close={on.close()}>
+    <hgroup>
+      <Seal/>
+      <h2>"Seal the letters?"</h2>
+      <p>"You can’t change a word until the captain is home."</p>
+    </hgroup>
+    <ul>
+      for captain in state.stakes.map(stake => stake.captain) {
+        stake = state.stake_of(captain)
+        <li>
+          <Portrait captain={captain}/>
+          <p>
+            <b>{captain.label}</b>
+            if stake == 0 {
+              " stays in port, with no stake."
+            } else {
+              " takes {phrases.dinars(stake)}."
+            }
+          </p>
+        </li>
+      }
+    </ul>
+    if state.commissions.is_empty() { <p>"No ship will sail this year."</p> }
+    <p>"That leaves {phrases.dinars(@kept)} in the strongbox."</p>
+    <footer>
+      <button on.click={on.close()}>"Not yet"</button>
+      <button class="primary" on.click={seal()}>"Seal and sail"</button>
+    </footer>
+  </dialog.Dialog>
+}
