@@ -1,6 +1,8 @@
 // The page: the chart and the markets on one side, and the merchant's desk on the other.
 import widgets/tabs
 import ./chart/chart { Chart }
+import ./chart/ships { HomeWaters, Rumors }
+import ./passing
 import ./screen { Tab }
 import ./state
 import ./views/harbor { Harbor }
@@ -14,7 +16,12 @@ view Page() {
     <Masthead/>
     <main>
       <section class="ocean" aria-label="The ocean">
-        <Chart news={state.house.news}></Chart>
+        <Chart news={state.house.news}>
+          <Rumors house={state.house}/>
+          if passing.traffic is some(traffic) {
+            <HomeWaters traffic={traffic} progress={passing.progress}/>
+          }
+        </Chart>
         <Markets known={state.house.news}/>
         <MarketKey/>
       </section>

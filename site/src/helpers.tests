@@ -30,4 +30,5 @@ pub fn open_orders() -> BrowserTab {
 pub fn sail_a_year(tab: BrowserTab) {
   tab.click("Send the fleet")
   tab.click("Seal and sail")
+  tab.click("Skip to April")
 }

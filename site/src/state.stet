@@ -4,6 +4,7 @@ import storage
 import ./rules/captains { Captain }
 import ./rules/desk { Desk, Line }
 import ./rules/game { Chronicle, Move, replay }
+import ./passing
 import ./rules/shares { Coins }
 
 // Everyone's first game has the same winds. It opens on a year in which the model letters do well.
@@ -15,14 +16,21 @@ Saved is Json
 // This goes up when the drafts are replaced from elsewhere, after which Undo mustn't reach back.
 pub var edition = 0
 
-live store = storage.slot("letters-from-kilwa", Saved {}, on.outside_change: @edition += 1)
+live store = storage.slot("letters-from-kilwa", Saved {}, on.outside_change: start_afresh())
 live chronicle = @store.value.chronicle
 live current = replay(@chronicle)
 
-pub live house = @current.house
+// While a year is being watched, the whole page shows the month that it has reached.
+pub live house = passing.house else @current.house
+pub live is_planning = @house.is_sailing_season() and not passing.is_under_way
 pub live drafts = @store.value.desk
 pub live stakes = @drafts.stakes(@house)
 pub live commissions = @drafts.commissions(@house)
+
+fn start_afresh() {
+  @edition += 1
+  passing.skip()
+}
 
 pub fn stake_of(captain: Captain) -> Coins {
   @stakes.first_where(stake => stake.captain == captain)?.coins else 0
@@ -41,14 +49,25 @@ pub fn divide_by_hold() {
   @store.change(saved => saved.desk.divide_by_hold(books))
 }
 
-// A move that was chosen before another tab moved on is dropped.
-fn play(move: Move) {
+// A move that was chosen before another tab moved on is dropped, and then this is false.
+fn play(move: Move) -> Bool {
   seen = @chronicle
-  @store.change(saved => if saved.chronicle == seen { saved.chronicle.moves.push(move) })
+  @store.change(saved => {
+    if saved.chronicle != seen { return false }
+    saved.chronicle.moves.push(move)
+    true
+  })
 }
+
+pub fn can_hire(captain: Captain) -> Bool { @is_planning and @house.can_hire(captain) }
 
 pub fn hire(captain: Captain) {
-  if @house.can_hire(captain) { play(:hire(captain)) }
+  if can_hire(captain) { _ = play(:hire(captain)) }
 }
 
-pub fn sail() { play(:sail(@commissions)) }
+// The year is saved before it's watched, so a reload can't take back a sealed letter.
+pub fn sail() {
+  if passing.is_under_way { return }
+  (before, sent) = (@current, @commissions)
+  if play(:sail(sent)) { passing.watch(before, sent) }
+}

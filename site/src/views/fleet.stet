@@ -27,6 +27,7 @@ pub view Fleet() {
 fn status(captain: Captain) -> Text {
   if not state.house.fleet.has(captain) { return "ship for {captain.price.with_commas()}" }
   if state.house.is_away(captain) { return "away" }
+  if not state.is_planning { return "home" }
   stake = state.stake_of(captain)
   if stake == 0 { "stays in port" } else { phrases.dinars(stake) }
 }
@@ -82,7 +83,7 @@ pub view Offer(captain: Captain) {
       "{captain.label} will join the house if you buy the " <i>{captain.ship}</i>
       ". A ship keeps its value, but coin that’s spent on it can’t be staked."
     </p>
-    <button disabled={not state.house.can_hire(captain)} on.click={state.hire(captain)}>
+    <button disabled={not state.can_hire(captain)} on.click={state.hire(captain)}>
       "Buy the ship for {phrases.dinars(captain.price)}"
     </button>
     if captain.price > state.house.coin {

@@ -1,6 +1,7 @@
 // The tab that greets the player, and afterward tells what each year has brought.
 import ../rules/calendar
 import ../rules/house { Homecoming, Venture }
+import ../passing
 import ../screen
 import ../state
 import ../words/phrases
@@ -8,8 +9,8 @@ import ../words/year_log
 import ./portrait { Portrait }
 
 pub view Harbor() {
-  if state.house.month() == 0 { <Welcome/> } else { <YearLog/> }
-  if state.house.is_sailing_season() {
+  if state.house.month() == 0 and not passing.is_under_way { <Welcome/> } else { <YearLog/> }
+  if state.is_planning {
     <button class="onward" on.click={screen.show(:orders)}>"Write this year’s orders"</button>
   }
 }
@@ -30,7 +31,7 @@ view Welcome() {
 }
 
 view YearLog() {
-  live since = state.house.month() - calendar.months_in_year
+  live since = passing.began else (state.house.month() - calendar.months_in_year)
 
   <h2>"The year from {calendar.date(@since)}"</h2>
   <ol class="log" aria-label="The year’s news">

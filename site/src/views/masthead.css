@@ -7,6 +7,7 @@ dd { margin: 0; font-size: 1.2rem; font-variant-numeric: lining-nums tabular-num
 
 .next { min-width: 11rem; background: var(--gold); color: var(--night); font-weight: 700; font-size: 1rem; }
 .next:hover { background: #f0ca76; }
+.skip { min-width: 11rem; background: #27505c; color: var(--paper); font-size: 1rem; }
 
 hgroup { display: grid; justify-items: center; text-align: center; }
 .sealing ul { display: grid; gap: 0.5rem; margin: 1rem 0; padding: 0; list-style: none; }

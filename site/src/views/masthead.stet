@@ -3,6 +3,7 @@ import icons { Icon }
 import widgets/dialog
 import ../rules/calendar
 import ../rules/house
+import ../passing
 import ../screen
 import ../state
 import ../words/phrases
@@ -32,7 +33,11 @@ fn let_year_pass() {
 view NextYear() {
   var is_asking = false
 
-  if state.house.is_sailing_season() {
+  if passing.is_under_way {
+    <button class="skip" on.click={passing.skip()}>
+      <Icon name={icons.fast_forward}/>"Skip to April"
+    </button>
+  } else if state.is_planning {
     <button class="next" on.click={@is_asking = true}>
       <Icon name={icons.sailboat}/>"Send the fleet"
     </button>

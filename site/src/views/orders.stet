@@ -9,13 +9,13 @@ pub view Orders() {
   live captain = screen.captain
 
   <Fleet/>
-  if state.house.is_sailing_season() { <Capital/> }
+  if state.is_planning { <Capital/> }
   <Terms captain={@captain}/>
   if not state.house.fleet.has(@captain) {
     <Offer captain={@captain}/>
   } else if state.house.venture_of(@captain) is some(venture) {
     <SealedLetter venture={venture}/>
-  } else if not state.house.is_sailing_season() {
+  } else if not state.is_planning {
     <p class="hint">"{@captain.label} is home, and no ship sails from Kilwa now."</p>
   } else {
     <StakeField key={@captain} captain={@captain}/>
