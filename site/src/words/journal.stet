@@ -1,0 +1,122 @@
+// A captain's journal, in the captain's words.
+import ../rules/calendar
+import ../rules/clauses { Clause, Condition, Obstacle }
+import ../rules/goods { Good, PerGood }
+import ../rules/ports { Port }
+import ../rules/situation { Situation }
+import ../rules/voyage { Entry, Passage, Voyage }
+import ./phrases
+
+// One call at a port. The first, at Kilwa, has no passage before it.
+pub data Stay { passage: Passage?, entries: List<Entry> }
+
+pub fn Stay.on_landing(self) -> read Situation { @entries[0].situation }
+
+pub fn stays(voyage: Voyage) -> List<Stay> {
+  var calls: List<Stay> = [Stay { passage: none, entries: [] }]
+  for entry in voyage.journal {
+    calls[calls.size - 1].entries.push(entry)
+    if entry.choice.step is :sail(_) {
+      calls.push(Stay { passage: voyage.passages[calls.size - 1], entries: [] })
+    }
+  }
+
+  calls
+}
+
+pub fn lots(count: Int, good: Good) -> Text { "{count.with_noun("lot", "lots")} of {good.name}" }
+
+fn cargo_words(cargo: PerGood) -> List<Text> {
+  Good.all.filter(good => cargo.of(good) > 0).map(good => lots(cargo.of(good), good))
+}
+
+pub fn deed(entry: Entry) -> Text {
+  each = (F64(entry.coins.abs()) / F64(max(1, entry.lots))).to_fixed(0)
+  is_custom = entry.choice.clause is none
+  match entry.choice.step {
+    :buy(good) => "Bought {lots(entry.lots, good)}, at about {each}."
+    :sell(good) => "Sold {lots(entry.lots, good)}, at about {each}."
+    :sail(port) => "Sailed for {port.label}."
+    :wait => if is_custom {
+      "Waited a month for the wind home."
+    } else {
+      "Waited a month, as told."
+    }
+    :finish => "Paid off the crew, and brought you the purse."
+  }
+}
+
+pub fn mishaps(passage: Passage) -> List<Text> {
+  var lines = List<Text>()
+  if passage.was_becalmed { lines.push("We lay becalmed, and lost a month.") }
+  if passage.jettisoned.total() > 0 {
+    lines.push("In a storm we threw {phrases.listed(cargo_words(passage.jettisoned))} overboard.")
+  }
+
+  var loot = cargo_words(passage.plundered)
+  if passage.ransom > 0 { loot.push(phrases.dinars(passage.ransom)) }
+  if not loot.is_empty() { lines.push("Pirates took {phrases.listed(loot)}.") }
+  lines
+}
+
+pub fn circumstances(here: Situation) -> Text {
+  aboard = phrases.listed([phrases.dinars(here.purse)] + cargo_words(here.cargo))
+  "Cloth was {here.prices.cloth}, gold {here.prices.gold} and porcelain {here.prices.porcelain}. I had {aboard}."
+}
+
+// Why a clause didn't apply.
+pub fn excuse(clause: Clause, obstacle: Obstacle, here: Situation) -> Text {
+  match (obstacle, clause.order) {
+    (:voyage_over, _) => "The voyage was over."
+    (:other_port, _) => "It was for another port."
+    (:condition_unmet, _) => fact(clause.condition, here)
+    (:too_dear, :buy(good, limit)) =>
+      "{good.label} cost {here.prices.of(good)}, above your {limit}."
+    (:too_cheap, :sell(good, limit)) =>
+      "{good.label} fetched {here.prices.of(good)}, below your {limit}."
+    (:none_aboard, :sell(good, _)) => "I had no {good.name}."
+    (:foul_wind, :sail(port)) => wind_fact(port, here)
+    (:too_little_coin, _) => "I had only {phrases.dinars(here.purse)}."
+    (:hold_full, _) => "The hold was full."
+    (:sold_here, _) => "I don’t buy back what I’ve just sold."
+    (:bought_here, _) => "I don’t sell what I’ve just bought."
+    (:lapsed, _) => "Orders to sail or wait lapse after {clauses.term_months} months."
+    (:already_there, _) => "I was there already."
+    (:waited_enough, _) => "I had already waited {phrases.months(here.months_here)}."
+    else => panic("that obstacle belongs to another kind of order")
+  }
+}
+
+fn wind_fact(port: Port, here: Situation) -> Text {
+  is_fair = ports.wind_needed(here.port(), port) == calendar.wind_in(here.month())
+  if is_fair {
+    "The wind would not have lasted to {port.label}."
+  } else {
+    "The wind was against {port.label}."
+  }
+}
+
+fn fact(condition: Condition, here: Situation) -> Text {
+  match condition {
+    :always => ""
+    :price(good, _, _) => "{good.label} was {here.prices.of(good)}."
+    :cargo(good, _, _) => "I carried {lots(here.cargo.of(good), good)}."
+    :purse(..) => "My purse held {phrases.dinars(here.purse)}."
+    :wind(wanted) => "The wind blew {if wanted == :kusi { "home" } else { "north" }}."
+    :heard_price(port, good, _, _) => {
+      report = here.news.of(port)
+      "My news of {port.label}, from {calendar.date(report.month)}, put {good.name} at {report.scene.prices.of(good)}."
+    }
+    :heard_pirates(port) =>
+      "My news of {port.label}, from {calendar.date(here.news.of(port).month)}, told of no pirates."
+  }
+}
+
+// The clauses that were read and passed over before a choice, by position, with the reason for
+// each.
+pub fn passed_over(letter: [Clause], entry: Entry) -> List<(Int, Text)> {
+  List.filled_by(entry.choice.clause else letter.size, position => {
+    obstacle = letter[position].obstacle(entry.situation) else panic("the captain skipped a clause")
+    (position, excuse(letter[position], obstacle, entry.situation))
+  })
+}
