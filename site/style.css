@@ -25,10 +25,9 @@ body { background: var(--night); }
 
 .page > main { display: grid; grid-template-columns: minmax(0, 46fr) minmax(0, 54fr); gap: 1rem; padding: 0 1.25rem 1.25rem; }
 
-.ocean, .desk { background: var(--paper-shade); border-radius: 6px; }
-.ocean { background: var(--paper); align-self: start; overflow: hidden; }
+.desk { background: var(--paper-shade); border-radius: 6px; }
 
-.page p { margin: 0; }
+.page :is(p, h1, h2, h3, h4) { margin: 0; }
 .sheet { padding: 0.8rem 1rem; background: var(--paper); border: 1px solid var(--rule); border-radius: 3px; box-shadow: 0 1px 3px #5a3f1422; }
 .hint { color: var(--faded-ink); font-style: italic; }
 .good-icon { display: inline-block; width: 1.1em; height: 1.1em; margin-inline-end: 0.2em; vertical-align: -0.18em; }
@@ -53,6 +52,8 @@ body { background: var(--night); }
 .clauses .numeral { min-width: 1.1em; color: var(--wax); font-weight: 700; }
 .clauses .numeral::before { content: counter(clause); }
 .clauses .sentence { flex: 1; }
+.clauses .verdict { max-width: 13em; text-align: end; font-size: 0.85rem; line-height: 1.15; color: var(--gain); }
+.clauses .verdict.unused { color: var(--wax); font-style: italic; }
 .clauses .strike { color: var(--faded-ink); }
 .gain { color: var(--gain); font-weight: 700; }
 .gain.loss { color: var(--wax); }

@@ -1,30 +1,19 @@
 // The page: the chart and the markets on one side, and the merchant's desk on the other.
 import widgets/tabs
-import ./chart/chart { Chart }
-import ./chart/ships { HomeWaters, Rumors }
-import ./passing
 import ./screen { Tab }
 import ./state
 import ./views/harbor { Harbor }
 import ./views/masthead { Masthead }
 import ./views/letter_book { LetterBook }
-import ./views/markets { MarketKey, Markets }
 import ./views/orders { Orders }
+import ./views/outlook { Outlook }
+import ./views/journals { Journals }
 
 view Page() {
   <div class="page light">
     <Masthead/>
     <main>
-      <section class="ocean" aria-label="The ocean">
-        <Chart news={state.house.news}>
-          <Rumors house={state.house}/>
-          if passing.traffic is some(traffic) {
-            <HomeWaters traffic={traffic} progress={passing.progress}/>
-          }
-        </Chart>
-        <Markets known={state.house.news}/>
-        <MarketKey/>
-      </section>
+      <Outlook/>
       <Desk/>
     </main>
   </div>
@@ -45,7 +34,8 @@ view Desk() {
       match screen.tab {
         :harbor => <Harbor/>
         :orders => <Orders/>
-        :letters => <LetterBook house={state.house}/>
+        :journals => <Journals/>
+        :news => <LetterBook house={state.house}/>
       }
     </tabs.Panel>
   </section>

@@ -1,4 +1,4 @@
-import test_tabs { css, open_tab }
+import test_tabs { css, open_tab, role }
 
 test "the chart shows the date, the wind and the news of each port" with test_tabs {
   tab = open_tab("/")
@@ -13,7 +13,7 @@ test "the table and the letters give the same old prices" with test_tabs {
   expect tab.texts(css(".markets td"))[12..18]
     == ["Aden", "2 months", "3 months old", "32", "81", "53"]
   expect tab.texts(css(".markets .cheapest")) == ["59", "53", "18"]
-  tab.click("Letters")
+  tab.click(role(:tab, "News"))
   expect tab.has_text(css("[data-port=aden]"), "Cloth is 32 here, gold 81 and porcelain 53.")
   expect tab.texts(css("[data-port=aden] small")) == ["January 1405 · 3 months old"]
 }

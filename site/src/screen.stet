@@ -1,15 +1,37 @@
 // Which part of the game the player is looking at. None of this is saved.
 import ./rules/captains { Captain }
+import ./state
 
 pub table Tab | label: Str {
   harbor      | "Harbor"
   orders      | "Orders"
-  letters     | "Letters"
+  journals    | "Journals"
+  news        | "News"
 }
 
 pub var tab = Tab.harbor
 pub var captain = Captain.baraka
 
+// The number of the journal that was asked for, and which of its ports is on the chart.
+var journal: Int? = none
+pub var stay: Int? = none
+
+// The journal that's open, which is the latest until another is chosen.
+pub live homecoming =
+  state.house.ventures.get(@journal else -1)?.homecoming else state.house.homecomings().last()
+
 pub fn show(chosen: Tab) { @tab = chosen }
 
 pub fn show_captain(chosen: Captain) { (@tab, @captain) = (:orders, chosen) }
+
+pub fn show_journal(number: Int) { (@tab, @journal, @stay) = (:journals, number, none) }
+
+pub fn visit(position: Int) {
+  @journal = @homecoming?.number
+  @stay = if @stay == position { none } else { position }
+  Window.scroll_into_view("outlook")
+}
+
+pub fn leave_stay() { @stay = none }
+
+pub fn begin_year() { (@tab, @journal, @stay) = (:harbor, none, none) }

@@ -13,7 +13,7 @@ pub view Dhow(captain: Captain) {
   <path class="hull" d="M -20 -7 h 7 l 1 2 H 14 L 25 -9 Q 19 1 12 3 H -15 Z"/>
 }
 
-view Ship(captain: Captain, at: Point, is_homeward: Bool, opacity: F64) {
+pub view Ship(captain: Captain, at: Point, is_homeward: Bool, opacity: F64) {
   <g
     class="vessel"
     data-captain={captain}

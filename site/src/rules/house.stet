@@ -10,7 +10,8 @@ pub const inheritance = 2000
 pub const years_of_trade = 10
 pub const closing_month = years_of_trade * calendar.months_in_year
 
-pub data Homecoming { voyage: Voyage, settlement: Settlement }
+// `number` is the voyage's position among all of the house's ventures.
+pub data Homecoming { number: Int, voyage: Voyage, settlement: Settlement }
 
 pub fn Homecoming.month(self) -> Int { @voyage.situation.month() }
 
@@ -123,7 +124,7 @@ pub fn House.welcome(edit self, position: Size, voyage: Voyage) {
 
   if not @ventures[position].is_away() { return }
   settlement = voyage.settlement()
-  @ventures[position].homecoming = Homecoming { voyage, settlement }
+  @ventures[position].homecoming = Homecoming { number: position, voyage, settlement }
   @coin += settlement.paid_to_house()
 }
 

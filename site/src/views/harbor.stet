@@ -57,6 +57,13 @@ view ShipHome(home: Homecoming) {
     <Portrait captain={@captain}/>
     <p><b>"{@captain.label} is home"</b><small>{year_log.itinerary(home.voyage)}</small></p>
     <span class="gain" class.loss={home.gain() < 0}>{phrases.signed(home.gain())}</span>
+    <button
+      class="small"
+      aria-label="Read {@captain.label}’s journal"
+      on.click={screen.show_journal(home.number)}
+    >
+      "Read the journal"
+    </button>
   </div>
 }
 

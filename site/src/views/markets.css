@@ -3,4 +3,3 @@
 .dearest { background: #f1d288; color: #5c3b00; font-weight: 700; }
 i { color: var(--faded-ink); }
 .stale { color: var(--wax); }
-.key { padding: 0.4rem 0.9rem 0.5rem; text-align: end; font-size: 0.85rem; color: var(--faded-ink); }

@@ -55,7 +55,7 @@ view Price(known: News, good: Good, price: Int) {
 }
 
 pub view MarketKey() {
-  <p class="key">
+  <p>
     "Dinars a lot: " <span class="price cheapest">"cheapest"</span> " "
     <span class="price dearest">"dearest"</span>
   </p>

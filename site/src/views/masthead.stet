@@ -27,7 +27,7 @@ pub view Masthead() {
 
 fn let_year_pass() {
   state.sail()
-  screen.show(:harbor)
+  screen.begin_year()
 }
 
 view NextYear() {

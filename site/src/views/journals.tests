@@ -1,0 +1,96 @@
+import test_tabs { BrowserTab, css, open_tab, wait }
+import ../chart/courses
+import ../helpers { enter, open_orders, sail_a_year }
+
+with test_tabs
+
+fn read_zuhuras_journal() -> BrowserTab {
+  tab = open_tab("/")
+  tab.set_frame_rate(10)
+  sail_a_year(tab)
+  tab.click("Read Zuhura’s journal")
+  tab
+}
+
+test "there's no journal before a ship is home" {
+  tab = open_tab("/")
+  tab.click("Journals")
+  expect tab.has_text(css(".desk"), "No ship has come home yet.")
+}
+
+test "a journal lists every choice, and its coins add up to the purse that's divided" {
+  tab = read_zuhuras_journal()
+  expect tab.texts(css(".stays h4")) == ["Kilwa", "Calicut", "Kilwa"]
+  expect tab.texts(css(".deed")) == [
+    "Bought 17 lots of gold, at about 61.",
+    "Sailed for Calicut.",
+    "Sold 17 lots of gold, at about 82.",
+    "Bought 21 lots of porcelain, at about 69.",
+    "Waited a month for the wind home.",
+    "Waited a month for the wind home.",
+    "Waited a month for the wind home.",
+    "Sailed for Kilwa.",
+    "Sold 21 lots of porcelain, at about 118.",
+    "Paid off the crew, and brought you the purse.",
+  ]
+
+  expect tab.texts(css(".source"))[..5]
+    == ["clause 1", "clause 2", "clause 3", "clause 4", "custom"]
+  expect tab.texts(css(".coins")) == ["−1,039", "+1,402", "−1,441", "+2,473"]
+  expect tab.texts(css(".verdict"))
+    == ["bought 17 lots", "sailed", "sold 17 lots", "bought 21 lots"]
+
+  // Nine months' wages at 8 leave 1,323, of which the shares are 16, 6 and 2 parts in 24.
+  expect tab.has_text(
+    css(".reckoning"),
+    "home in 9 months with 2,495. After wages, the profit is 1,323.",
+  )
+  expect tab.texts(css(".payments > div")) == [
+    "Wages 72",
+    "Your stake back 1,100",
+    "Your share 882",
+    "Zuhura 330",
+    "The crew 110",
+    "Alms 1",
+  ]
+}
+
+test "a line opens to say why the clauses above were passed over" {
+  tab = read_zuhuras_journal()
+  tab.click(css(".deed", text: "Sailed for Calicut."))
+  expect tab.texts(css("details[open] li")) == [
+    "1 At Kilwa, buy gold at 66 or less. I had only 61 dinars.",
+    "2 At Kilwa, sail for Calicut.",
+  ]
+}
+
+test "the chart follows the journal, and can show what the captain knew in a port" {
+  tab = read_zuhuras_journal()
+  expect tab.attribute(css(".route path:first-child"), "data-to") == "calicut"
+  tab.click(css(".stays > li:nth-of-type(2) button"))
+  wait(3s)
+  expect tab.is_visible("As known at Calicut in July 1405")
+  expect tab.texts(css(".markets td"))[30..36] == ["Calicut", "here", "today", "31", "85", "65"]
+  expect tab.attribute(css(".vessel"), "transform")
+    == "translate({courses.position(:calicut).text()}) scale(1 1)"
+
+  tab.type("Journal", "Baraka, 1405: +636")
+  expect tab.is_visible("As known at Kilwa in April 1406")
+  expect tab.attribute(css(".route path:first-child"), "data-to") == "cambay"
+}
+
+test "a journal keeps the letter that was sent, and explains a loss" {
+  tab = open_orders()
+  enter(tab, "Clause 1 amount", "10")
+  enter(tab, "Clause 4 amount", "10")
+  sail_a_year(tab)
+  tab.click("Read Baraka’s journal")
+  tab.click("Write to Baraka")
+  enter(tab, "Clause 1 amount", "70")
+  tab.click("Journals")
+
+  expect tab.texts(css(".verdicts .sentence"))[0] == "At Kilwa, buy gold at 10 or less."
+  expect tab.texts(css(".verdict"))[0] == "Gold cost 59, above your 10."
+  expect tab.has_text(css(".reckoning"), "The loss of 54 is yours alone.")
+  expect tab.texts(css(".payments dd")) == ["54", "846", "0", "0", "0", "0"]
+}
