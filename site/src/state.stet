@@ -5,6 +5,8 @@ import ./rules/captains { Captain }
 import ./rules/desk { Desk, Line }
 import ./rules/game { Chronicle, Move, replay }
 import ./passing
+import ./rules/ocean
+import ./rules/voyage { Voyage }
 import ./rules/shares { Coins }
 
 // Everyone's first game has the same winds. It opens on a year in which the model letters do well.
@@ -26,6 +28,7 @@ pub live is_planning = @house.is_sailing_season() and not passing.is_under_way
 pub live drafts = @store.value.desk
 pub live stakes = @drafts.stakes(@house)
 pub live commissions = @drafts.commissions(@house)
+live rehearsals = if @is_planning { ocean.rehearse(@house.news, @commissions) } else { [] }
 
 fn start_afresh() {
   @edition += 1
@@ -34,6 +37,11 @@ fn start_afresh() {
 
 pub fn stake_of(captain: Captain) -> Coins {
   @stakes.first_where(stake => stake.captain == captain)?.coins else 0
+}
+
+// This is none for a captain who isn't about to sail.
+pub fn rehearsal_of(captain: Captain) -> Voyage? {
+  @rehearsals.first_where(voyage => voyage.commission.captain == captain)
 }
 
 pub fn set_stake(captain: Captain, coins: Coins) {

@@ -46,8 +46,8 @@ test "all news was true when it was written, and a ship could have brought it" (
   ocean = sail(seed, months % 30, [
     Commission { captain: :baraka, stake: 900, letter: letter + [to_cambay] },
   ])
-  for port in Port.all { expect is_honest(ocean.news_at(port), ocean.fortune) }
-  for entry in ocean.voyages[0].journal { expect is_honest(entry.situation.news, ocean.fortune) }
+  for port in Port.all { expect is_honest(ocean.news_at(port), Fortune { seed }) }
+  for entry in ocean.voyages[0].journal { expect is_honest(entry.situation.news, Fortune { seed }) }
 }
 
 test "whatever the letters say, every ship is home within 31 months" (
@@ -101,4 +101,17 @@ test "two ships in one market push up each other's price" {
   }))
 
   expect ocean.voyages[1].journal[0].coins < ocean.voyages[0].journal[0].coins
+}
+
+test "a rehearsal trades at the prices in the old letters, and not at the true ones" {
+  known = Ocean(Fortune { seed: 1402 }).news_at(:kilwa)
+  letter = [
+    Clause { port: :kilwa, order: :buy(:gold, 66) },
+    to_cambay,
+    Clause { port: :cambay, order: :sell(:gold, 1) },
+  ]
+  commission = Commission { captain: :baraka, stake: 900, letter }
+  expect known.of(:cambay).scene.prices.gold == 89
+  expect rehearse(known, [commission])[0].journal[2].situation.prices.gold == 89
+  expect sail(1402, 12, [commission]).voyages[0].journal[2].situation.prices.gold == 71
 }

@@ -49,13 +49,21 @@ fn title(home: Homecoming) -> Text {
 view Verdicts(voyage: Voyage) {
   <ol class="sheet clauses verdicts">
     for position, clause in voyage.commission.letter key position {
-      verdict = verdicts.verdict(voyage, position)
       <li>
         <span class="numeral"></span>
         <span class="sentence">{instructions.clause_text(clause)}</span>
-        <span class="verdict" class.unused={not verdict.was_followed}>{verdict.text}</span>
+        <Verdict voyage={voyage} position={position}/>
       </li>
     }
     if voyage.commission.letter.is_empty() { <li class="hint">"The sheet was blank."</li> }
   </ol>
+}
+
+// A note in the margin, on what came of one clause.
+pub view Verdict(voyage: Voyage, position: Size) {
+  if position >= voyage.commission.letter.size { return }
+
+  verdict = verdicts.verdict(voyage, position)
+
+  <span class="verdict" class.unused={not verdict.was_followed}>{verdict.text}</span>
 }

@@ -10,10 +10,12 @@ import ../rules/models { Model }
 import ../rules/suggestions
 import ../state
 import ./clause_fields { ClauseFields }
+import ./journals { Verdict }
 
 pub view LetterEditor(captain: Captain) {
   var history = undo.History<List<Line>>.new()
   live lines = state.drafts.lines(captain)
+  live rehearsal = state.rehearsal_of(captain)
 
   fn change(make_change: fn(edit List<Line>)) {
     var changed = copy @lines
@@ -39,9 +41,9 @@ pub view LetterEditor(captain: Captain) {
     )
   }
 
-  fn name_of(id: Int) -> Text {
-    "Clause {(@lines.find_where(line => line.id == id) else 0) + 1}"
-  }
+  fn position_of(id: Int) -> Size { @lines.find_where(line => line.id == id) else 0 }
+
+  fn name_of(id: Int) -> Text { "Clause {position_of(id) + 1}" }
 
   <div class="sheet letter" tabindex="-1">
     <Salutation captain={captain}/>
@@ -62,6 +64,9 @@ pub view LetterEditor(captain: Captain) {
           known={state.house.news}
           on.change={rewrite(line.id, value)}
         />
+        if @rehearsal is some(voyage) {
+          <Verdict voyage={voyage} position={position_of(line.id)}/>
+        }
         <button
           class="ghost icon small strike"
           aria-label="Strike out {name_of(line.id).lower_ascii()}"

@@ -2,6 +2,9 @@
 import icons { Icon }
 import widgets/dialog
 import ../rules/calendar
+import ../rules/captains { Captain }
+import ../words/year_log
+import ./rehearsal { Warnings }
 import ../rules/house
 import ../passing
 import ../screen
@@ -62,20 +65,7 @@ view Sealing(on.close) {
       <p>"You can’t change a word until the captain is home."</p>
     </hgroup>
     <ul>
-      for captain in state.stakes.map(stake => stake.captain) {
-        stake = state.stake_of(captain)
-        <li>
-          <Portrait captain={captain}/>
-          <p>
-            <b>{captain.label}</b>
-            if stake == 0 {
-              " stays in port, with no stake."
-            } else {
-              " takes {phrases.dinars(stake)}."
-            }
-          </p>
-        </li>
-      }
+      for stake in state.stakes key stake.captain { <Sending captain={stake.captain}/> }
     </ul>
     if state.commissions.is_empty() { <p>"No ship will sail this year."</p> }
     <p>"That leaves {phrases.dinars(@kept)} in the strongbox."</p>
@@ -84,4 +74,20 @@ view Sealing(on.close) {
       <button class="primary" on.click={seal()}>"Seal and sail"</button>
     </footer>
   </dialog.Dialog>
+}
+
+view Sending(captain: Captain) {
+  <li>
+    <Portrait captain={captain}/>
+    <div>
+      <b>{captain.label}</b>
+      if state.rehearsal_of(captain) is some(voyage) {
+        " takes {phrases.dinars(voyage.commission.stake)}."
+        <p class="hint">{year_log.itinerary(voyage)}</p>
+        <Warnings voyage={voyage}/>
+      } else {
+        " stays in port, with no stake."
+      }
+    </div>
+  </li>
 }

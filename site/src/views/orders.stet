@@ -3,6 +3,7 @@ import ../screen
 import ../state
 import ./fleet { Capital, Fleet, Offer, StakeField, Terms }
 import ./letter_editor { LetterEditor }
+import ./rehearsal { Rehearsal }
 import ./sealed_letter { SealedLetter }
 
 pub view Orders() {
@@ -20,5 +21,6 @@ pub view Orders() {
   } else {
     <StakeField key={@captain} captain={@captain}/>
     <LetterEditor key={(@captain, state.edition)} captain={@captain}/>
+    <Rehearsal captain={@captain}/>
   }
 }

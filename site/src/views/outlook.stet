@@ -32,6 +32,9 @@ pub view Outlook() {
       } else {
         <Rumors house={state.house}/>
       }
+      if screen.tab == :orders and state.rehearsal_of(screen.captain) is some(rehearsal) {
+        <Route voyage={rehearsal}/>
+      }
       if passing.traffic is some(traffic) {
         <HomeWaters traffic={traffic} progress={passing.progress}/>
       }

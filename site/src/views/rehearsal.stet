@@ -1,0 +1,33 @@
+// What a letter would do if the old news were still true.
+import ../rules/calendar
+import ../rules/captains { Captain }
+import ../rules/voyage { Voyage }
+import ../state
+import ../words/phrases
+import ../words/warnings { warnings }
+import ../words/year_log
+import ./stays { Stays }
+
+pub view Rehearsal(captain: Captain) {
+  if state.rehearsal_of(captain) is some(voyage) {
+    gain = voyage.settlement().paid_to_house() - voyage.commission.stake
+    <div class="forecast" role="status">
+      <p>
+        <small>"If the old prices held"</small>
+        "{year_log.itinerary(voyage)}, and home in {calendar.date(voyage.situation.month())}"
+      </p>
+      <span class="gain" class.loss={gain < 0}>{phrases.signed(gain)}</span>
+    </div>
+    <Warnings voyage={voyage}/>
+    <details class="steps">
+      <summary>"This rehearsal, step by step"</summary>
+      <Stays voyage={voyage}/>
+    </details>
+  } else {
+    <p class="hint">"With no stake, {captain.label} stays in port this year."</p>
+  }
+}
+
+pub view Warnings(voyage: Voyage) {
+  for warning in warnings(voyage) { <p class="caution">{warning}</p> }
+}

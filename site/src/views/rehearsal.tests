@@ -1,0 +1,51 @@
+import test_tabs { css }
+import ../helpers { enter, open_orders }
+
+with test_tabs
+
+test "the forecast and the margin follow the letter as it's changed" {
+  tab = open_orders()
+
+  // This was worked out apart from the game, with gold at 89 and cloth at 18 in Cambay.
+  expect tab.texts(css(".forecast"))
+    == ["If the old prices held Cambay, and home in January 1406 +638"]
+  expect tab.texts(css(".verdict"))
+    == ["bought 15 lots", "sailed", "sold 15 lots", "bought 30 lots"]
+  expect tab.count(css(".caution")) == 0
+
+  tab.type("Clause 2 place", "Aden")
+  expect tab.texts(css(".verdict"))[2] == "I never called at Cambay."
+  expect tab.attribute(css(".route path:first-child"), "data-to") == "aden"
+  expect tab.texts(css(".caution")) == ["This would lose money."]
+
+  tab.click("Zuhura")
+  expect tab.texts(css(".forecast .gain")) == ["+920"]
+}
+
+test "a letter that goes nowhere is pointed out again before it's sealed" {
+  tab = open_orders()
+  tab.click("Strike out clause 2")
+  tab.click("Send the fleet")
+  expect tab.texts(css("dialog .caution")) == ["No clause takes Baraka out of Kilwa."]
+}
+
+test "a long wait and an idle stake are pointed out" {
+  tab = open_orders()
+  enter(tab, "Stake", "2000")
+  enter(tab, "Clause 1 amount", "10")
+  tab.click("Add a clause")
+  tab.type("Clause 5 order", "wait")
+  enter(tab, "Clause 5 months", "7")
+  expect tab.has_text(css(".forecast"), "home in January 1407")
+  expect tab.texts(css(".caution")) == [
+    "Baraka would miss the wind home, and next April’s sailing.",
+    "1,427 dinars of the stake would never be spent.",
+  ]
+}
+
+test "a captain with no stake has no rehearsal" {
+  tab = open_orders()
+  enter(tab, "Stake", "0")
+  expect tab.is_visible("With no stake, Baraka stays in port this year.")
+  expect tab.count(css(".forecast, .verdict, .route")) == 0
+}
