@@ -57,3 +57,7 @@ body { background: var(--night); }
 .clauses .strike { color: var(--faded-ink); }
 .gain { color: var(--gain); font-weight: 700; }
 .gain.loss { color: var(--wax); }
+
+.tool { color: #cfe2df; }
+.tool:hover { background: #27505c; }
+dialog { color: var(--ink); background: var(--paper); }

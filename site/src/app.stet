@@ -1,5 +1,6 @@
 // The page: the chart and the markets on one side, and the merchant's desk on the other.
 import widgets/tabs
+import widgets/tooltips
 import ./screen { Tab }
 import ./state
 import ./views/harbor { Harbor }
@@ -16,6 +17,7 @@ view Page() {
       <Outlook/>
       <Desk/>
     </main>
+    <tooltips.Tooltips/>
   </div>
 }
 

@@ -35,3 +35,8 @@ pub fn visit(position: Int) {
 pub fn leave_stay() { @stay = none }
 
 pub fn begin_year() { (@tab, @journal, @stay) = (:harbor, none, none) }
+
+pub fn begin_game() {
+  begin_year()
+  @captain = :baraka
+}

@@ -25,6 +25,7 @@ live current = replay(@chronicle)
 // While a year is being watched, the whole page shows the month that it has reached.
 pub live house = passing.house else @current.house
 pub live is_planning = @house.is_sailing_season() and not passing.is_under_way
+pub live is_over = @house.is_closed() and not passing.is_under_way
 pub live drafts = @store.value.desk
 pub live stakes = @drafts.stakes(@house)
 pub live commissions = @drafts.commissions(@house)
@@ -78,4 +79,11 @@ pub fn sail() {
   if passing.is_under_way { return }
   (before, sent) = (@current, @commissions)
   if play(:sail(sent)) { passing.watch(before, sent) }
+}
+
+// With the same winds, every price and storm comes again just as it did.
+pub fn start_again(has_same_winds: Bool) {
+  seed = if has_same_winds { @chronicle.seed } else { Random.below(1_000_000_000) }
+  @store.set(Saved { chronicle: Chronicle { seed } })
+  start_afresh()
 }

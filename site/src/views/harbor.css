@@ -14,3 +14,9 @@ h2 { font-size: 1.25rem; }
 .ship small { display: block; color: var(--faded-ink); font-size: 0.88rem; }
 .ship .gain { font-size: 1.25rem; }
 .away { border: 1px dashed #a88f5c; border-radius: 3px; }
+
+.standing { display: flex; flex-wrap: wrap; align-items: baseline; justify-content: space-between; gap: 0 1rem; padding-top: 0.2rem; }
+.standing span { font-size: 0.85rem; color: var(--faded-ink); }
+
+.ending { display: grid; justify-items: center; gap: 0.5rem; padding: 1.2rem; text-align: center; }
+.final { font-size: 1.6rem; line-height: 1.2; color: var(--wax); }

@@ -2,16 +2,33 @@
 import ../rules/calendar
 import ../rules/house { Homecoming, Venture }
 import ../passing
+import ../rules/ranks { Rank }
+import ./waterfront { Waterfront }
 import ../screen
 import ../state
 import ../words/phrases
 import ../words/year_log
+import ./new_game { NewGameButtons }
 import ./portrait { Portrait }
 
 pub view Harbor() {
+  live rank = ranks.rank_of(state.house.worth())
+
+  <div class="picture">
+    <Waterfront rank={@rank} in_harbor={state.house.in_harbor()} month={state.house.month()}/>
+    <p class="standing">
+      <b>{@rank.label}</b>
+      if @rank.next() is some(next) {
+        <span>"Next: {next.label}, at a worth of {next.worth.with_commas()}"</span>
+      }
+    </p>
+  </div>
+  if state.is_over { <Ending rank={@rank}/> }
   if state.house.month() == 0 and not passing.is_under_way { <Welcome/> } else { <YearLog/> }
   if state.is_planning {
-    <button class="onward" on.click={screen.show(:orders)}>"Write this year’s orders"</button>
+    <button class="primary onward" on.click={screen.show(:orders)}>
+      "Write this year’s orders"
+    </button>
   }
 }
 
@@ -27,6 +44,15 @@ view Welcome() {
       "Captains do just what you wrote, and not what you meant. So read their journals when they come home, and write better next time."
     </p>
     <p class="signature">"Your father"</p>
+  </div>
+}
+
+view Ending(rank: Rank) {
+  <div class="sheet ending">
+    <h2>"The books are closed"</h2>
+    <p class="final">"{rank.label}, worth {phrases.dinars(state.house.worth())}"</p>
+    <p class="hint">{rank.epitaph}</p>
+    <NewGameButtons/>
   </div>
 }
 

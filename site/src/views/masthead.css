@@ -1,5 +1,5 @@
 .masthead { display: flex; flex-wrap: wrap; align-items: center; gap: 0.5rem 1.5rem; min-height: 3.7rem; padding: 0.5rem 1.25rem; color: var(--paper); }
-h1 { margin-inline-end: auto; font-size: 1.6rem; font-weight: 400; letter-spacing: 0.02em; color: var(--gold); }
+h1 { flex: 1 0 auto; font-size: 1.6rem; font-weight: 400; letter-spacing: 0.02em; color: var(--gold); }
 
 dl { display: flex; gap: 1.6rem; margin: 0; line-height: 1.15; }
 dt { font-size: 0.72rem; font-weight: 400; letter-spacing: 0.09em; text-transform: uppercase; color: #a3c2c2; }

@@ -13,7 +13,7 @@ pub view Rehearsal(captain: Captain) {
     gain = voyage.settlement().paid_to_house() - voyage.commission.stake
     <div class="forecast" role="status">
       <p>
-        <small>"If the old prices held"</small>
+        <small>"Rehearsal, at the last known prices"</small>
         "{year_log.itinerary(voyage)}, and home in {calendar.date(voyage.situation.month())}"
       </p>
       <span class="gain" class.loss={gain < 0}>{phrases.signed(gain)}</span>

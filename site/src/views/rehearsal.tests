@@ -8,7 +8,7 @@ test "the forecast and the margin follow the letter as it's changed" {
 
   // This was worked out apart from the game, with gold at 89 and cloth at 18 in Cambay.
   expect tab.texts(css(".forecast"))
-    == ["If the old prices held Cambay, and home in January 1406 +638"]
+    == ["Rehearsal, at the last known prices Cambay, and home in January 1406 +638"]
   expect tab.texts(css(".verdict"))
     == ["bought 15 lots", "sailed", "sold 15 lots", "bought 30 lots"]
   expect tab.count(css(".caution")) == 0

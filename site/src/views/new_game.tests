@@ -1,0 +1,68 @@
+import test_tabs { BrowserTab, css, open_tab }
+import ../helpers { enter, open_orders, sail_a_year, storage_key }
+
+with test_tabs
+
+fn figures(tab: BrowserTab) -> List<Text> { tab.texts(css(".masthead dd")) }
+
+// Nine years go by with no ship sent.
+fn open_last_year() -> BrowserTab {
+  tab = open_orders()
+  moves = List.filled(9, Text(`{"sail": []}`)).join(",")
+  tab.store(:local, storage_key, `{"chronicle": {"seed": 1402, "moves": [` + moves + "]}}")
+  tab
+}
+
+test "the house gains a wing when it gains a rank, and only ships that are home are drawn" {
+  tab = open_tab("/")
+  expect tab.texts(css(".standing b")) == ["Peddler"] and tab.count(css(".wing")) == 1
+  for _ in 0..2 { sail_a_year(tab) }
+  expect tab.texts(css(".standing")) == ["Trader Next: Merchant, at a worth of 12,000"]
+  expect tab.count(css(".wing")) == 2 and tab.count(css(".anchored")) == 2
+
+  tab.click("Send the fleet")
+  tab.click("Seal and sail")
+  expect tab.count(css(".anchored")) == 0
+}
+
+test "the game ends when the last ship of the tenth year is home" {
+  tab = open_last_year()
+  tab.click("Add a clause")
+  tab.type("Clause 5 order", "wait")
+  enter(tab, "Clause 5 months", "9")
+  sail_a_year(tab)
+  expect figures(tab)[0] == "10 of 10" and not tab.is_visible("The books are closed")
+
+  tab.click("Wait for the last ships")
+  tab.click("Skip to April")
+  expect tab.is_visible("The books are closed") and tab.count(css(".next")) == 0
+  expect tab.texts(css(".final")) == ["Peddler, worth {figures(tab)[3]} dinars"]
+
+  tab.click("Replay the same years")
+  sail_a_year(tab)
+  expect figures(tab) == ["2 of 10", "3,518", "0", "3,518"]
+}
+
+test "starting again asks first, and works even while a year is going by" {
+  tab = open_tab("/")
+  prices = tab.texts(css(".markets .price"))
+  sail_a_year(tab)
+  tab.click("Start again")
+  tab.click("Keep playing")
+  expect figures(tab)[0] == "2 of 10"
+
+  tab.click("Send the fleet")
+  tab.click("Seal and sail")
+  tab.click("Start again")
+  tab.click("Start with new winds")
+  expect figures(tab) == ["1 of 10", "2,000", "0", "2,000"] and tab.is_visible("Send the fleet")
+  expect tab.texts(css(".markets .price")) != prices
+}
+
+test "a save that can't be read gives a new game" {
+  tab = open_tab("/")
+  sail_a_year(tab)
+  tab.store(:local, storage_key, `{"chronicle": {"seed": 1, "moves": [{"hire": "sinbad"}]}}`)
+  tab.reload()
+  expect figures(tab) == ["1 of 10", "2,000", "0", "2,000"]
+}
