@@ -32,11 +32,11 @@ body { background: var(--night); }
 .hint { color: var(--faded-ink); font-style: italic; }
 .good-icon { display: inline-block; width: 1.1em; height: 1.1em; margin-inline-end: 0.2em; vertical-align: -0.18em; }
 
-.markets table { min-width: 0; table-layout: auto; font-size: 0.95rem; }
-.markets :is(th, td) { height: auto; padding: 0.22rem 0.35rem; white-space: nowrap; }
-.markets :is(th, td):first-child { padding-inline-start: 0.9rem; }
-.markets :is(th, td):last-child { padding-inline-end: 0.9rem; }
-.markets, .markets :is(table, thead, tr, th, td) { background: var(--paper); }
+.account table { min-width: 0; table-layout: auto; font-size: 0.95rem; }
+.account :is(th, td) { height: auto; padding: 0.22rem 0.35rem; white-space: nowrap; }
+.account :is(th, td):first-child { padding-inline-start: 0.9rem; }
+.account :is(th, td):last-child { padding-inline-end: 0.9rem; }
+.account, .account :is(table, thead, tr, th, td) { background: var(--paper); }
 
 .desk > [role="tablist"] { padding: 0.2rem 1rem 0; border-color: var(--rule); }
 .desk [role="tab"] { font-size: 1.05rem; }

@@ -5,6 +5,7 @@ import ./screen { Tab }
 import ./state
 import ./views/harbor { Harbor }
 import ./views/masthead { Masthead }
+import ./views/ledger { Ledger }
 import ./views/letter_book { LetterBook }
 import ./views/orders { Orders }
 import ./views/outlook { Outlook }
@@ -38,6 +39,7 @@ view Desk() {
         :orders => <Orders/>
         :journals => <Journals/>
         :news => <LetterBook house={state.house}/>
+        :ledger => <Ledger/>
       }
     </tabs.Panel>
   </section>

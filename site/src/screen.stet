@@ -7,6 +7,7 @@ pub table Tab | label: Str {
   orders      | "Orders"
   journals    | "Journals"
   news        | "News"
+  ledger      | "Ledger"
 }
 
 pub var tab = Tab.harbor

@@ -28,7 +28,7 @@ pub view Markets(known: News) {
   ] + Good.all.map(good => data_table.column(good.name, good.label, numeric: true))
   live table = data_table.table(rows(known), row => row.port, @columns)
 
-  <data_table.Table table={@table} label="Last known prices" cards={false} class="markets">
+  <data_table.Table table={@table} label="Last known prices" cards={false} class="account markets">
     view cell(row, field) {
       match field {
         "sail" => if row.sail == 0 { "here" } else { {phrases.months(row.sail)} }

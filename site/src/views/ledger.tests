@@ -1,0 +1,30 @@
+import test_tabs { css, open_tab }
+import ../helpers { sail_a_year }
+
+with test_tabs
+
+test "the ledger starts with only the inheritance" {
+  tab = open_tab("/")
+  tab.click("Ledger")
+  expect tab.texts(css(".worth")) == ["2,000"]
+  expect tab.is_visible("Each voyage will be entered here when it ends.")
+}
+
+test "the ledger adds up both voyages, and leads to their journals" {
+  tab = open_tab("/")
+  sail_a_year(tab)
+  tab.click("Ledger")
+
+  // The bars are 128 high at a worth of 5,000.
+  expect tab.texts(css(".worth")) == ["2,000", "3,518"]
+  expect tab.attribute(css(".worths rect:last-of-type"), "height") == "90"
+
+  // Baraka brought 1,802 and Zuhura 2,495.
+  expect tab.is_visible("Who has had the 4,297 dinars that your ships brought home")
+  expect tab.texts(css(".payments dd")) == ["126", "2,000", "1,518", "471", "180", "2"]
+  expect tab.texts(css(".voyages td"))
+    == ["1405", "Zuhura", "Calicut", "1,100", "+882", "1405", "Baraka", "Cambay", "900", "+636"]
+
+  tab.click("Baraka’s journal of 1405")
+  expect tab.texts(css(".stays h4")) == ["Kilwa", "Cambay", "Kilwa"]
+}
