@@ -23,7 +23,7 @@ body { background: var(--night); }
 
 .page { --background: var(--paper); --card: var(--paper); --popover: var(--paper); --border: var(--rule); --secondary: #e3d0a3; --muted: #e3d0a3; --accent: #e3d0a3; min-height: 100dvh; background: var(--night); color: var(--ink); }
 
-.page > main { display: grid; grid-template-columns: minmax(0, 46fr) minmax(0, 54fr); gap: 1rem; padding: 0 1.25rem 1.25rem; }
+.page > main { display: grid; max-width: 96rem; margin-inline: auto; grid-template-columns: minmax(0, 46fr) minmax(0, 54fr); gap: 1rem; padding: 0 1.25rem 1.25rem; }
 
 .desk { background: var(--paper-shade); border-radius: 6px; }
 
@@ -61,3 +61,25 @@ body { background: var(--night); }
 .tool { color: #cfe2df; }
 .tool:hover { background: #27505c; }
 dialog { color: var(--ink); background: var(--paper); }
+
+@media (max-width: 959px) {
+  .page > main { grid-template-columns: minmax(0, 1fr); }
+}
+
+@media (max-width: 560px) {
+  .page > main { gap: 0.6rem; padding: 0 0.4rem 0.6rem; }
+  .desk > [role="tablist"] { justify-content: space-between; gap: 0; padding-inline: 0.6rem; }
+  .desk > [role="tabpanel"] { padding-inline: 0.5rem; }
+  .sheet { padding-inline: 0.6rem; }
+
+  /* The chart gives the passages, so the table can do without them. */
+  .markets :is(th, td):nth-child(2) { display: none; }
+  .account table { font-size: 0.85rem; }
+  .account :is(th, td) { padding-inline: 0.2rem; font-size: inherit; }
+  .account :is(th, td):first-child { padding-inline-start: 0.5rem; }
+  .account :is(th, td):last-child { padding-inline-end: 0.5rem; }
+
+  /* There's no margin on a phone, so each note goes under its clause. */
+  .clauses > li { flex-wrap: wrap; gap: 0 0.25rem; }
+  .clauses .verdict { order: 1; flex: 1 0 100%; max-width: none; padding-bottom: 0.25rem; }
+}

@@ -1,4 +1,5 @@
 import test_tabs { css, open_tab, role }
+import ./helpers { sail_a_year }
 
 test "the chart shows the date, the wind and the news of each port" with test_tabs {
   tab = open_tab("/")
@@ -16,4 +17,24 @@ test "the table and the letters give the same old prices" with test_tabs {
   tab.click(role(:tab, "News"))
   expect tab.has_text(css("[data-port=aden]"), "Cloth is 32 here, gold 81 and porcelain 53.")
   expect tab.texts(css("[data-port=aden] small")) == ["January 1405 · 3 months old"]
+}
+
+test "the rules can be opened and closed" with test_tabs {
+  tab = open_tab("/")
+  tab.click("How to play")
+  expect tab.has_text(css("dialog"), "A captain follows the first clause that applies")
+  tab.click("Close")
+  expect tab.count(css("dialog")) == 0
+}
+
+test "every tab fits a phone, and so does the table of prices" with test_tabs {
+  tab = open_tab("/")
+  tab.resize(375, 760)
+  sail_a_year(tab)
+  for name in ["Harbor", "Orders", "Journals", "News", "Ledger"] {
+    tab.click(role(:tab, name))
+    expect not tab.overflows_horizontally(css("html"))
+  }
+
+  expect not tab.overflows_horizontally(css(".markets"))
 }

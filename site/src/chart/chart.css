@@ -27,6 +27,14 @@
 .name { font-size: 25px; font-weight: 700; }
 .port .happening { font-size: 19px; font-style: italic; fill: var(--wax); }
 
+@media (max-width: 560px) {
+  .name { font-size: 30px; }
+  .port .happening { font-size: 23px; }
+  .months circle { r: 14px; }
+  .months text { font-size: 25px; }
+  .wind { font-size: 28px; }
+}
+
 @media (prefers-reduced-motion: no-preference) {
   .gust { animation: blow 4.2s linear infinite; }
 }

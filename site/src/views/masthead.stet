@@ -10,6 +10,7 @@ import ../passing
 import ../screen
 import ../state
 import ../words/phrases
+import ./help { Help }
 import ./new_game { NewGame }
 import ./portrait { Portrait }
 import ./sealed_letter { Seal }
@@ -25,7 +26,7 @@ pub view Masthead() {
       <div><dt>"At sea"</dt><dd>{state.house.at_sea().with_commas()}</dd></div>
       <div><dt>"Worth"</dt><dd>{state.house.worth().with_commas()}</dd></div>
     </dl>
-    <div class="tools"><NewGame/></div>
+    <div class="tools"><Help/><NewGame/></div>
     <NextYear key={state.edition}/>
   </header>
 }

@@ -14,7 +14,8 @@ pub view Rehearsal(captain: Captain) {
     <div class="forecast" role="status">
       <p>
         <small>"Rehearsal, at the last known prices"</small>
-        "{year_log.itinerary(voyage)}, and home in {calendar.date(voyage.situation.month())}"
+        {year_log.itinerary(voyage)}
+        if voyage.situation.has_sailed { ", and home in {calendar.date(voyage.situation.month())}" }
       </p>
       <span class="gain" class.loss={gain < 0}>{phrases.signed(gain)}</span>
     </div>
