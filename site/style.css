@@ -32,6 +32,7 @@ body { background: var(--night); }
 .hint { color: var(--faded-ink); font-style: italic; }
 .good-icon { display: inline-block; width: 1.1em; height: 1.1em; margin-inline-end: 0.2em; vertical-align: -0.18em; }
 
+.account { margin: 0; padding: 0; }
 .account table { min-width: 0; table-layout: auto; font-size: 0.95rem; }
 .account :is(th, td) { height: auto; padding: 0.22rem 0.35rem; white-space: nowrap; }
 .account :is(th, td):first-child { padding-inline-start: 0.9rem; }
@@ -41,6 +42,7 @@ body { background: var(--night); }
 .desk > [role="tablist"] { padding: 0.2rem 1rem 0; border-color: var(--rule); }
 .desk [role="tab"] { font-size: 1.05rem; }
 .desk > [role="tabpanel"] { display: flex; flex-direction: column; gap: 0.7rem; margin: 0; padding: 0.8rem 1rem 1rem; }
+#desk-top { scroll-margin-top: 5rem; }
 .portrait { width: 2.6rem; height: 2.6rem; flex: none; border-radius: 50%; }
 
 /* A letter of instruction, whether it's being written or has been sealed. */

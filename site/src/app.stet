@@ -24,6 +24,7 @@ view Page() {
 
 view Desk() {
   <section class="desk" aria-label="Your desk">
+    <div id="desk-top"></div>
     <tabs.Tabs
       id="desk"
       aria-label="Desk"

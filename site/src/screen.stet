@@ -21,11 +21,22 @@ pub var stay: Int? = none
 pub live homecoming =
   state.house.ventures.get(@journal else -1)?.homecoming else state.house.homecomings().last()
 
-pub fn show(chosen: Tab) { @tab = chosen }
+// A long tab may have been scrolled far down, and the next one should be read from its top.
+pub fn show(chosen: Tab) {
+  if @tab == chosen { return }
+  @tab = chosen
+  Window.scroll_into_view("desk-top")
+}
 
-pub fn show_captain(chosen: Captain) { (@tab, @captain) = (:orders, chosen) }
+pub fn show_captain(chosen: Captain) {
+  @captain = chosen
+  show(:orders)
+}
 
-pub fn show_journal(number: Int) { (@tab, @journal, @stay) = (:journals, number, none) }
+pub fn show_journal(number: Int) {
+  (@journal, @stay) = (number, none)
+  show(:journals)
+}
 
 pub fn visit(position: Int) {
   @journal = @homecoming?.number
@@ -35,7 +46,10 @@ pub fn visit(position: Int) {
 
 pub fn leave_stay() { @stay = none }
 
-pub fn begin_year() { (@tab, @journal, @stay) = (:harbor, none, none) }
+pub fn begin_year() {
+  (@tab, @journal, @stay) = (:harbor, none, none)
+  Window.scroll_into_view("outlook")
+}
 
 pub fn begin_game() {
   begin_year()

@@ -1,7 +1,7 @@
 // Ships and mail on the chart. Only what Kilwa knows of is drawn, so a ship fades away as it
 // leaves.
 import ../rules/captains { Captain }
-import ../rules/house { House, Venture }
+import ../rules/house { House }
 import ../views/portrait { color }
 import ./courses
 import ./geometry { Point, along }
@@ -48,7 +48,7 @@ pub data Traffic { leaving: List<Captain>, arriving: List<Captain>, has_mail: Bo
 pub fn Traffic.between(now: House, next: House) -> Traffic {
   Traffic {
     leaving: next.ventures
-      .filter(venture => venture.is_away() and last_in_kilwa(next, venture) == now.month())
+      .filter(venture => venture.is_away() and next.last_seen_at_home(venture) == now.month())
       .map(venture => venture.commission.captain),
     arriving: next.homecomings()
       .filter(home => home.month() == next.month() and home.voyage.situation.has_sailed)
@@ -58,15 +58,6 @@ pub fn Traffic.between(now: House, next: House) -> Traffic {
 }
 
 pub fn Traffic.has_ships(self) -> Bool { not (@leaving.is_empty() and @arriving.is_empty()) }
-
-// A letter may keep a ship waiting at Kilwa for some months before it leaves.
-fn last_in_kilwa(house: House, venture: Venture) -> Int {
-  sightings = house.news.of(:kilwa).scene.sightings
-  max(
-    venture.began,
-    sightings.first_where(it => it.captain == venture.commission.captain)?.month else 0,
-  )
-}
 
 const home_waters = courses.course(:kilwa, :mogadishu)
 

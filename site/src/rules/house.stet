@@ -148,6 +148,13 @@ pub fn House.read_news(edit self, news: News) {
   if @month() % calendar.months_in_year == 0 { @worths.push(@worth()) }
 }
 
+// A letter may keep a ship waiting at Kilwa for some months before it leaves.
+pub fn House.last_seen_at_home(self, venture: Venture) -> Int {
+  sighting =
+    @news.of(:kilwa).scene.sightings.first_where(it => it.captain == venture.commission.captain)
+  max(venture.began, sighting?.month else 0)
+}
+
 // Where and when letters last place a ship that's away.
 pub fn House.last_heard_of(self, venture: Venture) -> (Port, Int)? {
   var seen = List<(Port, Int)>()

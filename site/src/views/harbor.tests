@@ -60,3 +60,11 @@ test "sailing in one tab takes away the question in another, so that a year isn'
   sail_a_year(first)
   expect not second.is_visible("Seal and sail") and figures(second) == figures(first)
 }
+
+test "a ship that's told to wait at Kilwa is known to be there" {
+  tab = open_orders()
+  tab.type("Clause 1 order", "wait")
+  enter(tab, "Clause 1 months", "12")
+  sail_a_year(tab)
+  expect tab.texts(css(".away small")) == ["The ship is in the harbor, under sealed orders."]
+}

@@ -66,13 +66,13 @@ view WorthGraph(worths: List<Int>) {
   </svg>
 }
 
-data Row { number: Int, year: Int, captain: Text, ports: Text, stake: Int, gain: Int }
+data Row { number: Int, year: Text, captain: Text, ports: Text, stake: Int, gain: Int }
 Row is fields.Fields
 
 fn row_for(home: Homecoming) -> Row {
   Row {
     number: home.number,
-    year: calendar.year_of(home.voyage.began),
+    year: "{calendar.year_of(home.voyage.began)}",
     captain: home.voyage.commission.captain.label,
     ports: year_log.itinerary(home.voyage),
     stake: home.voyage.commission.stake,

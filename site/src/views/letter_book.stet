@@ -9,7 +9,10 @@ import ./good_icon { GoodIcon }
 
 pub view LetterBook(house: House) {
   <p class="hint">
-    "This is all that you know of the markets. Each letter was already old when it came, and will be older still when your ship gets there."
+    "This is all that you know of the markets. Each letter was already old when it came, and will be older still when your ship gets there. "
+    if house.month() > 0 {
+      "The graphs follow each price through all the letters that you’ve had."
+    }
   </p>
   <ul class="letters">
     for report in house.news.reports key report.port {

@@ -16,7 +16,8 @@ test "the forecast and the margin follow the letter as it's changed" {
   tab.type("Clause 2 place", "Aden")
   expect tab.texts(css(".verdict"))[2] == "I never called at Cambay."
   expect tab.attribute(css(".route path:first-child"), "data-to") == "aden"
-  expect tab.texts(css(".caution")) == ["This would lose money."]
+  expect tab.texts(css(".caution"))
+    == ["This would lose money.", "15 lots of gold would come back to Kilwa unsold."]
 
   tab.click("Zuhura")
   expect tab.texts(css(".forecast .gain")) == ["+920"]

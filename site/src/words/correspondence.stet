@@ -2,6 +2,7 @@
 import ../rules/goods { Happening }
 import ../rules/news { Report }
 import ../rules/ports { Port }
+import ./phrases
 import ../rules/calendar
 
 pub table correspondent(port: Port) -> Str {
@@ -53,14 +54,11 @@ pub fn letter_text(report: Report) -> Text {
   ]
 
   if report.scene.happening is some(happening) { sentences.push(gossip(happening)) }
-  for sighting in report.scene.sightings {
-    if report.port == :kilwa or report.month - sighting.month >= calendar.months_in_year {
-      continue
-    }
+  seen = report.scene.sightings
+    .filter(it => report.port != :kilwa and report.month - it.month < calendar.months_in_year)
+    .map(it => "{it.captain.label} in {calendar.month_name(it.month)}")
 
-    sentences.push("I saw {sighting.captain.label} in {calendar.month_name(sighting.month)}.")
-  }
-
+  if not seen.is_empty() { sentences.push("I saw {phrases.listed(seen)}.") }
   sentences.join(" ")
 }
 

@@ -1,6 +1,7 @@
 // What a clerk would point out on reading a rehearsal.
 import ../rules/calendar
 import ../rules/voyage { Voyage }
+import ./journal
 import ./phrases
 
 pub fn warnings(voyage: Voyage) -> List<Text> {
@@ -21,6 +22,13 @@ pub fn warnings(voyage: Voyage) -> List<Text> {
 
   if voyage.settlement().stake_repaid < voyage.commission.stake {
     found.push("This would lose money.")
+  }
+
+  unsold = voyage.journal.last_where(
+    entry => entry.choice.step == :sail(:kilwa)
+  )?.situation.cargo.gold else 0
+  if unsold > 0 {
+    found.push("{journal.lots(unsold, :gold)} would come back to Kilwa unsold.")
   }
 
   idle = voyage.journal.map(entry => entry.situation.purse).min() else 0

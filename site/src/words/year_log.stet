@@ -43,6 +43,10 @@ pub fn itinerary(voyage: Voyage) -> Text {
 }
 
 pub fn whereabouts(house: House, venture: Venture) -> Text {
+  if house.last_seen_at_home(venture) == house.month() {
+    return "The ship is in the harbor, under sealed orders."
+  }
+
   (port, month) = house.last_heard_of(venture) else return "There has been no word."
   "Last heard of at {port.label}, in {calendar.date(month)}."
 }
