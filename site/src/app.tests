@@ -38,3 +38,18 @@ test "every tab fits a phone, and so does the table of prices" with test_tabs {
 
   expect not tab.overflows_horizontally(css(".markets"))
 }
+
+test "the game goes on if the browser can't save it" with test_tabs {
+  tab = open_tab("/")
+  tab.set_storage_full(true)
+  sail_a_year(tab)
+  expect tab.texts(css(".masthead dd")) == ["2 of 10", "3,518", "0", "3,518"]
+}
+
+test "random clicks never break the page" with test_tabs {
+  set_time_limit(120s)
+  tab = open_tab("/")
+  tab.set_frame_rate(4)
+  sail_a_year(tab)
+  tab.run_random_steps(80)
+}

@@ -1,5 +1,6 @@
 import ./captains { Captain }
 import ./clauses { Clause }
+import ./goods { PerGood }
 
 const to_cambay = Clause { port: :kilwa, order: :sail(:cambay) }
 
@@ -114,4 +115,54 @@ test "a rehearsal trades at the prices in the old letters, and not at the true o
   expect known.of(:cambay).scene.prices.gold == 89
   expect rehearse(known, [commission])[0].journal[2].situation.prices.gold == 89
   expect sail(1402, 12, [commission]).voyages[0].journal[2].situation.prices.gold == 71
+}
+
+// Follows a journal as a suspicious owner would, and checks that nothing is missing from it.
+fn audit(voyage: Voyage) {
+  var cargo = PerGood {}, purse = voyage.commission.stake
+  var port = Port.kilwa, month = 0, passages = 0
+  for entry in voyage.journal {
+    here = entry.situation
+    expect (here.port(), here.month(), here.cargo, here.purse) == (port, month, cargo, purse)
+    purse += entry.coins
+    order = voyage.commission.letter.get(entry.choice.clause else -1)?.order
+    if order is some(:buy(_, limit)) { expect 0 < -entry.coins <= entry.lots * limit }
+    if order is some(:sell(_, limit)) { expect entry.coins >= entry.lots * limit }
+
+    match entry.choice.step {
+      :buy(good) => cargo.add(good, entry.lots)
+      :sell(good) => cargo.add(good, -entry.lots)
+      :wait => month += 1
+      :sail(to) => {
+        passage = voyage.passages[passages]
+        passages += 1
+        month += ports.months_between(port, to) + if passage.was_becalmed { 1 } else { 0 }
+        port = to
+        purse -= passage.ransom
+        cargo =
+          PerGood.from(it => cargo.of(it) - passage.jettisoned.of(it) - passage.plundered.of(it))
+      }
+      :finish => expect cargo == PerGood {} and month == voyage.situation.months_away
+    }
+  }
+
+  expect port == :kilwa and purse == voyage.situation.purse
+}
+
+test "a journal accounts for every month, lot and coin, and no price limit is broken" (
+  seed: u16,
+  first_port: Port,
+  limits: (u8, u8),
+  more: List<Clause>,
+) {
+  letter = [
+    Clause { port: :kilwa, order: :buy(:gold, 70) },
+    Clause { port: :kilwa, order: :sail(first_port) },
+    Clause { port: none, order: :sell(:gold, 60 + limits.0 % 40) },
+    Clause { port: none, order: :buy(:porcelain, 50 + limits.1 % 60) },
+  ] + more
+
+  commissions =
+    [Captain.baraka, :ramisht].map(captain => Commission { captain, stake: 2000, letter })
+  for voyage in sail(seed, 31, commissions).voyages { audit(voyage) }
 }

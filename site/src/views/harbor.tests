@@ -43,6 +43,7 @@ test "the letter of a captain who is away can be read but not changed, even afte
   tab = strand_baraka()
   tab.reload()
   expect figures(tab)[2] == "900" and tab.is_visible("Baraka is away")
+  expect tab.attribute(css(".rumor"), "data-port") == "cambay"
   tab.click("Orders")
   expect tab.texts(css(".sealed li")).last() == "At Cambay, wait up to 8 months."
   expect tab.count(css(".desk select, .desk input")) == 0

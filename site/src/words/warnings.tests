@@ -1,0 +1,24 @@
+import ../rules/captains { Captain }
+import ../rules/clauses { Clause }
+import ../rules/goods { PerGood }
+import ../rules/news { News, Scene }
+import ../rules/ocean
+import ../rules/voyage { Commission }
+
+fn warnings_of_aden(captain: Captain) -> List<Text> {
+  known = News.old(:kilwa, 0, (port, _) => Scene {
+    prices: PerGood { cloth: 30, gold: if port == :kilwa { 50 } else { 150 }, porcelain: 90 },
+    happening: if port == :aden { :pirates } else { none },
+  })
+
+  letter = [
+    Clause { port: :kilwa, order: :buy(:gold, 99) },
+    Clause { port: :kilwa, order: :sail(:aden) },
+    Clause { port: :aden, order: :sell(:gold, 1) },
+  ]
+
+  warnings(ocean.rehearse(known, [Commission { captain, stake: 1000, letter }])[0])
+}
+
+expect warnings_of_aden(:baraka) == ["There were pirates off Aden, when last you heard."]
+expect warnings_of_aden(:mithqal).is_empty()
