@@ -62,7 +62,10 @@ fn grant(wishes: [Stake], coin: Coins) -> List<Stake> {
   }
 
   var stakes = List<Stake>(), left = coin
-  for wish in wishes {
+  for done, wish in wishes {
+    invariant stakes.sum(it => it.coins) == min(coin, wishes[..done].sum(it => it.coins))
+    invariant left == coin - stakes.sum(it => it.coins)
+
     coins = min(wish.coins, left)
     stakes.push(Stake { captain: wish.captain, coins })
     left -= coins
