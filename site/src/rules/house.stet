@@ -122,6 +122,11 @@ pub fn House.welcome(edit self, position: Size, voyage: Voyage) {
   require position < @ventures.size and voyage.stage == :finished
   claim @commissions() == old @commissions()
 
+  // The house is paid its stake and its share, and only once.
+  spec due = voyage.settlement().stake_repaid + voyage.settlement().house
+  claim @coin == old @coin + if (old @ventures)[position].is_away() { due } else { 0 }
+  claim not @ventures[position].is_away()
+
   if not @ventures[position].is_away() { return }
   settlement = voyage.settlement()
   @ventures[position].homecoming = Homecoming { number: position, voyage, settlement }

@@ -198,6 +198,12 @@ pub fn Voyage.settlement(self) -> Settlement {
       + result.alms
     == @situation.purse
 
+  // The profit is what's left after the wages and this voyage's stake, and the shares are those
+  // that this captain agreed to.
+  spec gain = max(0, @situation.purse - result.wages - @commission.stake)
+  claim result.captain == gain * @commission.captain.qirats / 24 and result.crew == gain * 2 / 24
+  claim result.house == gain * (22 - @commission.captain.qirats) / 24
+
   captain = @commission.captain
   shares.settle(
     @situation.purse,
