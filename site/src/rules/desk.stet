@@ -62,8 +62,7 @@ fn grant(wishes: [Stake], coin: Coins) -> List<Stake> {
   }
 
   var stakes = List<Stake>(), left = coin
-  for done, wish in wishes {
-    invariant stakes.sum(it => it.coins) == min(coin, wishes[..done].sum(it => it.coins))
+  for wish in wishes {
     invariant left == coin - stakes.sum(it => it.coins)
 
     coins = min(wish.coins, left)

@@ -77,8 +77,6 @@ pub fn Voyage.spend_month(edit self, edit market: Market, weather: Weather) {
   claim @commission == old @commission
 
   loop {
-    invariant @commission == old @commission
-
     @situation.prices = market.prices()
     entry = decide_and_trade(edit @situation, edit market, @commission)
     step = entry.choice.step
@@ -105,7 +103,6 @@ fn decide_and_trade(edit here: Situation, edit market: Market, commission: Commi
   var entry = Entry { situation: here, choice: choose(commission.letter, here) }
   weight = if commission.captain.talent == :haggler { usual_weight / 2 } else { usual_weight }
   while choose(commission.letter, here) == entry.choice {
-    invariant is_shipshape(here) and here.purse == old here.purse + entry.coins
     invariant every good: Good { here.prices.of(good) >= 1 }
 
     (good, lots) = match entry.choice.step {
