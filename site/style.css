@@ -64,6 +64,11 @@ body { background: var(--night); }
 .tool:hover { background: #27505c; }
 dialog { color: var(--ink); background: var(--paper); }
 
+/* The chart gives the passages, so a narrow table can do without them. */
+@container ocean (max-width: 540px) {
+  .markets :is(th, td):nth-child(2) { display: none; }
+}
+
 @media (max-width: 959px) {
   .page > main { grid-template-columns: minmax(0, 1fr); }
 }
@@ -74,8 +79,6 @@ dialog { color: var(--ink); background: var(--paper); }
   .desk > [role="tabpanel"] { padding-inline: 0.5rem; }
   .sheet { padding-inline: 0.6rem; }
 
-  /* The chart gives the passages, so the table can do without them. */
-  .markets :is(th, td):nth-child(2) { display: none; }
   .account table { font-size: 0.85rem; }
   .account :is(th, td) { padding-inline: 0.2rem; font-size: inherit; }
   .account :is(th, td):first-child { padding-inline-start: 0.5rem; }

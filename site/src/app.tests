@@ -27,7 +27,7 @@ test "the rules can be opened and closed" with test_tabs {
   expect tab.count(css("dialog")) == 0
 }
 
-test "every tab fits a phone, and so does the table of prices" with test_tabs {
+test "every tab fits a phone, and the table of prices fits any window" with test_tabs {
   tab = open_tab("/")
   tab.resize(375, 760)
   sail_a_year(tab)
@@ -36,7 +36,10 @@ test "every tab fits a phone, and so does the table of prices" with test_tabs {
     expect not tab.overflows_horizontally(css("html"))
   }
 
-  expect not tab.overflows_horizontally(css(".markets"))
+  for width in [375, 600, 960, 1100, 1250] {
+    tab.resize(width, 760)
+    expect not tab.overflows_horizontally(css(".markets"))
+  }
 }
 
 test "the game goes on if the browser can't save it" with test_tabs {

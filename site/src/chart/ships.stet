@@ -25,18 +25,19 @@ pub view Ship(captain: Captain, at: Point, is_homeward: Bool, opacity: F64) {
 }
 
 // Ships in company keep abreast, so that none hides another.
-fn abreast(at: Point, captain: Captain) -> Point {
-  Point { x: at.x + 26.0 + F64(Int(captain)) * 24.0, y: at.y + 10.0 + F64(Int(captain)) * 7.0 }
+fn abreast(at: Point, captain: Captain, spacing: F64 = 1.0) -> Point {
+  place = F64(Int(captain) + 1) * spacing
+  Point { x: at.x + place * 24.0, y: at.y + place * 7.0 }
 }
 
-// A ghost of each absent ship, at the port where it was last heard of.
+// A ghost of each absent ship, off the port where it was last heard of.
 pub view Rumors(house: House) {
   for venture in house.ventures if venture.is_away() key venture.commission.captain {
     captain = venture.commission.captain
     (port, _) = house.last_heard_of(venture) else continue
-    at = abreast(courses.position(port), captain)
+    at = abreast(courses.roadstead(port), captain, spacing: 0.4)
     <g class="rumor" data-port={port}>
-      <Ship captain={captain} at={at} is_homeward={false} opacity={0.6}/>
+      <Ship captain={captain} at={at} is_homeward={false} opacity={0.75}/>
       <text x={at.x + 20.0} y={at.y - 22.0}>"?"</text>
     </g>
   }

@@ -1,5 +1,5 @@
 .fleet { display: grid; grid-template-columns: repeat(6, minmax(0, 1fr)); gap: 0.35rem; }
-.fleet button { display: grid; justify-items: center; gap: 0; padding: 0.4rem 0.1rem 0.3rem; border: 1px solid transparent; border-radius: 5px; line-height: 1.2; text-align: center; }
+.fleet button { display: grid; justify-items: center; align-content: start; gap: 0; padding: 0.4rem 0.1rem 0.3rem; border: 1px solid transparent; border-radius: 5px; line-height: 1.2; text-align: center; }
 .fleet button:hover { background: #fff6; }
 .fleet button[aria-pressed="true"] { background: var(--paper); border-color: var(--wax); }
 .fleet small { font-size: 0.8rem; color: var(--faded-ink); }

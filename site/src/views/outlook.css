@@ -1,4 +1,4 @@
-.ocean { align-self: start; overflow: hidden; border-radius: 6px; background: var(--paper); }
+.ocean { container: ocean / inline-size; align-self: start; overflow: hidden; border-radius: 6px; background: var(--paper); }
 footer { display: flex; flex-wrap: wrap; align-items: baseline; justify-content: space-between; gap: 0 1rem; padding: 0.4rem 0.9rem 0.5rem; font-size: 0.85rem; color: var(--faded-ink); }
 .visiting, .visiting button { background: var(--wax); color: var(--paper); font-size: 0.85rem; }
 

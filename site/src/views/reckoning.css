@@ -4,3 +4,7 @@
 .payments > div { padding-inline-start: 0.45rem; border-inline-start: 4px solid; }
 dt { font-size: 0.82rem; font-weight: 400; color: var(--faded-ink); }
 dd { margin: 0; font-weight: 700; }
+
+@media (max-width: 560px) {
+  .payments { display: grid; grid-template-columns: repeat(3, auto); }
+}
