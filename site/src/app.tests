@@ -14,6 +14,7 @@ test "the table and the letters give the same old prices" with test_tabs {
   expect tab.texts(css(".markets td"))[12..18]
     == ["Aden", "2 months", "3 months old", "32", "81", "53"]
   expect tab.texts(css(".markets .cheapest")) == ["59", "53", "18"]
+  expect tab.texts(css(".markets .dearest")) == ["115", "95", "64"]
   tab.click(role(:tab, "News"))
   expect tab.has_text(css("[data-port=aden]"), "Cloth is 32 here, gold 81 and porcelain 53.")
   expect tab.texts(css("[data-port=aden] small")) == ["January 1405 · 3 months old"]

@@ -24,6 +24,10 @@ test "the page shows each month's knowledge, and nothing of a ship before it's h
   expect tab.texts(css(".markets td"))[24..30]
     == ["Cambay", "3 months", "9 months old", "18", "89", "95"]
 
+  wait_until(tab, "December 1405")
+  expect tab.count(css(".vessel")) - tab.count(css(".rumor")) == 2
+    and tab.count(css(".ship.home")) == 0
+
   wait_until(tab, "January 1406")
   expect tab.is_visible("The kaskazi blows home") and tab.count(css(".ship.home")) == 2
   expect tab.texts(css(".masthead dd"))[1..] == ["3,518", "0", "3,518"]

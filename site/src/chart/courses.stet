@@ -31,13 +31,13 @@ pub fn position(port: Port) -> Point { project(place(port).0) }
 
 // Open water near a port, with room to draw a few ships.
 pub table roadstead(port: Port) -> Point {
-  :kilwa => project((43.0, -9.0))
+  :kilwa     => project((43.0, -9.0))
   :mogadishu => project((48.0, -1.0))
-  :aden => project((54.5, 9.5))
-  :hormuz => project((61.0, 21.0))
-  :cambay => project((66.0, 17.5))
-  :calicut => project((69.0, 8.0))
-  :malacca => project((91.0, 0.5))
+  :aden      => project((54.5, 9.5))
+  :hormuz    => project((61.0, 21.0))
+  :cambay    => project((66.0, 17.5))
+  :calicut   => project((69.0, 8.0))
+  :malacca   => project((91.0, 0.5))
 }
 
 // The neighbor of `from` that lies on the quickest way to `to`.

@@ -166,3 +166,17 @@ test "a journal accounts for every month, lot and coin, and no price limit is br
     [Captain.baraka, :ramisht].map(captain => Commission { captain, stake: 2000, letter })
   for voyage in sail(seed, 31, commissions).voyages { audit(voyage) }
 }
+
+test "a good that was sold in one port can be bought again in the next" {
+  letter = [
+    Clause { port: :kilwa, order: :buy(:gold, 999) },
+    Clause { port: :kilwa, order: :sail(:aden) },
+    Clause { port: :aden, order: :sell(:gold, 1) },
+    Clause { port: none, order: :buy(:gold, 999) },
+    Clause { port: :aden, order: :sail(:hormuz) },
+  ]
+
+  journal = sail(1, 4, [Commission { captain: :zuhura, stake: 500, letter }]).voyages[0].journal
+  expect journal.filter(it => it.choice.step == :buy(:gold)).map(it => it.situation.port())
+    == [Port.kilwa, :hormuz]
+}

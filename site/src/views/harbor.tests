@@ -54,6 +54,17 @@ test "the letter of a captain who is away can be read but not changed, even afte
   expect tab.value("Clause 5 months") == "8"
 }
 
+test "a year's log has a ship that was sent the year before, and none of that year's news" {
+  tab = strand_baraka()
+  old_news = "From Aden: A new coin is being struck, and the mint is hungry for gold."
+  expect tab.is_visible(old_news)
+  sail_a_year(tab)
+
+  // Both leave India in October, but Baraka is becalmed.
+  expect tab.texts(css(".ship b")) == ["Zuhura is home", "Baraka is home"]
+  expect not tab.is_visible(old_news)
+}
+
 test "sailing in one tab takes away the question in another, so that a year isn't sent twice" {
   (first, second) = (open_tab("/"), open_tab("/"))
   second.click("Send the fleet")
