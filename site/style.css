@@ -3,7 +3,7 @@
 @palette { color: #9c2f1c; gray: warm }
 
 :root {
-  --font-sans: "Iowan Old Style", "Palatino Linotype", Palatino, "Book Antiqua", Georgia, "Liberation Serif", serif;
+  --font-sans: "Iowan Old Style", "Palatino Linotype", Palatino, Georgia, "Liberation Serif", serif;
   --font-heading: var(--font-sans);
   --font-size: 17px;
   --radius: 5px;
@@ -21,16 +21,46 @@
 
 body { background: var(--night); }
 
-.page { --background: var(--paper); --card: var(--paper); --popover: var(--paper); --border: var(--rule); --secondary: #e3d0a3; --muted: #e3d0a3; --accent: #e3d0a3; min-height: 100dvh; background: var(--night); color: var(--ink); }
+.page {
+  --background: var(--paper);
+  --card: var(--paper);
+  --popover: var(--paper);
+  --border: var(--rule);
+  --secondary: #e3d0a3;
+  --muted: #e3d0a3;
+  --accent: #e3d0a3;
+  min-height: 100dvh;
+  background: var(--night);
+  color: var(--ink);
+}
 
-.page > main { display: grid; max-width: 96rem; margin-inline: auto; grid-template-columns: minmax(0, 46fr) minmax(0, 54fr); gap: 1rem; padding: 0 1.25rem 1.25rem; }
+.page > main {
+  display: grid;
+  max-width: 96rem;
+  margin-inline: auto;
+  grid-template-columns: minmax(0, 46fr) minmax(0, 54fr);
+  gap: 1rem;
+  padding: 0 1.25rem 1.25rem;
+}
 
 .desk { background: var(--paper-shade); border-radius: 6px; }
 
 .page :is(p, h1, h2, h3, h4) { margin: 0; }
-.sheet { padding: 0.8rem 1rem; background: var(--paper); border: 1px solid var(--rule); border-radius: 3px; box-shadow: 0 1px 3px #5a3f1422; }
+.sheet {
+  padding: 0.8rem 1rem;
+  background: var(--paper);
+  border: 1px solid var(--rule);
+  border-radius: 3px;
+  box-shadow: 0 1px 3px #5a3f1422;
+}
 .hint { color: var(--faded-ink); font-style: italic; }
-.good-icon { display: inline-block; width: 1.1em; height: 1.1em; margin-inline-end: 0.2em; vertical-align: -0.18em; }
+.good-icon {
+  display: inline-block;
+  width: 1.1em;
+  height: 1.1em;
+  margin-inline-end: 0.2em;
+  vertical-align: -0.18em;
+}
 
 .account { margin: 0; padding: 0; }
 .account table { min-width: 0; table-layout: auto; font-size: 0.95rem; }
@@ -41,7 +71,13 @@ body { background: var(--night); }
 
 .desk > [role="tablist"] { padding: 0.2rem 1rem 0; border-color: var(--rule); }
 .desk [role="tab"] { font-size: 1.05rem; }
-.desk > [role="tabpanel"] { display: flex; flex-direction: column; gap: 0.7rem; margin: 0; padding: 0.8rem 1rem 1rem; }
+.desk > [role="tabpanel"] {
+  display: flex;
+  flex-direction: column;
+  gap: 0.7rem;
+  margin: 0;
+  padding: 0.8rem 1rem 1rem;
+}
 #desk-top { scroll-margin-top: 5rem; }
 .portrait { width: 2.6rem; height: 2.6rem; flex: none; border-radius: 50%; }
 
@@ -50,11 +86,28 @@ body { background: var(--night); }
 .letter .formula { font-style: italic; font-size: 0.92rem; color: var(--faded-ink); }
 .letter > footer { display: flex; flex-wrap: wrap; gap: 0.4rem; margin-top: 0.2rem; }
 .clauses { display: grid; gap: 0; margin: 0; padding: 0; list-style: none; counter-reset: clause; }
-.clauses > li { display: flex; align-items: center; gap: 0.4rem; margin: 0; padding: 0.15rem 0; border: 0; border-radius: 0; background: var(--paper); box-shadow: none; counter-increment: clause; }
+.clauses > li {
+  display: flex;
+  align-items: center;
+  gap: 0.4rem;
+  margin: 0;
+  padding: 0.15rem 0;
+  border: 0;
+  border-radius: 0;
+  background: var(--paper);
+  box-shadow: none;
+  counter-increment: clause;
+}
 .clauses .numeral { min-width: 1.1em; color: var(--wax); font-weight: 700; }
 .clauses .numeral::before { content: counter(clause); }
 .clauses .sentence { flex: 1; }
-.clauses .verdict { max-width: 13em; text-align: end; font-size: 0.85rem; line-height: 1.15; color: var(--gain); }
+.clauses .verdict {
+  max-width: 13em;
+  text-align: end;
+  font-size: 0.85rem;
+  line-height: 1.15;
+  color: var(--gain);
+}
 .clauses .verdict.unused { color: var(--wax); font-style: italic; }
 .clauses .strike { color: var(--faded-ink); }
 .gain { color: var(--gain); font-weight: 700; }

@@ -4,12 +4,12 @@ import widgets/tooltips
 import ./screen { Tab }
 import ./state
 import ./views/harbor { Harbor }
-import ./views/masthead { Masthead }
+import ./views/journals { Journals }
 import ./views/ledger { Ledger }
 import ./views/letter_book { LetterBook }
+import ./views/masthead { Masthead }
 import ./views/orders { Orders }
 import ./views/outlook { Outlook }
-import ./views/journals { Journals }
 
 view Page() {
   <div class="page light">

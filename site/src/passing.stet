@@ -9,17 +9,18 @@ import ./rules/voyage { Commission }
 const quiet_month_ms = 420.0
 const busy_month_ms = 1600.0
 
-data Scene { began: Int, house: House, traffic: Traffic }
+// The month that is on show. `began` is the April in which its year began.
+data Watched { began: Int, house: House, traffic: Traffic }
 
-var scene: Scene? = none
+var watched: Watched? = none
 
 // How far through the month it is, from 0 to 1.
 pub var progress = 0.0
 
-pub live is_under_way = @scene is not none
-pub live began = @scene?.began
-pub live house = @scene?.house
-pub live traffic = @scene?.traffic
+pub live is_under_way = @watched is not none
+pub live began = @watched?.began
+pub live house = @watched?.house
+pub live traffic = @watched?.traffic
 
 // `start` is the game as it stood before these commissions were sent.
 pub action watch(start: Game, sent: List<Commission>) {
@@ -31,11 +32,11 @@ pub action watch(start: Game, sent: List<Commission>) {
     now = copy game.house
     game.pass_month()
     seen = Traffic.between(now, game.house)
-    @scene = Scene { began: start.house.month(), house: now, traffic: seen }
+    @watched = Watched { began: start.house.month(), house: now, traffic: seen }
     await spend(if seen.has_ships() { busy_month_ms } else { quiet_month_ms })
   }
 
-  @scene = none
+  @watched = none
 }
 
 fn spend(milliseconds: F64) {
@@ -50,5 +51,5 @@ fn spend(milliseconds: F64) {
 
 pub fn skip() {
   watch.stop()
-  @scene = none
+  @watched = none
 }

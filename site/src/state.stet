@@ -1,13 +1,13 @@
 // The game in progress, which is saved in the browser after every change.
 import json { Json }
 import storage
+import ./passing
 import ./rules/captains { Captain }
 import ./rules/desk { Desk, Line }
 import ./rules/game { Chronicle, Move, replay }
-import ./passing
 import ./rules/ocean
-import ./rules/voyage { Voyage }
 import ./rules/shares { Coins }
+import ./rules/voyage { Voyage }
 
 // Everyone's first game has the same winds. It opens on a year in which the model letters do well.
 const first_seed = 1402

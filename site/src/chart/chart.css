@@ -12,18 +12,38 @@
 .ring { fill: none; stroke: var(--gold); stroke-width: 5; stroke-dasharray: 1.5 5.2; }
 .rose { fill: #f0dba6; }
 .rose.shaded { fill: #b98a35; }
-.lane { fill: none; stroke: #d6efe6; stroke-width: 2; stroke-dasharray: 0.1 8; stroke-linecap: round; opacity: 0.45; }
+.lane {
+  fill: none;
+  stroke: #d6efe6;
+  stroke-width: 2;
+  stroke-dasharray: 0.1 8;
+  stroke-linecap: round;
+  opacity: 0.45;
+}
 .months circle { fill: #174b58; }
 .months text { fill: #bfe3dc; font-size: 18px; }
 
-.gust { fill: none; stroke: #cfeee8; stroke-width: 2; stroke-linecap: round; stroke-linejoin: round; opacity: 0.3; }
+.gust {
+  fill: none;
+  stroke: #cfeee8;
+  stroke-width: 2;
+  stroke-linecap: round;
+  stroke-linejoin: round;
+  opacity: 0.3;
+}
 .date { fill: #f6e7bd; font-size: 36px; }
 .wind { fill: #a9d6d0; font-size: 22px; font-style: italic; }
 
 .port circle { fill: var(--paper); stroke: var(--ink); stroke-width: 3; }
 .port.home circle { fill: var(--wax); stroke: var(--paper); }
 .port circle.danger { fill: #c2361f55; stroke: #ff9b7d; stroke-width: 2; stroke-dasharray: 4 4; }
-.port text { fill: var(--ink); stroke: #e9d7ac; stroke-width: 5; stroke-linejoin: round; paint-order: stroke; }
+.port text {
+  fill: var(--ink);
+  stroke: #e9d7ac;
+  stroke-width: 5;
+  stroke-linejoin: round;
+  paint-order: stroke;
+}
 .name { font-size: 25px; font-weight: 700; }
 .port .happening { font-size: 19px; font-style: italic; fill: var(--wax); }
 

@@ -1,4 +1,9 @@
-.sentence, .sentence > span { display: flex; flex-wrap: wrap; align-items: baseline; gap: 0.15rem 0.3em; }
+.sentence, .sentence > span {
+  display: flex;
+  flex-wrap: wrap;
+  align-items: baseline;
+  gap: 0.15rem 0.3em;
+}
 
 /* Each field looks like a word that has been inked into a blank. */
 select, input {

@@ -1,15 +1,15 @@
 // The tab that greets the player, and afterward tells what each year has brought.
+import ../passing
 import ../rules/calendar
 import ../rules/house { Homecoming, Venture }
-import ../passing
 import ../rules/ranks { Rank }
-import ./waterfront { Waterfront }
 import ../screen
 import ../state
 import ../words/phrases
 import ../words/year_log
 import ./new_game { NewGameButtons }
 import ./portrait { Portrait }
+import ./waterfront { Waterfront }
 
 pub view Harbor() {
   live rank = ranks.rank_of(state.house.worth())

@@ -1,11 +1,39 @@
-.masthead { display: flex; max-width: 96rem; margin-inline: auto; flex-wrap: wrap; align-items: center; gap: 0.5rem 1.5rem; min-height: 3.7rem; padding: 0.5rem 1.25rem; color: var(--paper); }
-h1 { flex: 1 0 auto; font-size: 1.6rem; font-weight: 400; letter-spacing: 0.02em; color: var(--gold); }
+.masthead {
+  display: flex;
+  max-width: 96rem;
+  margin-inline: auto;
+  flex-wrap: wrap;
+  align-items: center;
+  gap: 0.5rem 1.5rem;
+  min-height: 3.7rem;
+  padding: 0.5rem 1.25rem;
+  color: var(--paper);
+}
+h1 {
+  flex: 1 0 auto;
+  font-size: 1.6rem;
+  font-weight: 400;
+  letter-spacing: 0.02em;
+  color: var(--gold);
+}
 
 dl { display: flex; gap: 1.6rem; margin: 0; line-height: 1.15; }
-dt { font-size: 0.72rem; font-weight: 400; letter-spacing: 0.09em; text-transform: uppercase; color: #a3c2c2; }
+dt {
+  font-size: 0.72rem;
+  font-weight: 400;
+  letter-spacing: 0.09em;
+  text-transform: uppercase;
+  color: #a3c2c2;
+}
 dd { margin: 0; font-size: 1.2rem; font-variant-numeric: lining-nums tabular-nums; }
 
-.next { min-width: 11rem; background: var(--gold); color: var(--night); font-weight: 700; font-size: 1rem; }
+.next {
+  min-width: 11rem;
+  background: var(--gold);
+  color: var(--night);
+  font-weight: 700;
+  font-size: 1rem;
+}
 .next:hover { background: #f0ca76; }
 .skip { min-width: 11rem; background: #27505c; color: var(--paper); font-size: 1rem; }
 

@@ -1,18 +1,18 @@
 // The bar along the top, with the house's figures and the button that lets a year go by.
 import icons { Icon }
 import widgets/dialog
+import ../passing
 import ../rules/calendar
 import ../rules/captains { Captain }
-import ../words/year_log
-import ./rehearsal { Warnings }
 import ../rules/house
-import ../passing
 import ../screen
 import ../state
 import ../words/phrases
+import ../words/year_log
 import ./help { Help }
 import ./new_game { NewGame }
 import ./portrait { Portrait }
+import ./rehearsal { Warnings }
 import ./sealed_letter { Seal }
 
 pub view Masthead() {

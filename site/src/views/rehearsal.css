@@ -1,9 +1,38 @@
 /* The forecast stays in sight while a long letter is being changed. */
-.forecast { position: sticky; bottom: 0; display: flex; align-items: center; justify-content: space-between; gap: 1rem; padding: 0.4rem 1rem; border: 1px solid #8db3a8; border-radius: 3px; background: #dde9db; line-height: 1.25; }
-.forecast small { display: block; font-size: 0.72rem; letter-spacing: 0.09em; text-transform: uppercase; color: #2b5750; }
+.forecast {
+  position: sticky;
+  bottom: 0;
+  display: flex;
+  align-items: center;
+  justify-content: space-between;
+  gap: 1rem;
+  padding: 0.4rem 1rem;
+  border: 1px solid #8db3a8;
+  border-radius: 3px;
+  background: #dde9db;
+  line-height: 1.25;
+}
+.forecast small {
+  display: block;
+  font-size: 0.72rem;
+  letter-spacing: 0.09em;
+  text-transform: uppercase;
+  color: #2b5750;
+}
 .forecast .gain { font-size: 1.4rem; }
 
-.caution { padding-inline-start: 0.5rem; border-inline-start: 3px solid var(--wax); color: var(--wax); font-size: 0.92rem; }
+.caution {
+  padding-inline-start: 0.5rem;
+  border-inline-start: 3px solid var(--wax);
+  color: var(--wax);
+  font-size: 0.92rem;
+}
 
 .steps { margin: 0; padding: 0; border: 0; }
-.steps > summary { min-height: 0; padding: 0.1rem 0; font-size: 0.92rem; font-weight: 400; color: var(--faded-ink); }
+.steps > summary {
+  min-height: 0;
+  padding: 0.1rem 0;
+  font-size: 0.92rem;
+  font-weight: 400;
+  color: var(--faded-ink);
+}

@@ -1,7 +1,23 @@
-.stays { display: grid; gap: 0.6rem; margin: 0 0 0 0.4rem; padding: 0 0 0 1rem; border-inline-start: 3px dashed; list-style: none; }
+.stays {
+  display: grid;
+  gap: 0.6rem;
+  margin: 0 0 0 0.4rem;
+  padding: 0 0 0 1rem;
+  border-inline-start: 3px dashed;
+  list-style: none;
+}
 .stays > li { margin: 0; }
 header { position: relative; display: flex; align-items: baseline; gap: 0.6rem; }
-header::before { content: ""; position: absolute; inset: 0.35rem auto auto calc(-1.4rem - 1.5px); width: 0.8rem; height: 0.8rem; border: 2px solid var(--ink); border-radius: 50%; background: var(--paper); }
+header::before {
+  content: "";
+  position: absolute;
+  inset: 0.35rem auto auto calc(-1.4rem - 1.5px);
+  width: 0.8rem;
+  height: 0.8rem;
+  border: 2px solid var(--ink);
+  border-radius: 50%;
+  background: var(--paper);
+}
 .visited header::before { background: var(--wax); }
 h4 { font-size: 1.05rem; }
 header small, .month { color: var(--faded-ink); font-size: 0.85rem; }
@@ -9,7 +25,17 @@ header button { margin-inline-start: auto; font-size: 0.85rem; }
 .stays .mishap { margin-bottom: 0.4rem; color: var(--wax); font-style: italic; }
 
 details { margin: 2px 0 0; padding: 0; border: 0; border-radius: 3px; background: var(--paper); }
-summary { display: flex; align-items: baseline; gap: 0.6rem; min-height: 0; margin: 0; padding: 0.2rem 0.6rem; font-size: 0.95rem; font-weight: 400; cursor: pointer; }
+summary {
+  display: flex;
+  align-items: baseline;
+  gap: 0.6rem;
+  min-height: 0;
+  margin: 0;
+  padding: 0.2rem 0.6rem;
+  font-size: 0.95rem;
+  font-weight: 400;
+  cursor: pointer;
+}
 summary:hover { background: #fffaf0; }
 .month { width: 1.7rem; flex: none; }
 .deed { flex: 1; }

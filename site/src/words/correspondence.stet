@@ -1,9 +1,9 @@
 // The letters that friends of the house write from each port.
+import ../rules/calendar
 import ../rules/goods { Happening }
 import ../rules/news { Report }
 import ../rules/ports { Port }
 import ./phrases
-import ../rules/calendar
 
 pub table correspondent(port: Port) -> Str {
   :kilwa     => "Your clerk"
