@@ -1,3 +1,51 @@
 # Letters From Kilwa
 
-A trading game in a web page, written in Stet. SPEC.md has the brief.
+A trading game in a web page, drawn in HTML and SVG. It's 1405, and you have two ships, 2,000 dinars and ten years. Each April you divide your coin among your captains and write each one a letter of simple clauses, such as "At Cambay, sell gold at 66 or more". Then the monsoon takes them away, and you can only wait.
+
+    stet run --watch    # serves it at http://127.0.0.1:8080
+    stet test
+    stet prove
+
+It's written in Stet, whose pages are experimental. It has been tried only in Chromium. Running and testing it need Node 22.15 or later, and a few tests need Chromium.
+
+## How to play
+1. Under **Orders**, set each captain's stake, and change any underlined word of the letter. Drag the clauses into order. The margin and the green strip rehearse the letter at the last prices that you know, which will be wrong by the time that the ship gets there.
+2. **Send the fleet**, and watch the year go by from Kilwa.
+3. Read the **Journals**. Each line opens to say why the clauses above it were passed over, and each port can show the chart as the captain knew it there.
+4. Buy more ships under **Orders**, and send them to different ports, since your own dealings move the prices. The books close when the last ship of the tenth year is home.
+
+The question mark at the top gives the rules of the winds, the markets and the shares. The game is saved in the browser as you go.
+
+## The rules that it keeps
+"Proved" means for every input, in any call that returns.
+
+| Rule | Proved | Only tested |
+|-|-|-|
+| A letter can't be changed until its captain returns | Nothing in a game changes a letter or a stake that has been sent, and a captain who is away can't be sent another. | That the page saves the year before it shows it, so that a reload can't take a letter back. |
+| Captains follow the first instruction that applies | The choice is the first clause that applies, and custom decides only if none does. No captain gets into debt, overloads the ship or sells what isn't aboard. | What each condition means, such as "above" or "the wind blows north". That every lot in a run keeps to the letter's price limit. |
+| They use only what they could know | A choice is made from the letter and one `Situation`, whose news keeps the next rule. | That a `Situation` is filled in from the port that the ship is in. |
+| News travels no faster than ships | Every report that a port, a ship or the house holds is dated at least the fastest passage ago. | That a report was true on its date, that the winds could have brought it, and that the page shows nothing of a voyage before the ship is home. |
+| The winds carry ships north in one season and home in the other | A captain only chooses a crossing whose wind lasts for its usual length. A calm can add a month. | That every ship is home within 31 months, whatever its letter says. |
+| Journals show every choice | Each line is the choice that the letter gives for what the captain knew, and the lines and the pirates' takings account for every coin in the purse. | That no month or lot is missing, and the wording. |
+| Profits are divided by the agreed shares, and every coin goes to someone | The wages, the stake, the three shares and the alms add up to the purse. Each share is the agreed part of the profit, rounded down, and at most two coins are alms. The house is paid once for each voyage, and its strongbox is never overdrawn. | What the wages come to. |
+
+Nothing about what the page draws is proved. Page tests read back its figures, journals, graphs and routes, and the first year's figures were worked out apart from the game.
+
+## What the brief left open
+- The captain's and the crew's shares are fixed when a captain joins. The house bears a loss alone. If a purse can't cover the wages, the crew takes what there is.
+- A captain with no stake stays in port. If the stakes come to more than the strongbox, the one that was set last is met first.
+- Ships that are in one market in one month deal in the order that they were sent. A letter from a port quotes the town's price, without the house's own effect on it.
+- No ship is ever lost, so every journal comes home.
+- Everyone's first game has the same winds, and a new game can have new ones.
+- A game is saved as its seed and its moves, and is replayed when the page opens. So a change to the rules or the prices also changes the past of a saved game.
+
+## The code
+| In site/src | What it has |
+|-|-|
+| rules/ | The game, with no vars or views, and all the claims. Start with letter.stet, voyage.stet and game.stet. |
+| words/ | The English of clauses, journals and letters |
+| chart/ | The map, and the ships on it |
+| views/ | The rest of the page |
+| state.stet, passing.stet, screen.stet | The saved game, the year that's being watched, and the tab that's open |
+
+It uses Stet's look, icons, data tables, sortable lists, undo, dialogs, menus, tabs and tooltips. It leaves out extra/zoomable, because the chart has no detail to zoom in on, and its labels grow on a phone. It leaves out toasts, because a letter has its own Undo and each year's news stays in a log. A clause's words are plain selects and not comboboxes, since none has more than eight choices.
