@@ -118,7 +118,7 @@ body { background: var(--night); }
 dialog { color: var(--ink); background: var(--paper); }
 
 /* The chart gives the passages, so a narrow table can do without them. */
-@container ocean (max-width: 540px) {
+@media (max-width: 560px), (min-width: 960px) and (max-width: 1220px) {
   .markets :is(th, td):nth-child(2) { display: none; }
 }
 

@@ -1,5 +1,4 @@
 .ocean {
-  container: ocean / inline-size;
   align-self: start;
   overflow: hidden;
   border-radius: 6px;
