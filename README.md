@@ -27,7 +27,7 @@ The question mark at the top gives the rules of the winds, the markets and the s
 | News travels no faster than ships | Every report that a port, a ship or the house holds is dated at least the fastest passage ago. | That a report was true on its date, that the winds could have brought it, and that the page shows nothing of a voyage before the ship is home. |
 | The winds carry ships north in one season and home in the other | A captain only chooses a crossing whose wind lasts for its usual length. A calm can add a month. | That every ship is home within 31 months, whatever its letter says. |
 | Journals show every choice | Each line is the choice that the letter gives for what the captain knew, and the lines and the pirates' takings account for every coin in the purse. | That no month or lot is missing, and the wording. |
-| Profits are divided by the agreed shares, and every coin goes to someone | The wages, the stake, the three shares and the alms add up to the purse. Each share is the agreed part of the profit, rounded down, and at most two coins are alms. The house is paid once for each voyage, and its strongbox is never overdrawn. | What the wages come to. |
+| Profits are divided by the agreed shares, and every coin goes to someone | The wages, the stake, the three shares and the alms add up to the purse. Each share is the agreed part of the profit, rounded down, and at most two coins are alms. No voyage pays the house twice, and its strongbox is never overdrawn. | What the wages come to, and that each ship is settled as soon as it's home. |
 
 Nothing about what the page draws is proved. Page tests read back its figures, journals, graphs and routes, and the first year's figures were worked out apart from the game.
 

@@ -51,6 +51,10 @@ pub data Chronicle { seed: Int, moves: List<Move> = [] }
 pub Chronicle is Json
 
 pub fn Game.play(edit self, move: Move) {
+  // Whatever the player does, every letter that has been sent stays as it was.
+  spec sent = old @ocean.commissions()
+  claim @ocean.commissions().size >= sent.size and @ocean.commissions()[..sent.size] == sent
+
   if @house.is_closed() { return }
   match move {
     :hire(captain) => @hire(captain)
