@@ -2,6 +2,7 @@ import json { Json }
 import test_tabs { BrowserTab, open_tab }
 import ./rules/captains { Captain }
 import ./rules/desk { Desk }
+import ./rules/game { Chronicle }
 import ./words/instructions
 
 pub const storage_key = "letters-from-kilwa"
@@ -32,3 +33,9 @@ pub fn sail_a_year(tab: BrowserTab) {
   tab.click("Seal and sail")
   tab.click("Skip to April")
 }
+
+// A whole game, as the first version of the page saved it. It has every captain, condition and
+// order, a calm, storms, pirates, losses, and a ship that's still out when the tenth year ends.
+pub const ten_years_json: Str = embed "golden/ten_years.json"
+
+pub fn ten_years() -> Chronicle { json.decode<Chronicle>(ten_years_json) }

@@ -1,3 +1,4 @@
+import ../helpers
 import ./clauses { Clause }
 import ./house { closing_month }
 import ./ports { Port }
@@ -91,4 +92,34 @@ test "each purse goes to someone, and the strongbox gets just the house's part" 
   }
 
   expect books.coin == coin
+}
+
+// If this fails, the change has rewritten the past of the games that people have saved.
+test "a saved game of ten years replays to the same figures as ever" {
+  books = replay(helpers.ten_years()).house
+  expect books.is_closed() and books.month() == 132 and books.coin == 23_879
+
+  // For each voyage, this has the month that it ended, its purse, and what the house made on it.
+  expect figures_of(books, :baraka) == [
+    (9, 2181, 952), (23, 3194, 1833), (33, 3947, 1861), (57, 2227, 225), (69, 1839, 786),
+    (81, 1466, 105), (93, 1304, 505), (107, 3484, 1662), (117, 4702, 2751),
+  ]
+  expect figures_of(books, :zuhura) == [
+    (9, 2351, 758), (21, 2194, 806), (33, 1518, -436), (45, 2118, -354), (59, 2044, -444),
+    (69, 2627, 1048), (84, 2220, 285), (93, 2000, 772), (105, 4028, 1569), (117, 2803, 950),
+  ]
+  expect figures_of(books, :kanji) == [
+    (21, 1027, 28), (45, 2956, 604), (57, 2538, 44), (69, 1993, 626), (81, 1707, -61),
+    (95, 3729, 1914), (104, 3993, 1551), (129, 3683, 1473),
+  ]
+  expect figures_of(books, :ramisht)
+    == [(72, 2538, 575), (81, 4370, 1073), (93, 3033, 1107), (105, 4826, 1446), (117, 4186, 1325)]
+  expect figures_of(books, :mithqal) == [(92, 2531, 705), (107, 5350, 1580), (117, 8378, 3966)]
+  expect figures_of(books, :nadim) == [(119, 6641, 1989)]
+}
+
+fn figures_of(books: House, captain: Captain) -> List<(Int, Int, Int)> {
+  books.homecomings()
+    .filter(home => home.voyage.commission.captain == captain)
+    .map(home => (home.month(), home.voyage.situation.purse, home.gain()))
 }

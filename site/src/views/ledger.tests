@@ -1,5 +1,5 @@
 import test_tabs { css, open_tab }
-import ../helpers { sail_a_year }
+import ../helpers { sail_a_year, storage_key, ten_years_json }
 
 with test_tabs
 
@@ -27,4 +27,15 @@ test "the ledger adds up both voyages, and leads to their journals" {
 
   tab.click("Baraka’s journal of 1405")
   expect tab.texts(css(".stays h4")) == ["Kilwa", "Cambay", "Kilwa"]
+}
+
+test "a saved game of ten years opens to the same worths as ever" {
+  tab = open_tab("/")
+  tab.store(:local, storage_key, "\{\"chronicle\": {ten_years_json}}")
+  expect tab.texts(css(".final")) == ["Great Shipowner, worth 37,579 dinars"]
+  tab.click("Ledger")
+  expect tab.texts(css(".worth")) == [
+    "2,000", "3,710", "6,377", "7,802", "8,052", "7,877", "10,912", "12,314", "17,317", "25,125",
+    "36,106", "37,579",
+  ]
 }
