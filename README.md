@@ -33,6 +33,7 @@ Nothing about what the page draws is proved. Page tests read back its figures, j
 
 ## What the brief left open
 - The captain's and the crew's shares are fixed when a captain joins. The house bears a loss alone. If a purse can't cover the wages, the crew takes what there is.
+- No clause applies once a ship is back at Kilwa, not even one that names Kilwa. The captain sells the whole cargo at once, whatever it fetches, and the voyage ends.
 - A captain with no stake stays in port. If the stakes come to more than the strongbox, the one that was set last is met first.
 - Ships that are in one market in one month deal in the order that they were sent. A letter from a port quotes the town's price, without the house's own effect on it.
 - No ship is ever lost, so every journal comes home.

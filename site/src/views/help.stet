@@ -31,7 +31,7 @@ view Customs() {
   <dl>
     <dt>"Letters"</dt>
     <dd>
-      "A captain follows the first clause that applies, and reads again from the top after every lot. So put trades above sailings. If no clause applies, the captain heads for Kilwa, or waits for the wind to. Orders to sail or wait lapse after {clauses.term_months} months."
+      "A captain follows the first clause that applies, and reads again from the top after every lot. So put trades above sailings. If no clause applies, the captain heads for Kilwa, or waits for the wind to. Orders to sail or wait lapse after {clauses.term_months} months, and no clause applies once the ship is back at Kilwa."
     </dd>
     <dt>"Winds"</dt>
     <dd>

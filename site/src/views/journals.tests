@@ -94,3 +94,20 @@ test "a journal keeps the letter that was sent, and explains a loss" {
   expect tab.has_text(css(".reckoning"), "The loss of 54 is yours alone.")
   expect tab.texts(css(".payments dd")) == ["54", "846", "0", "0", "0", "0"]
 }
+
+test "a clause that would sell the cargo at home says why it didn't, before and after the voyage" {
+  too_late = "We were home by then, where the letter has no more force."
+  tab = open_orders()
+  tab.click("Add a clause")
+  tab.type("Clause 5 port", "Kilwa")
+  tab.type("Clause 5 order", "sell")
+  tab.type("Clause 5 good", "cloth")
+  enter(tab, "Clause 5 amount", "60")
+  expect tab.texts(css(".verdict"))[4] == too_late
+
+  sail_a_year(tab)
+  tab.click("Read Baraka’s journal")
+  expect tab.texts(css(".verdicts .sentence"))[4] == "At Kilwa, sell cloth at 60 or more."
+  expect tab.texts(css(".deed")).has("Sold 30 lots of cloth, at about 44.")
+  expect tab.texts(css(".verdict"))[4] == too_late
+}

@@ -67,7 +67,7 @@ pub fn circumstances(here: Situation) -> Text {
 // Why a clause didn't apply.
 pub fn excuse(clause: Clause, obstacle: Obstacle, here: Situation) -> Text {
   match (obstacle, clause.order) {
-    (:voyage_over, _) => "The voyage was over."
+    (:voyage_over, _) => "We were home by then, where the letter has no more force."
     (:other_port, _) => "It was for another port."
     (:condition_unmet, _) => fact(clause.condition, here)
     (:too_dear, :buy(good, limit)) =>

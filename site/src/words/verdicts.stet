@@ -1,5 +1,6 @@
 // How each clause of a letter fared over a whole voyage.
-import ../rules/clauses { Obstacle }
+import ../rules/clauses { Clause }
+import ../rules/situation { Situation }
 import ../rules/voyage { Voyage }
 import ./journal
 import ./phrases
@@ -23,11 +24,18 @@ pub fn verdict(voyage: Voyage, position: Size) -> Verdict {
   Verdict { was_followed: true, text }
 }
 
-// The lower this is, the nearer the clause came to being followed.
-table remoteness(obstacle: Obstacle) -> Int {
-  :too_dear or :too_cheap     => 0
-  :other_port or :voyage_over => 2
-  else                        => 1
+// The lower this is, the nearer the clause came to being followed. An order to sell is judged where
+// its good was aboard, so "I had no cloth" is only said by a captain who had none there.
+fn remoteness(clause: Clause, here: Situation) -> (Bool, Int) {
+  has_nothing_to_sell = clause.order is :sell(good, _) and here.cargo.of(good) <= 0
+  would_apply_on_setting_out = clause.obstacle(Situation { ..here, has_sailed: false }) is none
+  rank = match clause.obstacle(here) {
+    some(:too_dear | :too_cheap) => 0
+    some(:voyage_over) => if would_apply_on_setting_out { 1 } else { 3 }
+    else => 2
+  }
+
+  (has_nothing_to_sell, rank)
 }
 
 fn why_unused(voyage: Voyage, position: Size) -> Text {
@@ -36,12 +44,11 @@ fn why_unused(voyage: Voyage, position: Size) -> Text {
     return "Clause {(entry.choice.clause else panic("custom overruled a clause")) + 1} came first."
   }
 
-  misses =
-    voyage.journal.filter_map(entry => (try clause.obstacle(entry.situation), entry.situation))
-  (obstacle, here) = misses.min_by(miss => remoteness(miss.0)) else panic("the journal is empty")
-  if obstacle is :other_port | :voyage_over {
-    return "I never called at {clause.port?.label else "a port"}."
-  }
+  nearest = voyage.journal
+      .map(entry => entry.situation)
+      .filter(here => clause.port is none or clause.port == here.port())
+      .min_by(here => remoteness(clause, here))
+    else return "I never called at {clause.port?.label else "a port"}."
 
-  journal.excuse(clause, obstacle, here)
+  journal.excuse(clause, clause.obstacle(nearest) else panic("the clause applied"), nearest)
 }

@@ -1,0 +1,56 @@
+import random
+import ../rules/clauses { Clause, Condition, Order }
+import ../rules/game { Chronicle, Move, replay }
+import ../rules/helpers { likely_letter }
+import ../rules/models { Model }
+import ../rules/ports { Port }
+import ../rules/voyage { Commission }
+
+fn voyage_of(seed: Int, letter: List<Clause>) -> Voyage {
+  sent = Move.sail([Commission { captain: :baraka, stake: 900, letter }])
+  replay(Chronicle { seed, moves: [sent, :sail([]), :sail([])] }).house.homecomings()[0].voyage
+}
+
+// Baraka's first letter takes gold to Cambay, and brings home 30 lots of cloth in January.
+fn postscript(port: Port?, order: Order, condition: Condition = :always) -> Text {
+  letter = Model.cambay_cloth.letter() + [Clause { port, condition, order }]
+  verdict(voyage_of(1402, letter), 4).text
+}
+
+test "a clause that's meant for the homecoming is told that the letter has no force there" {
+  too_late = "We were home by then, where the letter has no more force."
+  expect postscript(:kilwa, :sell(:cloth, 60)) == too_late
+  expect postscript(:kilwa, :sell(:cloth, 10)) == too_late
+  expect postscript(:kilwa, :wait(2), condition: :wind(:kaskazi)) == too_late
+  expect postscript(:kilwa, :wait(2), condition: :cargo(:cloth, :above, 0)) == too_late
+}
+
+test "a clause for Kilwa that would have done nothing at the homecoming keeps its own reason" {
+  expect postscript(:kilwa, :sell(:porcelain, 10)) == "I had no porcelain."
+  expect postscript(:kilwa, :buy(:gold, 10)) == "Gold cost 59, above your 10."
+  expect postscript(:kilwa, :wait(2), condition: :purse(:above, 5000))
+    == "My purse held 900 dinars."
+}
+
+test "a captain who bought cloth in a port doesn't say that there was none to sell" {
+  expect postscript(:cambay, :sell(:cloth, 10)) == "I don’t sell what I’ve just bought."
+  expect postscript(none, :sell(:cloth, 60)) == "I don’t sell what I’ve just bought."
+}
+
+test "no reason in the margin is contradicted by the journal" (seed: u16) {
+  var dice = random.new(seed)
+  voyage = voyage_of(seed, likely_letter(edit dice))
+  for position, clause in voyage.commission.letter {
+    text = verdict(voyage, position).text
+    calls = voyage.journal
+      .map(entry => entry.situation)
+      .filter(here => clause.port is none or clause.port == here.port())
+
+    expect text.starts_with("I never called") == calls.is_empty()
+    if clause.order is :sell(good, _) and text == "I had no {good.name}." {
+      expect calls.all(here => here.cargo.of(good) == 0)
+    }
+
+    if text.starts_with("We were home") { expect calls.any(here => here.has_returned()) }
+  }
+}
