@@ -74,12 +74,16 @@ pub fn Ocean.pass_month(edit self) {
 }
 
 fn spend_month(edit voyage: Voyage, edit harbors: List<Harbor>, world: World) {
+  proved require voyage.stage != :finished
+
   (port, month) = (voyage.situation.port(), voyage.situation.month())
   voyage.spend_month(edit harbors[Int(port)].market, world.weather(port, month))
 }
 
 // A ship that lands at Kilwa is unloaded at once, so that one which makes April can sail again.
 fn go_ashore(edit voyage: Voyage, edit harbors: List<Harbor>, world: World) {
+  proved require voyage.stage != :finished
+
   voyage.go_ashore(harbors[Int(voyage.situation.port())].news)
   if voyage.situation.has_returned() { spend_month(edit voyage, edit harbors, world) }
 }

@@ -180,3 +180,9 @@ test "a good that was sold in one port can be bought again in the next" {
   expect journal.filter(it => it.choice.step == :buy(:gold)).map(it => it.situation.port())
     == [Port.kilwa, :hormuz]
 }
+
+test "the crew is paid for every month of a voyage that runs into a second year" {
+  letter = [to_cambay, Clause { port: :cambay, order: :wait(7) }]
+  voyage = sail(1, 24, [Commission { captain: :kanji, stake: 1000, letter }]).voyages[0]
+  expect voyage.situation.month() == 21 and voyage.settlement().wages == 168
+}

@@ -49,6 +49,12 @@ pub type Voyage {
       + @journal.sum(entry => entry.coins)
       - @passages.sum(passage => passage.ransom)
   claim is_shipshape(@situation) and @situation.hold == @commission.captain.hold
+  // The months that the crew is paid for are those since the letter was sealed.
+  claim @situation.months_away == @situation.month() - @began and @situation.months_away >= 0
+  // A voyage only ends at Kilwa, with everything sold.
+  claim if @stage == :finished {
+    @situation.port() == :kilwa and @situation.cargo == PerGood {}
+  }
 
 // The captain isn't in debt, hasn't sold more than was aboard, and hasn't overloaded the ship.
 spec fn is_shipshape(here: Situation) -> Bool {
@@ -59,7 +65,7 @@ spec fn is_shipshape(here: Situation) -> Bool {
 }
 
 pub fn Voyage.new(take commission: Commission, take news: News) -> Voyage {
-  claim result.commission == commission
+  claim result.commission == commission and result.began == news.month
 
   began = news.month
   prices = news.of(news.place).scene.prices
@@ -74,7 +80,8 @@ pub fn Voyage.is_due(self, month: Int) -> Bool {
 
 // Trades for as long as the letter says to, and then waits, sails or ends the voyage.
 pub fn Voyage.spend_month(edit self, edit market: Market, weather: Weather) {
-  claim @commission == old @commission
+  proved require @stage != :finished
+  claim @commission == old @commission and @began == old @began
 
   loop {
     @situation.prices = market.prices()
@@ -99,6 +106,8 @@ fn decide_and_trade(edit here: Situation, edit market: Market, commission: Commi
   claim result.situation == old here and result.choice == choose(commission.letter, old here)
   claim is_shipshape(here) and here.hold == old here.hold
   claim here.purse == old here.purse + result.coins
+  claim here.news == old here.news and here.months_away == old here.months_away
+  claim if result.choice.step is not :buy(_) | :sell(_) { here == old here }
 
   var entry = Entry { situation: here, choice: choose(commission.letter, here) }
   weight = if commission.captain.talent == :haggler { usual_weight / 2 } else { usual_weight }
@@ -163,7 +172,7 @@ fn Voyage.sail(edit self, to: Port, weather: Weather) {
 
 // Hears the port's news, and meets any pirates that lie off it if the ship is just landing.
 pub fn Voyage.go_ashore(edit self, port_news: News) {
-  claim @commission == old @commission
+  claim @commission == old @commission and @began == old @began
 
   @situation.news.hear(port_news)
   if @stage != :at_sea { return }
@@ -194,6 +203,11 @@ pub fn Voyage.settlement(self) -> Settlement {
       + result.crew
       + result.alms
     == @situation.purse
+
+  // The crew is paid this captain's wages for every month away, as far as the purse goes.
+  spec months = @situation.month() - @began
+  claim result.wages == min(@situation.purse, @commission.captain.wages * months)
+  claim result.stake_repaid == min(@commission.stake, @situation.purse - result.wages)
 
   // The profit is what's left after the wages and this voyage's stake, and the shares are those
   // that this captain agreed to.
