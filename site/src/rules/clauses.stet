@@ -111,7 +111,7 @@ pub spec fn applies(clause: Clause, here: Situation) -> Bool {
   is_here = clause.port is none or clause.port == here.port()
   is_possible = match clause.order {
     :buy(good, at_most) => here.prices.of(good) <= min(at_most, here.purse)
-      and here.cargo.total() < here.hold
+      and here.cargo.cloth + here.cargo.gold + here.cargo.porcelain < here.hold
       and not here.sold_here.has(good)
     :sell(good, at_least) => here.prices.of(good) >= at_least
       and here.cargo.of(good) > 0

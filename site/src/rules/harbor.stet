@@ -13,6 +13,10 @@ pub fn Harbor.new(take news: News) -> Harbor {
 // Moves on to the next month, in which the port looks like `scene`. The ships that land in that
 // month bring their news, and the house's own are noted down for the next letter to mention.
 pub fn Harbor.begin_month(edit self, take scene: Scene, mail: [News], voyages: [Voyage]) {
+  claim @news.place == old @news.place and @news.month == old @news.month + 1
+  claim @market.port == old @market.port and @market.town_prices == scene.prices
+  claim @news.of(@news.place).scene.prices == scene.prices
+
   @news.pass_month()
   @market.pass_month(scene.prices)
   for news in mail {

@@ -53,6 +53,11 @@ pub fn choose(letter: [Clause], here: Situation) -> Choice {
     :finish => here.port() == :kilwa and (every good: Good { here.cargo.of(good) <= 0 })
   }
 
+  // Once the ship is back at Kilwa, no clause applies, and all that's left is to sell the cargo.
+  claim if here.has_sailed and here.port() == :kilwa {
+    result.clause is none and result.step is :sell(_) | :finish
+  }
+
   for position, clause in letter {
     if clause.obstacle(here) is none {
       return Choice { clause: position, step: step_for(clause.order) }

@@ -3,7 +3,11 @@ import ./goods { Good, PerGood }
 import ./ports { Port }
 
 // `town_prices` are what others pay, and `pressure` is the house's recent buying, less its selling.
-pub type Market { port: Port, town_prices: PerGood, pressure: PerGood = PerGood {} }
+pub type Market {
+  pub readonly port: Port,
+  pub readonly town_prices: PerGood,
+  pressure: PerGood = PerGood {},
+}
 
 // How much pressure an ordinary captain puts on a price with each lot.
 pub const usual_weight = 2

@@ -18,6 +18,27 @@ pub type Ocean {
   mail: List<News> = [],
   pub readonly voyages: List<Voyage> = [],
 }
+  // Each port has its own market and its own news, and it's the same month in all of them.
+  claim are_kept(@harbors, @month)
+  // No ship is left behind in a month that's gone, or ends its voyage in one that's still to come.
+  claim every voyage in @voyages { keeps_time(voyage, @month) }
+
+spec fn are_kept(harbors: [Harbor], month: Int) -> Bool {
+  harbors.size == Port.all.size and every index, harbor in harbors {
+    Int(harbor.news.place) == index
+      and harbor.news.month == month
+      and harbor.market.port == harbor.news.place
+      and harbor.market.town_prices == harbor.news.reports[index].scene.prices
+  }
+}
+
+spec fn keeps_time(voyage: Voyage, month: Int) -> Bool {
+  match voyage.stage {
+    :in_port => voyage.situation.month() == month
+    :at_sea => voyage.situation.month() > month
+    :finished => voyage.situation.month() <= month
+  }
+}
 
 pub fn Ocean.new(fortune: Fortune) -> Ocean {
   var ocean = Ocean.beginning(:real(fortune), -months_before_game)
@@ -42,7 +63,11 @@ pub fn rehearse(known: News, commissions: [Commission]) -> List<Voyage> {
   ocean.voyages
 }
 
-pub fn Ocean.news_at(self, port: Port) -> read News { @harbors[Int(port)].news }
+pub fn Ocean.news_at(self, port: Port) -> read News {
+  claim result.place == port and result.month == @month
+
+  @harbors[Int(port)].news
+}
 
 pub fn Ocean.commissions(self) -> List<Commission> { @voyages.map(voyage => voyage.commission) }
 
@@ -55,44 +80,92 @@ pub fn Ocean.launch(edit self, take commission: Commission) {
 pub fn Ocean.pass_month(edit self) {
   // Nothing that happens at sea changes a captain's letter or stake.
   claim @commissions() == old @commissions()
+  claim are_continued(old @voyages, @voyages) and @month == old @month + 1
 
-  for edit voyage in @voyages {
-    if voyage.is_due(@month) { spend_month(edit voyage, edit @harbors, @world) }
-  }
-
-  @send_mail()
+  spend_month(edit @voyages, edit @harbors, @world, @month)
+  send_mail(edit @mail, @harbors, @world, @month)
+  begin_month(edit @harbors, @world, @month, @mail, @voyages)
   @month += 1
-  for edit harbor in @harbors {
-    harbor.begin_month(@world.scene(harbor.news.place, @month), @mail, @voyages)
-  }
 
   month = @month
   @mail.retain(news => news.month > month)
-  for edit voyage in @voyages {
-    if voyage.is_due(@month) { go_ashore(edit voyage, edit @harbors, @world) }
+  go_ashore(edit @voyages, edit @harbors, @world, @month)
+}
+
+// These are the same voyages, and those that had ended are untouched.
+pub spec fn are_continued(before: [Voyage], after: [Voyage]) -> Bool {
+  after.size == before.size and every at, voyage in after {
+    voyage.commission == before[at].commission
+      and voyage.began == before[at].began
+      and if before[at].stage == :finished { voyage == before[at] }
   }
 }
 
-fn spend_month(edit voyage: Voyage, edit harbors: List<Harbor>, world: World) {
-  proved require voyage.stage != :finished
+// The ship has nothing more to do in this month.
+spec fn is_done_with(voyage: Voyage, month: Int) -> Bool {
+  match voyage.stage {
+    :in_port => voyage.situation.month() == month + 1
+    :at_sea => voyage.situation.month() > month
+    :finished => voyage.situation.month() <= month
+  }
+}
+
+// Ships that are in one market deal in the order that they were sent.
+fn spend_month(edit voyages: List<Voyage>, edit harbors: List<Harbor>, world: World, month: Int) {
+  proved require are_kept(harbors, month) and every voyage in voyages { keeps_time(voyage, month) }
+  claim are_kept(harbors, month) and are_continued(old voyages, voyages)
+  claim every voyage in voyages { is_done_with(voyage, month) }
+
+  for edit voyage in voyages {
+    invariant are_kept(harbors, month)
+
+    if voyage.is_due(month) { deal_in_port(edit voyage, edit harbors, world) }
+  }
+}
+
+fn begin_month(
+  edit harbors: List<Harbor>,
+  world: World,
+  last_month: Int,
+  mail: [News],
+  voyages: [Voyage],
+) {
+  proved require are_kept(harbors, last_month)
+  claim are_kept(harbors, last_month + 1)
+
+  for edit harbor in harbors {
+    harbor.begin_month(world.scene(harbor.news.place, last_month + 1), mail, voyages)
+  }
+}
+
+// A ship that lands at Kilwa is unloaded at once, so that one which makes April can sail again.
+fn go_ashore(edit voyages: List<Voyage>, edit harbors: List<Harbor>, world: World, month: Int) {
+  proved require are_kept(harbors, month)
+  proved require every voyage in voyages { is_done_with(voyage, month - 1) }
+  claim are_kept(harbors, month) and are_continued(old voyages, voyages)
+  claim every voyage in voyages { keeps_time(voyage, month) }
+
+  for edit voyage in voyages {
+    invariant are_kept(harbors, month)
+
+    if not voyage.is_due(month) { continue }
+    voyage.go_ashore(harbors[Int(voyage.situation.port())].news)
+    if voyage.situation.has_returned() { deal_in_port(edit voyage, edit harbors, world) }
+  }
+}
+
+fn deal_in_port(edit voyage: Voyage, edit harbors: List<Harbor>, world: World) {
+  proved require voyage.stage == :in_port and are_kept(harbors, voyage.situation.month())
 
   (port, month) = (voyage.situation.port(), voyage.situation.month())
   voyage.spend_month(edit harbors[Int(port)].market, world.weather(port, month))
 }
 
-// A ship that lands at Kilwa is unloaded at once, so that one which makes April can sail again.
-fn go_ashore(edit voyage: Voyage, edit harbors: List<Harbor>, world: World) {
-  proved require voyage.stage != :finished
-
-  voyage.go_ashore(harbors[Int(voyage.situation.port())].news)
-  if voyage.situation.has_returned() { spend_month(edit voyage, edit harbors, world) }
-}
-
-fn Ocean.send_mail(edit self) {
+fn send_mail(edit mail: List<News>, harbors: [Harbor], world: World, month: Int) {
   for (one, other) in lanes {
     for (from, to) in [(one, other), (other, one)] {
-      if can_sail(from, to, @month) and @world.has_sailing(from, to, @month) {
-        @mail.push(@news_at(from).carried_to(to))
+      if can_sail(from, to, month) and world.has_sailing(from, to, month) {
+        mail.push(harbors[Int(from)].news.carried_to(to))
       }
     }
   }

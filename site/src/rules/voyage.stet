@@ -66,6 +66,7 @@ spec fn is_shipshape(here: Situation) -> Bool {
 
 pub fn Voyage.new(take commission: Commission, take news: News) -> Voyage {
   claim result.commission == commission and result.began == news.month
+  claim result.stage == :in_port and result.situation.news == news
 
   began = news.month
   prices = news.of(news.place).scene.prices
@@ -80,10 +81,24 @@ pub fn Voyage.is_due(self, month: Int) -> Bool {
 
 // Trades for as long as the letter says to, and then waits, sails or ends the voyage.
 pub fn Voyage.spend_month(edit self, edit market: Market, weather: Weather) {
-  proved require @stage != :finished
+  // A ship only deals in the market of the port where it lies.
+  proved require @stage == :in_port and market.port == @situation.port()
+  claim market.port == old market.port and market.town_prices == old market.town_prices
   claim @commission == old @commission and @began == old @began
 
+  // Waiting takes a month and sailing at least one, and a ship that's home doesn't linger.
+  claim match @stage {
+    :in_port => @situation.month() == old @situation.month() + 1
+    :at_sea => @situation.month() > old @situation.month()
+    :finished => @situation.month() == old @situation.month()
+  }
+
+  claim if old @situation.has_returned() { @stage == :finished }
+
   loop {
+    invariant @situation.news == old @situation.news
+    invariant @situation.has_sailed == old @situation.has_sailed
+
     @situation.prices = market.prices()
     entry = decide_and_trade(edit @situation, edit market, @commission)
     step = entry.choice.step
@@ -107,6 +122,8 @@ fn decide_and_trade(edit here: Situation, edit market: Market, commission: Commi
   claim is_shipshape(here) and here.hold == old here.hold
   claim here.purse == old here.purse + result.coins
   claim here.news == old here.news and here.months_away == old here.months_away
+  claim here.has_sailed == old here.has_sailed
+  claim market.port == old market.port and market.town_prices == old market.town_prices
   claim if result.choice.step is not :buy(_) | :sell(_) { here == old here }
 
   var entry = Entry { situation: here, choice: choose(commission.letter, here) }
@@ -172,6 +189,10 @@ fn Voyage.sail(edit self, to: Port, weather: Weather) {
 
 // Hears the port's news, and meets any pirates that lie off it if the ship is just landing.
 pub fn Voyage.go_ashore(edit self, port_news: News) {
+  // A captain only hears what's known in this very port, this very month.
+  proved require port_news.place == @situation.port() and port_news.month == @situation.month()
+  claim @situation.port() == port_news.place and @situation.month() == port_news.month
+  claim @stage == if old @stage == :at_sea { Stage.in_port } else { old @stage }
   claim @commission == old @commission and @began == old @began
 
   @situation.news.hear(port_news)
