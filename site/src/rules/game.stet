@@ -4,13 +4,27 @@ import json { Json }
 import ./calendar
 import ./captains { Captain }
 import ./fortune { Fortune }
-import ./house { House }
+import ./house { House, Venture }
 import ./ocean { Ocean }
-import ./voyage { Commission }
+import ./voyage { Commission, Voyage }
 
 pub type Game { pub readonly house: House, ocean: Ocean }
   // Each ship carries the very letter and stake that the house has in its books.
   claim @ocean.commissions() == @house.commissions()
+  // The house has a voyage's journal and its purse as soon as it has ended, and never before.
+  claim @ocean.voyages.size == @house.ventures.size
+  claim every number, venture in @house.ventures { is_booked(venture, @ocean.voyages[number]) }
+  // The house knows what's known in Kilwa this month, and no more.
+  claim @house.news == @ocean.news_at(:kilwa)
+
+spec fn is_booked(venture: Venture, voyage: Voyage) -> Bool {
+  voyage.commission == venture.commission
+    and voyage.began == venture.began
+    and match venture.homecoming {
+      some(home) => home.voyage == voyage and voyage.stage == :finished
+      none => voyage.stage != :finished
+    }
+}
 
 pub fn Game.new(seed: Int) -> Game {
   ocean = Ocean(Fortune { seed })

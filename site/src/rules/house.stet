@@ -51,9 +51,21 @@ pub type House {
         or @ventures[earlier].commission.captain != @ventures[later].commission.captain
     }
   }
+  claim every number, venture in @ventures { is_settled_for_itself(venture, number) }
+
+// If a venture has been paid for, that was by the voyage which it sent, once that had ended, and on
+// that voyage's own terms.
+spec fn is_settled_for_itself(venture: Venture, number: Int) -> Bool {
+  home = venture.homecoming else return true
+  home.number == number
+    and home.voyage.commission == venture.commission
+    and home.voyage.began == venture.began
+    and home.voyage.stage == :finished
+    and home.settlement == home.voyage.settlement()
+}
 
 pub fn House.new(take news: News) -> House {
-  claim result.ventures.is_empty()
+  claim result.ventures.is_empty() and result.news == news
 
   letter_book = news.reports.map(report => Delivery { report, received: news.month })
   House { news, letter_book }
@@ -93,7 +105,7 @@ pub fn House.can_hire(self, captain: Captain) -> Bool {
 }
 
 pub fn House.hire(edit self, captain: Captain) {
-  claim @ventures == old @ventures
+  claim @ventures == old @ventures and @news == old @news
 
   if not @can_hire(captain) { return }
   @coin -= captain.price
@@ -110,6 +122,8 @@ pub fn House.send(edit self, commission: Commission) -> Bool {
     identical(self, old self)
   }
 
+  claim @news == old @news
+
   if not @is_sailing_season() or commission.stake > @coin { return false }
   if not @fleet.has(commission.captain) or @is_away(commission.captain) { return false }
   @ventures.push(Venture { commission, began: @month() })
@@ -120,12 +134,24 @@ pub fn House.send(edit self, commission: Commission) -> Bool {
 // Takes in the journal and the house's part of the purse, if that hasn't been done already.
 pub fn House.welcome(edit self, position: Size, voyage: Voyage) {
   require position < @ventures.size and voyage.stage == :finished
-  claim @commissions() == old @commissions()
+  proved require voyage.commission == @ventures[position].commission
+    and voyage.began == @ventures[position].began
+  claim @commissions() == old @commissions() and @news == old @news
 
   // The house is paid its stake and its share, and only once.
   spec due = voyage.settlement().stake_repaid + voyage.settlement().house
   claim @coin == old @coin + if (old @ventures)[position].is_away() { due } else { 0 }
   claim not @ventures[position].is_away()
+
+  // It keeps this voyage's journal, and no other page of its books is touched.
+  claim @ventures.size == old @ventures.size
+  claim every at, venture in old @ventures {
+    if at == position and venture.is_away() {
+      @ventures[at].homecoming?.voyage == voyage and @ventures[at].began == venture.began
+    } else {
+      @ventures[at] == venture
+    }
+  }
 
   if not @ventures[position].is_away() { return }
   settlement = voyage.settlement()
@@ -141,7 +167,7 @@ pub fn House.commissions(self) -> List<Commission> { @ventures.map(venture => ve
 // Begins a new month with what's now known in Kilwa.
 pub fn House.read_news(edit self, news: News) {
   require news.place == :kilwa
-  claim @ventures == old @ventures
+  claim @ventures == old @ventures and @news == news
 
   for report in news.reports {
     if report.month > @news.of(report.port).month {

@@ -41,6 +41,8 @@ spec fn keeps_time(voyage: Voyage, month: Int) -> Bool {
 }
 
 pub fn Ocean.new(fortune: Fortune) -> Ocean {
+  claim result.voyages.is_empty()
+
   var ocean = Ocean.beginning(:real(fortune), -months_before_game)
   for _ in 0..months_before_game { ocean.pass_month() }
   ocean
