@@ -22,14 +22,25 @@ pub type News {
   claim every index, report in @reports { Int(report.port) == index }
   // Every report is at least as old as the fastest passage from the port that it tells of.
   claim every report in @reports { report.month + months_between(report.port, @place) <= @month }
+  // So is every sighting of a ship, since no report tells of one that's still to come.
+  claim every report in @reports { are_past(report.scene.sightings, report.month) }
+
+pub spec fn are_past(sightings: [Sighting], month: Int) -> Bool {
+  every sighting in sightings { sighting.month <= month }
+}
 
 // Starts a place off with reports that are a whole season old, which is long enough to have come
-// from anywhere.
+// from anywhere. They tell of none of the house's ships.
 pub fn News.old(place: Port, month: Int, scene_at: fn(Port, Int) -> Scene) -> News {
   claim result.place == place and result.month == month
 
   written = month - 6
-  reports = Port.all.map(port => Report { port, month: written, scene: scene_at(port, written) })
+  reports = Port.all.map(port => Report {
+    port,
+    month: written,
+    scene: Scene { ..scene_at(port, written), sightings: [] },
+  })
+
   News { place, month, reports }
 }
 
@@ -44,6 +55,8 @@ pub fn News.pass_month(edit self) { @month += 1 }
 
 // Records what can be seen here and now, which is the only way that a new report is made.
 pub fn News.witness(edit self, take scene: Scene) {
+  proved require are_past(scene.sightings, @month)
+
   @reports[Int(@place)] = Report { port: @place, month: @month, scene }
 }
 
@@ -62,6 +75,11 @@ pub fn News.hear(edit self, other: News) {
   claim @place == old @place and @month == old @month
   claim every index, report in @reports {
     report.month == max((old @reports)[index].month, other.reports[index].month)
+  }
+
+  // A report is passed on whole, so nothing newer can ride on an old date.
+  claim every index, report in @reports {
+    report == (old @reports)[index] or report == other.reports[index]
   }
 
   for index, report in other.reports {

@@ -1,6 +1,9 @@
+import random
 import ./captains { Captain }
 import ./clauses { Clause }
 import ./goods { PerGood }
+import ./helpers { likely_letter }
+import ./news { Sighting }
 
 const to_cambay = Clause { port: :kilwa, order: :sail(:cambay) }
 
@@ -49,6 +52,32 @@ test "all news was true when it was written, and a ship could have brought it" (
   ])
   for port in Port.all { expect is_honest(ocean.news_at(port), Fortune { seed }) }
   for entry in ocean.voyages[0].journal { expect is_honest(entry.situation.news, Fortune { seed }) }
+}
+
+test "Kilwa doesn't see a ship that's on its way there until it lands" {
+  commission = Commission { captain: :baraka, stake: 900, letter: [to_cambay] }
+  for month in 0..=10 {
+    seen = sail(1402, month, [commission]).news_at(:kilwa).of(:kilwa).scene.sightings
+    expect seen == if month < 9 { [] } else { [Sighting { captain: :baraka, month: 9 }] }
+  }
+}
+
+test "wherever a ship is said to have been seen, its journal has it there in that month" (
+  seed: u16,
+  months: u8,
+) {
+  var dice = random.new(seed)
+  commissions =
+    Captain.all.map(captain => Commission { captain, stake: 900, letter: likely_letter(edit dice) })
+  (ocean, voyages) = (sail(seed, months % 26, commissions), sail(seed, 31, commissions).voyages)
+  known = Port.all.map(port => ocean.news_at(port)) + ocean.voyages.map(it => it.situation.news)
+  for report in known.flat_map(news => news.reports) {
+    for Sighting { captain, month } in report.scene.sightings {
+      expect voyages[Int(captain)].journal.any(
+        entry => entry.situation.port() == report.port and entry.situation.month() == month
+      )
+    }
+  }
 }
 
 test "whatever the letters say, every ship is home within 31 months" (
