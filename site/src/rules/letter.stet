@@ -44,6 +44,18 @@ pub fn choose(letter: [Clause], here: Situation) -> Choice {
     every clause in letter { not applies(clause, here) }
   }
 
+  // By custom, a captain never buys, and only sells at Kilwa. Elsewhere the ship leaves for home as
+  // soon as the wind allows.
+  claim if result.clause is none {
+    if here.port() == :kilwa {
+      result.step is :sell(_) | :finish
+    } else if can_sail(here.port(), :kilwa, here.month()) {
+      result.step == :sail(:kilwa)
+    } else {
+      result.step == :wait
+    }
+  }
+
   // Whatever the letter says, the captain never attempts the impossible, or abandons a cargo.
   claim match result.step {
     :buy(good) => here.prices.of(good) <= here.purse and here.cargo.total() < here.hold

@@ -155,8 +155,12 @@ fn audit(voyage: Voyage) {
     expect (here.port(), here.month(), here.cargo, here.purse) == (port, month, cargo, purse)
     purse += entry.coins
     order = voyage.commission.letter.get(entry.choice.clause else -1)?.order
-    if order is some(:buy(_, limit)) { expect 0 < -entry.coins <= entry.lots * limit }
-    if order is some(:sell(_, limit)) { expect entry.coins >= entry.lots * limit }
+    expect entry.coins_by_lot.size == entry.lots and entry.coins_by_lot.sum() == entry.coins
+    if order is some(:buy(_, limit)) {
+      expect entry.lots > 0 and entry.coins_by_lot.all(coins => 0 < -coins <= limit)
+    }
+
+    if order is some(:sell(_, limit)) { expect entry.coins_by_lot.all(coins => coins >= limit) }
 
     match entry.choice.step {
       :buy(good) => cargo.add(good, entry.lots)

@@ -17,7 +17,14 @@ pub Commission is Json
 
 // One choice in a journal, with what the captain knew on making it. A run of lots that are traded
 // for the same reason is one entry, and `coins` is what they added to the purse.
-pub data Entry { situation: Situation, choice: Choice, lots: Int = 0, coins: Int = 0 }
+pub data Entry {
+  situation: Situation,
+  choice: Choice,
+  lots: Int = 0,
+  coins: Int = 0,
+  // The price moves with each lot, so the run's average doesn't show that a limit was kept.
+  coins_by_lot: List<Int> = [],
+}
 
 // One crossing, with whatever storms and pirates took on the way.
 pub data Passage {
@@ -43,6 +50,8 @@ pub type Voyage {
 }
   // Every choice in the journal is the one that the letter gives for what the captain knew.
   claim every entry in @journal { entry.choice == choose(@commission.letter, entry.situation) }
+  // Every single lot keeps to the price limit of the clause that it was traded under.
+  claim every entry in @journal { keeps_limit_lot_by_lot(entry, @commission.letter) }
   // Every coin that has entered or left the purse is written down.
   claim @situation.purse
     == @commission.stake
@@ -55,6 +64,22 @@ pub type Voyage {
   claim if @stage == :finished {
     @situation.port() == :kilwa and @situation.cargo == PerGood {}
   }
+
+spec fn keeps_limit_lot_by_lot(entry: Entry, letter: [Clause]) -> Bool {
+  entry.coins_by_lot.size == entry.lots
+    and entry.coins_by_lot.sum() == entry.coins
+    and every coins in entry.coins_by_lot { is_within_limit(coins, entry.choice, letter) }
+}
+
+// No lot is given or taken for nothing. Only custom, which just sells, has no limit.
+spec fn is_within_limit(coins: Int, choice: Choice, letter: [Clause]) -> Bool {
+  position = choice.clause else return coins >= 1
+  position < letter.size and match letter[position].order {
+    :buy(_, at_most) => 1 <= -coins <= at_most
+    :sell(_, at_least) => coins >= max(1, at_least)
+    else => false
+  }
+}
 
 // The captain isn't in debt, hasn't sold more than was aboard, and hasn't overloaded the ship.
 spec fn is_shipshape(here: Situation) -> Bool {
@@ -117,7 +142,11 @@ pub fn Voyage.spend_month(edit self, edit market: Market, weather: Weather) {
 // Makes a choice. If it's to buy or sell, this does so a lot at a time, until reading the letter
 // again gives a different choice.
 fn decide_and_trade(edit here: Situation, edit market: Market, commission: Commission) -> Entry {
-  proved require is_shipshape(here) and every good: Good { here.prices.of(good) >= 1 }
+  proved require is_shipshape(here)
+    and market.port == here.port()
+    and here.prices == market.prices()
+  proved require every good: Good { here.prices.of(good) >= 1 }
+  claim keeps_limit_lot_by_lot(result, commission.letter)
   claim result.situation == old here and result.choice == choose(commission.letter, old here)
   claim is_shipshape(here) and here.hold == old here.hold
   claim here.purse == old here.purse + result.coins
@@ -129,7 +158,8 @@ fn decide_and_trade(edit here: Situation, edit market: Market, commission: Commi
   var entry = Entry { situation: here, choice: choose(commission.letter, here) }
   weight = if commission.captain.talent == :haggler { usual_weight / 2 } else { usual_weight }
   while choose(commission.letter, here) == entry.choice {
-    invariant every good: Good { here.prices.of(good) >= 1 }
+    invariant here.prices == market.prices() and every good: Good { here.prices.of(good) >= 1 }
+    invariant keeps_limit_lot_by_lot(entry, commission.letter)
 
     (good, lots) = match entry.choice.step {
       :buy(good) => (good, 1)
@@ -137,7 +167,9 @@ fn decide_and_trade(edit here: Situation, edit market: Market, commission: Commi
       else => break
     }
 
-    entry.coins += deal(edit here, good, lots)
+    coins = deal(edit here, market, good, lots)
+    entry.coins += coins
+    entry.coins_by_lot.push(coins)
     entry.lots += 1
     market.press(good, lots * weight)
     here.prices = market.prices()
@@ -147,7 +179,10 @@ fn decide_and_trade(edit here: Situation, edit market: Market, commission: Commi
 }
 
 // Takes lots aboard, or sells them if the number is negative. Returns what the purse gained.
-fn deal(edit here: Situation, good: Good, lots: Int) -> Int {
+fn deal(edit here: Situation, market: Market, good: Good, lots: Int) -> Int {
+  // The price that the captain judged by is this port's, as it stands after the last lot.
+  proved require market.port == here.port() and here.prices == market.prices()
+
   coins = -lots * here.prices.of(good)
   here.purse += coins
   here.cargo.add(good, lots)

@@ -33,6 +33,23 @@ test "the letter is read again after every lot, and the run is one journal entry
   expect not voyage.is_due(2) and voyage.is_due(3)
 }
 
+test "a run stops at the first lot that would break the limit, though its average is well within it" {
+  letter = [
+    Clause { port: :kilwa, order: :buy(:porcelain, 102) },
+    Clause { port: :kilwa, order: :sail(:mogadishu) },
+    Clause { port: :mogadishu, order: :sell(:porcelain, 98) },
+  ]
+
+  // A lot adds 100/220 to the price at Kilwa, and takes off about 100/120 at Mogadishu.
+  var voyage = Voyage(Commission { captain: :baraka, stake: 1000, letter }, news_at(:kilwa, 0))
+  var home = Market(:kilwa, prices), abroad = Market(:mogadishu, prices)
+  voyage.spend_month(edit home, :fair)
+  voyage.go_ashore(news_at(:mogadishu, 1))
+  voyage.spend_month(edit abroad, :fair)
+  expect voyage.journal[0].coins_by_lot == [-100, -100, -101, -101, -102, -102]
+  expect voyage.journal[2].coins_by_lot == [100, 99, 98, 98]
+}
+
 test "a quiet dealer moves the price half as fast" {
   expect leave_for(:cambay, :ramisht, :fair).journal[0].coins == -500
 }
