@@ -16,6 +16,10 @@ pub type Game { pub readonly house: House, ocean: Ocean }
   claim every number, venture in @house.ventures { is_booked(venture, @ocean.voyages[number]) }
   // The house knows what's known in Kilwa this month, and no more.
   claim @house.news == @ocean.news_at(:kilwa)
+  // Whatever its letter says, every ship is home and settled within 25 months.
+  claim every venture in @house.ventures {
+    if venture.is_away() { @house.month() - venture.began < 25 }
+  }
 
 spec fn is_booked(venture: Venture, voyage: Voyage) -> Bool {
   voyage.commission == venture.commission
@@ -47,6 +51,7 @@ pub fn Game.send(edit self, commission: Commission) {
 }
 
 pub fn Game.pass_month(edit self) {
+  claim @house.month() == old @house.month() + 1
   claim @ocean.commissions() == old @ocean.commissions()
 
   @ocean.pass_month()

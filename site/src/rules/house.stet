@@ -52,6 +52,8 @@ pub type House {
     }
   }
   claim every number, venture in @ventures { is_settled_for_itself(venture, number) }
+  // Ships are only sent in April, and none after the tenth.
+  claim every venture in @ventures { venture.began.floor_mod(12) == 0 and venture.began < 120 }
 
 // If a venture has been paid for, that was by the voyage which it sent, once that had ended, and on
 // that voyage's own terms.

@@ -21,6 +21,7 @@ pub type Ocean {
   // Each port has its own market and its own news, and it's the same month in all of them.
   claim are_kept(@harbors, @month)
   // No ship is left behind in a month that's gone, or ends its voyage in one that's still to come.
+  // One that has landed at Kilwa has ended it.
   claim every voyage in @voyages { keeps_time(voyage, @month) }
 
 spec fn are_kept(harbors: [Harbor], month: Int) -> Bool {
@@ -34,7 +35,7 @@ spec fn are_kept(harbors: [Harbor], month: Int) -> Bool {
 
 spec fn keeps_time(voyage: Voyage, month: Int) -> Bool {
   match voyage.stage {
-    :in_port => voyage.situation.month() == month
+    :in_port => voyage.situation.month() == month and not voyage.situation.has_returned()
     :at_sea => voyage.situation.month() > month
     :finished => voyage.situation.month() <= month
   }

@@ -80,7 +80,7 @@ test "wherever a ship is said to have been seen, its journal has it there in tha
   }
 }
 
-test "whatever the letters say, every ship is home within 31 months" (
+test "whatever the letters say, every ship is home within 25 months" (
   seed: u16,
   first_port: Port,
   fleet: List<(Captain, u16, List<Clause>)>,
@@ -92,7 +92,7 @@ test "whatever the letters say, every ship is home within 31 months" (
     letter: letter + [setting_out],
   })
 
-  expect sail(seed, 31, commissions).voyages.all(voyage => voyage.stage == :finished)
+  expect sail(seed, 25, commissions).voyages.all(voyage => voyage.stage == :finished)
 }
 
 test "a letter that would shuttle along the coast forever lapses" {

@@ -64,6 +64,23 @@ pub type Voyage {
   claim if @stage == :finished {
     @situation.port() == :kilwa and @situation.cargo == PerGood {}
   }
+  // Every crossing was begun on a wind that would last, and took its usual time but for a calm.
+  claim every passage in @passages { keeps_to_the_wind(passage) }
+  claim @situation.has_sailed == not @passages.is_empty()
+  // Whatever its letter says, a ship that's sent in April can always make the second kaskazi home.
+  claim if @began.floor_mod(12) == 0 { is_in_time(@situation) }
+
+spec fn keeps_to_the_wind(passage: Passage) -> Bool {
+  calm = if passage.was_becalmed { 1 } else { 0 }
+  can_sail(passage.from, passage.to, passage.left)
+    and passage.landed == passage.left + months_between(passage.from, passage.to) + calm
+}
+
+// The 25th month allows for a calm on the way home.
+spec fn is_in_time(here: Situation) -> Bool {
+  here.months_away + months_between(here.port(), :kilwa)
+    <= if here.has_returned() { 25 } else { 24 }
+}
 
 spec fn keeps_limit_lot_by_lot(entry: Entry, letter: [Clause]) -> Bool {
   entry.coins_by_lot.size == entry.lots
@@ -90,6 +107,7 @@ spec fn is_shipshape(here: Situation) -> Bool {
 }
 
 pub fn Voyage.new(take commission: Commission, take news: News) -> Voyage {
+  proved require news.place == :kilwa
   claim result.commission == commission and result.began == news.month
   claim result.stage == :in_port and result.situation.news == news
 
@@ -122,7 +140,7 @@ pub fn Voyage.spend_month(edit self, edit market: Market, weather: Weather) {
 
   loop {
     invariant @situation.news == old @situation.news
-    invariant @situation.has_sailed == old @situation.has_sailed
+    invariant @situation.has_sailed == old @situation.has_sailed and @stage == :in_port
 
     @situation.prices = market.prices()
     entry = decide_and_trade(edit @situation, edit market, @commission)
@@ -199,6 +217,9 @@ fn pass_month(edit here: Situation) {
 
 // A passage of one month stays close to land, and always has fair weather.
 fn Voyage.sail(edit self, to: Port, weather: Weather) {
+  proved require @stage == :in_port and can_sail(@situation.port(), to, @situation.month())
+  proved require @situation.months_away < 18 or to == :kilwa
+
   (from, left) = (@situation.port(), @situation.month())
   is_open_sea = months_between(from, to) > 1
   talent = @commission.captain.talent

@@ -90,3 +90,23 @@ test "a letter that never sails ends at Kilwa in the same month, even if it woul
   expect voyage.journal.map(entry => entry.choice.step) == [:buy(:gold), :sell(:gold), :finish]
   expect voyage.stage == :finished and voyage.settlement().paid_to_house() == 120
 }
+
+test "the longest voyage takes 25 months, with a last order in September and two calms" {
+  letter = [
+    Clause { port: :kilwa, order: :wait(12) },
+    Clause { port: :kilwa, order: :sail(:aden) },
+    Clause { port: :aden, order: :wait(3) },
+    Clause { port: :aden, order: :sail(:calicut) },
+  ]
+
+  var voyage = Voyage(Commission { captain: :baraka, stake: 1000, letter }, news_at(:kilwa, 0))
+  while voyage.stage != :finished {
+    (port, month) = (voyage.situation.port(), voyage.situation.month())
+    var market = Market(port, prices)
+    voyage.go_ashore(news_at(port, month))
+    voyage.spend_month(edit market, if month < 17 { :fair } else { :calm })
+  }
+
+  expect voyage.passages.map(it => (it.left, it.landed)) == [(12, 14), (17, 21), (21, 25)]
+  expect voyage.settlement().wages == 150
+}
