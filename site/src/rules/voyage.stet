@@ -57,6 +57,15 @@ pub type Voyage {
     == @commission.stake
       + @journal.sum(entry => entry.coins)
       - @passages.sum(passage => passage.ransom)
+  // So is every lot that has come aboard or left, and every month in port or at sea.
+  claim every good: Good {
+    @situation.cargo.of(good)
+      == @journal.sum(entry => lots_loaded(entry, good))
+        - @passages.sum(passage => passage.jettisoned.of(good) + passage.plundered.of(good))
+  }
+  claim @situation.months_away
+    == @journal.count(entry => entry.choice.step == :wait)
+      + @passages.sum(passage => passage.landed - passage.left)
   claim is_shipshape(@situation) and @situation.hold == @commission.captain.hold
   // The months that the crew is paid for are those since the letter was sealed.
   claim @situation.months_away == @situation.month() - @began and @situation.months_away >= 0
@@ -67,8 +76,20 @@ pub type Voyage {
   // Every crossing was begun on a wind that would last, and took its usual time but for a calm.
   claim every passage in @passages { keeps_to_the_wind(passage) }
   claim @situation.has_sailed == not @passages.is_empty()
+  // A ship at sea has the port and the month of its landfall, and meets no pirates before then.
+  claim if @stage == :at_sea {
+    @passages.last() is some(passage)
+      and (passage.to, passage.landed) == (@situation.port(), @situation.month())
+      and passage.plundered == PerGood {}
+  }
   // Whatever its letter says, a ship that's sent in April can always make the second kaskazi home.
   claim if @began.floor_mod(12) == 0 { is_in_time(@situation) }
+
+// This is negative for a sale.
+spec fn lots_loaded(entry: Entry, good: Good) -> Int {
+  if entry.choice.step == :buy(good) { return entry.lots }
+  if entry.choice.step == :sell(good) { -entry.lots } else { 0 }
+}
 
 spec fn keeps_to_the_wind(passage: Passage) -> Bool {
   calm = if passage.was_becalmed { 1 } else { 0 }
@@ -168,6 +189,10 @@ fn decide_and_trade(edit here: Situation, edit market: Market, commission: Commi
   claim result.situation == old here and result.choice == choose(commission.letter, old here)
   claim is_shipshape(here) and here.hold == old here.hold
   claim here.purse == old here.purse + result.coins
+  claim every good: Good {
+    here.cargo.of(good) == old here.cargo.of(good) + lots_loaded(result, good)
+  }
+
   claim here.news == old here.news and here.months_away == old here.months_away
   claim here.has_sailed == old here.has_sailed
   claim market.port == old market.port and market.town_prices == old market.town_prices
@@ -177,6 +202,10 @@ fn decide_and_trade(edit here: Situation, edit market: Market, commission: Commi
   weight = if commission.captain.talent == :haggler { usual_weight / 2 } else { usual_weight }
   while choose(commission.letter, here) == entry.choice {
     invariant here.prices == market.prices() and every good: Good { here.prices.of(good) >= 1 }
+    invariant every good: Good {
+      here.cargo.of(good) == entry.situation.cargo.of(good) + lots_loaded(entry, good)
+    }
+
     invariant keeps_limit_lot_by_lot(entry, commission.letter)
 
     (good, lots) = match entry.choice.step {
