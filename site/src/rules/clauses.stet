@@ -107,6 +107,7 @@ pub fn Clause.obstacle(self, here: Situation) -> Obstacle? {
 }
 
 // A clause applies if it's for this port, its condition is true and its order can be carried out.
+// None does once the ship is back at Kilwa.
 pub spec fn applies(clause: Clause, here: Situation) -> Bool {
   is_here = clause.port is none or clause.port == here.port()
   is_possible = match clause.order {
@@ -120,5 +121,24 @@ pub spec fn applies(clause: Clause, here: Situation) -> Bool {
     :wait(months) => here.months_away < 18 and here.months_here < months
   }
 
-  is_here and clause.condition.holds(here) and is_possible and not here.has_returned()
+  is_back = here.has_sailed and here.port() == :kilwa
+  is_here and is_true(clause.condition, here) and is_possible and not is_back
+}
+
+// What each condition means. This shares no code with `Condition.holds`, which it judges.
+spec fn is_true(condition: Condition, here: Situation) -> Bool {
+  match condition {
+    :always => true
+    :price(good, :above, bound) => here.prices.of(good) > bound
+    :price(good, :below, bound) => here.prices.of(good) < bound
+    :cargo(good, :above, bound) => here.cargo.of(good) > bound
+    :cargo(good, :below, bound) => here.cargo.of(good) < bound
+    :purse(:above, bound) => here.purse > bound
+    :purse(:below, bound) => here.purse < bound
+    :wind(:kusi) => here.month().floor_mod(12) < 6
+    :wind(:kaskazi) => here.month().floor_mod(12) >= 6
+    :heard_price(port, good, :above, bound) => here.news.of(port).scene.prices.of(good) > bound
+    :heard_price(port, good, :below, bound) => here.news.of(port).scene.prices.of(good) < bound
+    :heard_pirates(port) => here.news.of(port).scene.happening == :pirates
+  }
 }

@@ -59,6 +59,11 @@ pub fn can_sail(from: Port, to: Port, month: Int) -> Bool {
   claim if result and to.reach > from.reach { lands <= 6 }
   claim if result and to.reach < from.reach { leaves >= 6 and lands <= 12 }
 
+  // And no passage is refused that the wind allows.
+  claim if to.reach > from.reach and lands <= 6 { result }
+  claim if to.reach < from.reach and leaves >= 6 and lands <= 12 { result }
+  claim if to.reach == from.reach { result == (from != to) }
+
   // Nobody is stranded for good, since October's wind leads home from everywhere.
   claim if from != :kilwa and to == :kilwa and leaves == 6 { result }
 
