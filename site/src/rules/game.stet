@@ -74,6 +74,9 @@ pub fn Game.play(edit self, move: Move) {
   spec sent = old @ocean.commissions()
   claim @ocean.commissions().size >= sent.size and @ocean.commissions()[..sent.size] == sent
 
+  // Whatever the letters say, the year comes to an end.
+  claim terminates
+
   if @house.is_closed() { return }
   match move {
     :hire(captain) => @hire(captain)

@@ -35,11 +35,11 @@ pub fn News.old(place: Port, month: Int, scene_at: fn(Port, Int) -> Scene) -> Ne
   claim result.place == place and result.month == month
 
   written = month - 6
-  reports = Port.all.map(port => Report {
-    port,
-    month: written,
-    scene: Scene { ..scene_at(port, written), sightings: [] },
-  })
+  var reports = List<Report>()
+  for port in Port.all {
+    scene = Scene { ..scene_at(port, written), sightings: [] }
+    reports.push(Report { port, month: written, scene })
+  }
 
   News { place, month, reports }
 }

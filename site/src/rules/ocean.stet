@@ -50,6 +50,8 @@ pub fn Ocean.new(fortune: Fortune) -> Ocean {
 }
 
 fn Ocean.beginning(take world: World, month: Int) -> Ocean {
+  claim result.month == month and result.voyages.is_empty()
+
   harbors = Port.all.map(port => Harbor(News.old(port, month, (it, when) => world.scene(it, when))))
   Ocean { world, month, harbors }
 }
@@ -57,12 +59,28 @@ fn Ocean.beginning(take world: World, month: Int) -> Ocean {
 // How these voyages would go if nothing had changed since the last letters, which are all that this
 // is given. The ships sail together, so they spoil each other's prices as they really would.
 pub fn rehearse(known: News, commissions: [Commission]) -> List<Voyage> {
-  require known.place == :kilwa
+  require known.place == :kilwa and known.month.floor_mod(12) == 0
+  claim terminates
+  claim result.map(voyage => voyage.commission) == commissions
+  claim every voyage in result { voyage.stage == :finished }
 
   var ocean = Ocean.beginning(:remembered(known), known.month)
   ocean.harbors[Int(Port.kilwa)] = Harbor(known)
-  for commission in commissions { ocean.launch(commission) }
-  while ocean.voyages.any(voyage => voyage.stage != :finished) { ocean.pass_month() }
+  for commission in commissions {
+    invariant ocean.month == known.month
+    invariant every voyage in ocean.voyages { voyage.began == known.month }
+
+    ocean.launch(commission)
+  }
+
+  while ocean.voyages.any(voyage => voyage.stage != :finished) {
+    decreases known.month + 25 - ocean.month
+    invariant ocean.commissions() == commissions
+    invariant every voyage in ocean.voyages { voyage.began == known.month }
+
+    ocean.pass_month()
+  }
+
   ocean.voyages
 }
 

@@ -11,6 +11,8 @@ import ./ports { Port, can_sail, months_between }
 import ./shares { Coins, Settlement }
 import ./situation { Situation }
 
+part proofs/voyage
+
 // What a captain is sent away with.
 pub data Commission { captain: Captain, stake: Coins, letter: List<Clause> }
 pub Commission is Json
@@ -159,7 +161,11 @@ pub fn Voyage.spend_month(edit self, edit market: Market, weather: Weather) {
 
   claim if old @situation.has_returned() { @stage == :finished }
 
+  // No letter keeps a captain trading forever, which would freeze the page.
+  claim terminates
+
   loop {
+    decreases (goods_unsold(@situation), lots_to_go(@situation))
     invariant @situation.news == old @situation.news
     invariant @situation.has_sailed == old @situation.has_sailed and @stage == :in_port
 
@@ -196,11 +202,19 @@ fn decide_and_trade(edit here: Situation, edit market: Market, commission: Commi
   claim here.news == old here.news and here.months_away == old here.months_away
   claim here.has_sailed == old here.has_sailed
   claim market.port == old market.port and market.town_prices == old market.town_prices
-  claim if result.choice.step is not :buy(_) | :sell(_) { here == old here }
+  claim if result.choice.step is :buy(_) | :sell(_) {
+    is_nearer_done(here, old here)
+  } else {
+    here == old here
+  }
+
+  claim terminates
 
   var entry = Entry { situation: here, choice: choose(commission.letter, here) }
   weight = if commission.captain.talent == :haggler { usual_weight / 2 } else { usual_weight }
   while choose(commission.letter, here) == entry.choice {
+    decreases (goods_unsold(here), lots_to_go(here))
+    invariant here == entry.situation or is_nearer_done(here, entry.situation)
     invariant here.prices == market.prices() and every good: Good { here.prices.of(good) >= 1 }
     invariant every good: Good {
       here.cargo.of(good) == entry.situation.cargo.of(good) + lots_loaded(entry, good)
