@@ -4,6 +4,7 @@ import ./clauses { Clause }
 import ./goods { PerGood }
 import ./helpers { likely_letter }
 import ./news { Sighting }
+import ./plain_ocean { PlainOcean, deeds_of }
 
 const to_cambay = Clause { port: :kilwa, order: :sail(:cambay) }
 
@@ -218,4 +219,27 @@ test "the crew is paid for every month of a voyage that runs into a second year"
   letter = [to_cambay, Clause { port: :cambay, order: :wait(7) }]
   voyage = sail(1, 24, [Commission { captain: :kanji, stake: 1000, letter }]).voyages[0]
   expect voyage.situation.month() == 21 and voyage.settlement().wages == 168
+}
+
+test "six ships at once deal, sail and spread news just as a plain model's do" (seed: u32) {
+  var dice = random.new(seed), ocean = Ocean(Fortune { seed }), model = PlainOcean(seed)
+  for month in 0..37 {
+    for captain in Captain.all {
+      is_away = model.ships.any(it => it.commission.captain == captain and not it.is_finished)
+      if month is not 0 | 12 or is_away { continue }
+      commission = Commission { captain, stake: dice.below(5000), letter: likely_letter(edit dice) }
+      ocean.launch(commission)
+      model.launch(commission)
+    }
+
+    ocean.pass_month()
+    model.pass_month()
+    expect Port.all.map(port => ocean.news_at(port).reports.map(it => it.month)) == model.dates
+    expect ocean.voyages.map(it => it.stage == :finished) == model.ships.map(it => it.is_finished)
+  }
+
+  for number, ship in model.ships {
+    expect deeds_of(ocean.voyages[number]) == ship.deeds
+    expect ocean.voyages[number].situation.purse == ship.purse
+  }
 }
