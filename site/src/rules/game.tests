@@ -1,6 +1,9 @@
+import random
 import ../helpers
 import ./clauses { Clause }
+import ./helpers as letters
 import ./house { closing_month }
+import ./plain_ocean { PlainOcean, Ship, deeds_of }
 import ./ports { Port }
 
 const gold_for_cloth: List<Clause> = [
@@ -122,4 +125,78 @@ fn figures_of(books: House, captain: Captain) -> List<(Int, Int, Int)> {
   books.homecomings()
     .filter(home => home.voyage.commission.captain == captain)
     .map(home => (home.month(), home.voyage.situation.purse, home.gain()))
+}
+
+// A plain model of the house's books, which calls none of the game's rules.
+data PlainGame { ocean: PlainOcean, fleet: List<Captain> = [:baraka, :zuhura] }
+
+fn paid_to_house(ship: Ship) -> Int {
+  Commission { captain, stake, .. } = ship.commission
+  left = max(0, ship.purse - captain.wages * (ship.due - ship.began))
+  if left <= stake { left } else { stake + (left - stake) * (22 - captain.qirats) / 24 }
+}
+
+fn PlainGame.away(self) -> List<Commission> {
+  @ocean.ships.filter(ship => not ship.is_finished).map(ship => ship.commission)
+}
+
+fn PlainGame.coin(self) -> Int {
+  repaid = @ocean.ships.filter(ship => ship.is_finished).sum(paid_to_house)
+  2000 + repaid - @ocean.ships.sum(ship => ship.commission.stake) - @fleet.sum(it => it.price)
+}
+
+fn PlainGame.worth(self) -> Int {
+  @coin() + @away().sum(it => it.stake) + @fleet.sum(it => it.price)
+}
+
+fn PlainGame.play(edit self, move: Move) {
+  is_open = @ocean.month < 120
+  match move {
+    :hire(captain) => if is_open and not @fleet.has(captain) and captain.price <= @coin() {
+      @fleet.push(captain)
+    }
+    :sail(commissions) => {
+      if not is_open and @away().is_empty() { return }
+      for sent in commissions {
+        is_ready = @fleet.has(sent.captain) and not @away().any(it => it.captain == sent.captain)
+        if is_open and is_ready and sent.stake <= @coin() { @ocean.launch(sent) }
+      }
+
+      for _ in 0..12 { @ocean.pass_month() }
+    }
+  }
+}
+
+fn compare_with_model(chronicle: Chronicle) {
+  var game = Game(chronicle.seed), model = PlainGame { ocean: PlainOcean(chronicle.seed) }
+  for move in chronicle.moves {
+    game.play(move)
+    model.play(move)
+    books = game.house
+    expect (books.month(), books.coin, books.worth())
+      == (model.ocean.month, model.coin(), model.worth())
+    expect books.fleet == model.fleet
+    expect books.news.reports.map(report => report.month) == model.ocean.dates[0]
+  }
+
+  expect game.house.homecomings().map(home => (deeds_of(home.voyage), home.gain()))
+    == model.ocean.ships
+      .filter(ship => ship.is_finished)
+      .map(ship => (ship.deeds, paid_to_house(ship) - ship.commission.stake))
+}
+
+test "a plain model gives the saved game's figures too" { compare_with_model(helpers.ten_years()) }
+
+// On other winds and with some other letters, many of the saved game's moves have to be refused.
+test "a whole game keeps the same books as a plain model" (seed: u32) {
+  var dice = random.new(seed), moves = helpers.ten_years().moves
+  for edit move in moves {
+    if edit move is :sail(commissions) {
+      for edit commission in commissions {
+        if dice.chance(0.25) { commission.letter = letters.likely_letter(edit dice) }
+      }
+    }
+  }
+
+  compare_with_model(Chronicle { seed, moves: moves + moves })
 }
