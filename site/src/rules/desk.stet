@@ -88,6 +88,9 @@ pub fn Desk.stakes(self, house: House) -> List<Stake> {
 
 // What would be sent if the letters were sealed now. A captain with no stake stays in harbor.
 pub fn Desk.commissions(self, house: House) -> List<Commission> {
+  // Each captain is sent with the letter that was written for that captain.
+  claim every commission in result { commission.letter == @letter(commission.captain) }
+
   if not house.is_sailing_season() { return [] }
   @stakes(house).filter(stake => stake.coins > 0).map(stake => Commission {
     captain: stake.captain,

@@ -1,4 +1,5 @@
-import ./game { Game }
+import ../helpers
+import ./game { Chronicle, Game, replay }
 
 fn coins(desk: Desk) -> List<Int> { desk.stakes(Game(1).house).map(stake => stake.coins) }
 
@@ -18,4 +19,29 @@ test "dividing by hold stakes every coin" {
   var desk = Desk {}
   desk.divide_by_hold(Game(1).house)
   expect coins(desk) == [857, 1143]
+}
+
+test "the house accepts all that the desk sends, each with its own letter and stake" (
+  wishes: List<(Captain, u16)>,
+  letters: List<(Captain, List<Clause>)>,
+) {
+  // The saved game has all six ships at home for its last sailing.
+  saved = helpers.ten_years()
+  var game = replay(Chronicle { ..saved, moves: saved.moves[..saved.moves.size - 2] })
+  expect game.house.month() == 108 and game.house.in_harbor().size == 6
+
+  var desk = Desk {}
+  for (captain, coins) in wishes { desk.wish(captain, coins) }
+  for (captain, letter) in letters { desk.drafts[captain] = lines_of(letter) }
+  (stakes, earlier) = (desk.stakes(game.house), game.house.ventures.size)
+  game.play(:sail(desk.commissions(game.house)))
+
+  sent = game.house.commissions()[earlier..]
+  expect sent.map(it => Stake { captain: it.captain, coins: it.stake })
+    == stakes.filter(stake => stake.coins > 0)
+  for commission in sent {
+    if letters.last_where(it => it.0 == commission.captain) is some((_, letter)) {
+      expect commission.letter == letter
+    }
+  }
 }

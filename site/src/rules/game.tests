@@ -4,7 +4,7 @@ import ./clauses { Clause }
 import ./helpers as letters
 import ./house { closing_month }
 import ./plain_ocean { PlainOcean, Ship, deeds_of }
-import ./ports { Port }
+import ./ports { Port, months_between }
 
 const gold_for_cloth: List<Clause> = [
   Clause { port: :kilwa, order: :buy(:gold, 99) },
@@ -199,4 +199,30 @@ test "a whole game keeps the same books as a plain model" (seed: u32) {
   }
 
   compare_with_model(Chronicle { seed, moves: moves + moves })
+}
+
+test "a ship is last heard of at its latest port, and never by another ship's or voyage's news" {
+  by_way_of_mogadishu = [
+    Clause { port: :kilwa, order: :sail(:mogadishu) },
+    Clause { port: :mogadishu, order: :sail(:aden) },
+    Clause { port: :aden, order: :wait(12) },
+  ]
+
+  var game = Game(1)
+  game.send(Commission { captain: :baraka, stake: 300, letter: by_way_of_mogadishu })
+  game.send(Commission { captain: :zuhura, stake: 300, letter: gold_for_cloth })
+  for _ in 0..12 { game.pass_month() }
+  expect game.house.last_heard_of(game.house.ventures[0]) is some((:aden, 6..=10))
+
+  // Zuhura is home, and Cambay's letter still tells of her call there.
+  game.send(Commission { captain: :zuhura, stake: 300, letter: gold_for_cloth })
+  expect game.house.last_heard_of(game.house.ventures[1]) is some((:cambay, _))
+  expect game.house.last_heard_of(game.house.ventures[2]) is none
+}
+
+test "the letter book has each report once, and none before a ship could have brought it" {
+  book = replay(helpers.ten_years()).house.letter_book
+  expect book.size == 398
+  expect Set.of(book.map(it => (it.report.port, it.report.month))).size == book.size
+  expect book.all(it => it.report.month + months_between(it.report.port, :kilwa) <= it.received)
 }

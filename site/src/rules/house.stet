@@ -2,7 +2,7 @@
 import ./calendar
 import ./captains { Captain }
 import ./news { News, Report, Sighting }
-import ./ports { Port }
+import ./ports { Port, months_between }
 import ./shares { Settlement }
 import ./voyage { Commission, Voyage }
 
@@ -41,6 +41,7 @@ pub type House {
   // The house's worth each April.
   pub readonly worths: List<Int> = [inheritance],
 }
+  claim @news.place == :kilwa
   // The strongbox is never overdrawn, and holds just what the ships and the voyages account for.
   claim @coin >= 0
   claim @coin == inheritance - @fleet.sum(it => it.price) + @ventures.sum(it => it.gain())
@@ -67,6 +68,7 @@ spec fn is_settled_for_itself(venture: Venture, number: Int) -> Bool {
 }
 
 pub fn House.new(take news: News) -> House {
+  proved require news.place == :kilwa
   claim result.ventures.is_empty() and result.news == news
 
   letter_book = news.reports.map(report => Delivery { report, received: news.month })
@@ -190,6 +192,14 @@ pub fn House.last_seen_at_home(self, venture: Venture) -> Int {
 
 // Where and when letters last place a ship that's away.
 pub fn House.last_heard_of(self, venture: Venture) -> (Port, Int)? {
+  // It's a sighting of this captain on this voyage, and old enough for a ship to have brought it.
+  claim if result is some((port, month)) {
+    @news.of(port).scene.sightings.has(Sighting { captain: venture.commission.captain, month })
+      and port != :kilwa
+      and month > venture.began
+      and month + months_between(port, :kilwa) <= @month()
+  }
+
   var seen = List<(Port, Int)>()
   for report in @news.reports {
     for Sighting { captain, month } in report.scene.sightings {

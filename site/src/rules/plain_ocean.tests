@@ -75,9 +75,14 @@ pub fn PlainOcean.new(seed: Int) -> PlainOcean {
 
 pub fn PlainOcean.launch(edit self, commission: Commission) {
   now = @month
-  @ships.push(
-    Ship { commission, began: now, due: now, landed: now, purse: commission.stake, dates: @dates[0] }
-  )
+  @ships.push(Ship {
+    commission,
+    began: now,
+    due: now,
+    landed: now,
+    purse: commission.stake,
+    dates: @dates[0],
+  })
 }
 
 fn PlainOcean.price(self, port: Port, good: Good) -> Int {
@@ -116,15 +121,29 @@ fn Ship.did_here(self, step: Step) -> Bool {
 
 fn PlainOcean.step_under(self, clause: Clause, ship: Ship) -> Step? {
   if ship.has_sailed and ship.port == :kilwa { return none }
-  if (clause.port else ship.port) != ship.port or not @is_met(clause.condition, ship) { return none }
+  if (clause.port else ship.port) != ship.port or not @is_met(clause.condition, ship) {
+    return none
+  }
 
   is_in_term = @month - ship.began < 18
   has_room = ship.cargo.sum() < ship.commission.captain.hold
   match clause.order {
-    :buy(good, limit) if @price(ship.port, good) <= min(limit, ship.purse) and has_room =>
-      if ship.did_here(:sell(good)) { none } else { :buy(good) }
-    :sell(good, limit) if @price(ship.port, good) >= limit and ship.cargo[Int(good)] > 0 =>
-      if ship.did_here(:buy(good)) { none } else { :sell(good) }
+    :buy(good, limit)
+      if @price(ship.port, good) <= min(limit, ship.purse) and has_room => if ship.did_here(
+        :sell(good)
+      ) {
+        none
+      } else {
+        :buy(good)
+      }
+    :sell(good, limit)
+      if @price(ship.port, good) >= limit and ship.cargo[Int(good)] > 0 => if ship.did_here(
+        :buy(good)
+      ) {
+        none
+      } else {
+        :sell(good)
+      }
     :sail(port) if is_in_term and has_wind(ship.port, port, @month) => :sail(port)
     :wait(months) if is_in_term and @month - ship.landed < months => :wait
     else => none
