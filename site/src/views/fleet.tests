@@ -43,3 +43,11 @@ test "buying a ship leaves less to stake, and a dear one can't be bought" {
   expect tab.is_disabled("Buy the ship for 2,500 dinars")
   expect tab.is_visible("You need 1,700 dinars more.")
 }
+
+test "the terms on the page are those that the profit is divided by" {
+  tab = open_orders()
+  tab.click("Ramisht")
+  expect tab.texts(css(".agreement")) == [
+    "Holds 60 lots. Wages are 12 a month. Of 24 shares of profit, you take 15, Ramisht 7 and the crew 2.",
+  ]
+}

@@ -1,5 +1,7 @@
 import ../rules/clauses { Order }
 import ../rules/game { Chronicle, replay }
+import ../rules/letter { Choice }
+import ../rules/news { News, Scene }
 import ../rules/voyage { Commission }
 import ./verdicts
 
@@ -89,4 +91,72 @@ test "any letter gives a journal that can be told in full" (
   }
 
   for position in 0..letter.size { expect verdicts.verdict(voyage, position).text != "" }
+}
+
+// The captain has 500 dinars and 5 lots of gold, and all the news is six months old.
+fn at_cambay(month: Int) -> Situation {
+  Situation {
+    news: News.old(:cambay, month, (_, _) => Scene { prices: PerGood { cloth: 33, gold: 77 } }),
+    prices: PerGood { cloth: 20, gold: 90, porcelain: 80 },
+    purse: 500,
+    hold: 30,
+    cargo: PerGood { gold: 5 },
+    has_sailed: true,
+  }
+}
+
+fn why_not(clause: Clause, here: Situation) -> Text {
+  passed_over([clause], Entry {
+    situation: here,
+    choice: Choice { clause: none, step: :wait },
+  })[0].1
+}
+
+test "a condition that wasn't met is excused by the fact that it asked about" {
+  unmet: List<(Condition, Int)> = [
+    (:price(:porcelain, :below, 80), 3),
+    (:cargo(:gold, :above, 5), 3),
+    (:purse(:above, 500), 3),
+    (:wind(:kaskazi), 5),
+    (:wind(:kusi), 6),
+    (:heard_price(:aden, :cloth, :above, 33), 3),
+    (:heard_pirates(:malacca), 3),
+  ]
+
+  expect unmet.map(
+    ((condition, month)) => why_not(at(:cambay, :wait(1), condition: condition), at_cambay(month))
+  )
+    == [
+      "Porcelain was 80.",
+      "I carried 5 lots of gold.",
+      "My purse held 500 dinars.",
+      "The wind blew north.",
+      "The wind blew home.",
+      "My news of Aden, from January 1405, put cloth at 33.",
+      "My news of Malacca, from January 1405, told of no pirates.",
+    ]
+}
+
+test "an order that couldn't be carried out is excused by what stood in its way" {
+  here = at_cambay(3)
+  (buy_cloth, go_home) = (at(:cambay, :buy(:cloth, 20)), at(:cambay, :sail(:kilwa)))
+  expect why_not(at(:aden, :wait(1)), here) == "It was for another port."
+  expect why_not(buy_cloth, Situation { ..here, hold: 5 }) == "The hold was full."
+  expect why_not(buy_cloth, Situation { ..here, sold_here: [:cloth] })
+    == "I don’t buy back what I’ve just sold."
+  expect why_not(at(:cambay, :sail(:cambay)), here) == "I was there already."
+  expect why_not(go_home, here) == "The wind was against Kilwa."
+  expect why_not(go_home, at_cambay(10)) == "The wind would not have lasted to Kilwa."
+  expect why_not(go_home, Situation { ..here, months_away: 18 })
+    == "Orders to sail or wait lapse after 18 months."
+  expect why_not(at(:cambay, :wait(2)), Situation { ..here, months_here: 3 })
+    == "I had already waited 3 months."
+}
+
+test "a line tells what the captain saw and had, and whether a wait was ordered" {
+  situation = at_cambay(3)
+  expect circumstances(situation)
+    == "Cloth was 20, gold 90 and porcelain 80. I had 500 dinars and 5 lots of gold."
+  expect deed(Entry { situation, choice: Choice { clause: 0, step: :wait } })
+    == "Waited a month, as told."
 }
