@@ -61,11 +61,7 @@ pub fn divide_by_hold() {
 // A move that was chosen before another tab moved on is dropped, and then this is false.
 fn play(move: Move) -> Bool {
   seen = @chronicle
-  @store.change(saved => {
-    if saved.chronicle != seen { return false }
-    saved.chronicle.moves.push(move)
-    true
-  })
+  @store.change(saved => saved.chronicle.record(move, seen))
 }
 
 pub fn can_hire(captain: Captain) -> Bool { @is_planning and @house.can_hire(captain) }

@@ -69,6 +69,17 @@ pub type Move = hire(Captain) | sail(List<Commission>)
 pub data Chronicle { seed: Int, moves: List<Move> = [] }
 pub Chronicle is Json
 
+// Adds a move that was chosen while looking at the game `seen`, unless that has since moved on.
+pub fn Chronicle.record(edit self, move: Move, seen: Chronicle) -> Bool {
+  // The past is only ever added to, and a move is never played in a year that it wasn't meant for.
+  claim result == (old self == seen)
+  claim @seed == old @seed and @moves == if result { old @moves + [move] } else { old @moves }
+
+  if self != seen { return false }
+  @moves.push(move)
+  true
+}
+
 pub fn Game.play(edit self, move: Move) {
   // Whatever the player does, every letter that has been sent stays as it was.
   spec sent = old @ocean.commissions()

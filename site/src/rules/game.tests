@@ -226,3 +226,11 @@ test "the letter book has each report once, and none before a ship could have br
   expect Set.of(book.map(it => (it.report.port, it.report.month))).size == book.size
   expect book.all(it => it.report.month + months_between(it.report.port, :kilwa) <= it.received)
 }
+
+test "of two tabs that send the same year's fleet at once, only the first is recorded" {
+  seen = Chronicle { seed: 1 }
+  var saved = copy seen
+  expect saved.record(sailing(:baraka, 300, gold_for_cloth), seen)
+  expect not saved.record(sailing(:baraka, 500, overstays), seen)
+  expect saved.moves == [sailing(:baraka, 300, gold_for_cloth)]
+}
