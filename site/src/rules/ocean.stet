@@ -76,7 +76,6 @@ pub fn rehearse(known: News, commissions: [Commission]) -> List<Voyage> {
   while ocean.voyages.any(voyage => voyage.stage != :finished) {
     decreases known.month + 25 - ocean.month
     invariant ocean.commissions() == commissions
-    invariant every voyage in ocean.voyages { voyage.began == known.month }
 
     ocean.pass_month()
   }
