@@ -17,17 +17,20 @@ It's written in Stet, whose pages are experimental. It has been tried only in Ch
 The question mark at the top gives the rules of the winds, the markets and the shares. The game is saved in the browser as you go.
 
 ## The rules that it keeps
-"Proved" means for every input, in any call that returns.
+"Proved" means for every input, in any call that returns. Overflow, indexes and each plain `require` are checked as the page runs, wherever they aren't proved.
 
 | Rule | Proved | Only tested |
 |-|-|-|
-| A letter can't be changed until its captain returns | Nothing in a game changes a letter or a stake that has been sent, and a captain who is away can't be sent another. | That the page saves the year before it shows it, so that a reload can't take a letter back. |
-| Captains follow the first instruction that applies | The choice is the first clause that applies, and custom decides only if none does. No captain gets into debt, overloads the ship or sells what isn't aboard. | What each condition means, such as "above" or "the wind blows north". That every lot in a run keeps to the letter's price limit. |
-| They use only what they could know | A choice is made from the letter and one `Situation`, whose news keeps the next rule. | That a `Situation` is filled in from the port that the ship is in. |
-| News travels no faster than ships | Every report that a port, a ship or the house holds is dated at least the fastest passage ago. | That a report was true on its date, that the winds could have brought it, and that the page shows nothing of a voyage before the ship is home. |
-| The winds carry ships north in one season and home in the other | A captain only chooses a crossing whose wind lasts for its usual length. A calm can add a month. | That every ship is home within 31 months, whatever its letter says. |
-| Journals show every choice | Each line is the choice that the letter gives for what the captain knew, and the lines and the pirates' takings account for every coin in the purse. | That no month or lot is missing, and the wording. |
-| Profits are divided by the agreed shares, and every coin goes to someone | The wages, the stake, the three shares and the alms add up to the purse. Each share is the agreed part of the profit, rounded down, and at most two coins are alms. No voyage pays the house twice, and its strongbox is never overdrawn. | What the wages come to, and that each ship is settled as soon as it's home. |
+| A letter can't be changed until its captain returns | Nothing in a game changes a letter or a stake that has been sent, and a captain who is away can't be sent another. The desk sends each captain the draft that it finds for that captain. Recording a move only adds to the save, and a move from a tab that's behind is dropped. | Finding that draft, and that the house accepts all that the desk sends. That the page saves the year before it shows it, so that a reload can't take a letter back. |
+| Captains follow the first instruction that applies | The choice is the first clause that applies, with each condition and order meaning what it says. None applies once the ship is back at Kilwa. Custom decides only if none does, and then heads home and sells there. Every single lot keeps to its clause's price limit. No captain gets into debt, overloads the ship or sells what isn't aboard. | That a run of lots ends just when the letter would give another choice. Keeping count of what has been bought and sold in a port, and of the months spent there. |
+| They use only what they could know | A choice is made from the letter and one `Situation`. Its prices are those of the market where the ship lies, and the captain hears only that port's news, in that month. | That a port's prices, happenings and weather are the ones that the seed gives for that port and month, and how far a lot moves a price. |
+| News travels no faster than ships | Every report that a port, a ship or the house holds is dated at least the fastest passage ago, and has no sighting that's later than its date. A port notes a ship down only in a month when it's there. Reports are passed on whole, and the house's news is just Kilwa's. | That a report was true on its date, that the winds could have brought it, and that it comes as soon as a ship does. The lengths of the passages, the letter book, and that "last heard of" gives the latest sighting. |
+| The winds carry ships north in one season and home in the other | A crossing is open just when its wind lasts for its usual length, and every crossing that's made keeps to that. A calm can add a month. Whatever its letter says, every ship is home within 25 months, and no year or rehearsal runs forever. | Which ports share a coast, and what calms, storms and pirates do to whom. |
+| Journals show every choice | Each line is the choice that the letter gives for what the captain knew. The lines and the passages add up to the purse, the cargo and the months away. The house has a journal as soon as its voyage has ended, and never before. | That each line begins where the last one left off. The wording, the reasons in the margin, and that the page shows nothing of a voyage before the ship is home. |
+| Profits are divided by the agreed shares, and every coin goes to someone | A voyage ends at Kilwa with an empty hold. The crew is paid for every month away, as far as the purse goes. The wages, the stake, the three shares and the alms add up to the purse. Each share is the agreed part of the profit, rounded down, and at most two coins are alms. The house is paid once for each voyage that it sent, out of that voyage's purse, as soon as it has ended. Its strongbox is never overdrawn. | Each captain's share, wages, hold and price, and the house's worth. |
+| A saved game keeps its past | Nothing. | A saved game of ten years, with all six captains, replays to known figures, in the rules and on the page. Three seeds give the same prices, weather and sailings as they always have. |
+
+Much of the last column is tested against a plain model of the game, lot by lot, on generated letters and seeds. It's in rules/plain_ocean.tests and rules/game.tests, and takes only the seed's luck and the table of captains from the game. The saved game's figures were recorded from the game, and the model gives the same ones.
 
 Nothing about what the page draws is proved. Page tests read back its figures, journals, graphs and routes, and the first year's figures were worked out apart from the game.
 
@@ -37,8 +40,8 @@ Nothing about what the page draws is proved. Page tests read back its figures, j
 - A captain with no stake stays in port. If the stakes come to more than the strongbox, the one that was set last is met first.
 - Ships that are in one market in one month deal in the order that they were sent. A letter from a port quotes the town's price, without the house's own effect on it.
 - No ship is ever lost, so every journal comes home.
-- Everyone's first game has the same winds, and a new game can have new ones.
-- A game is saved as its seed and its moves, and is replayed when the page opens. So a change to the rules or the prices also changes the past of a saved game.
+- Everyone's first game has the same winds, which happen to bring no pirates, and a new game can have new ones.
+- A game is saved as its seed and its moves, and is replayed when the page opens. So a change to the rules or the prices also changes the past of a saved game. The tests of golden/ten_years.json, the captains and the seeds are there to notice that.
 
 ## The code
 | In site/src | What it has |
@@ -47,6 +50,7 @@ Nothing about what the page draws is proved. Page tests read back its figures, j
 | words/ | The English of clauses, journals and letters |
 | chart/ | The map, and the ships on it |
 | views/ | The rest of the page |
+| golden/ | A saved game for the tests, which shouldn't be edited |
 | state.stet, passing.stet, screen.stet | The saved game, the year that's being watched, and the tab that's open |
 
 It uses Stet's look, icons, data tables, sortable lists, undo, dialogs, menus, tabs and tooltips. It leaves out extra/zoomable, because the chart has no detail to zoom in on, and its labels grow on a phone. It leaves out toasts, because a letter has its own Undo and each year's news stays in a log. A clause's words are plain selects and not comboboxes, since none has more than eight choices.
