@@ -37,6 +37,19 @@ test "a captain who bought cloth in a port doesn't say that there was none to se
   expect postscript(none, :sell(:cloth, 60)) == "I don’t sell what I’ve just bought."
 }
 
+test "a condition that came true isn't blamed for a clause that something else stopped" {
+  expect postscript(:cambay, :buy(:porcelain, 200), condition: :cargo(:cloth, :above, 0))
+    == "The hold was full."
+  expect postscript(:cambay, :wait(2), condition: :wind(:kaskazi))
+    == "I had already waited 3 months."
+}
+
+test "a clause that missed by one says so, and doesn't quote the first figure of the voyage" {
+  expect postscript(none, :buy(:cloth, 17)) == "Cloth cost 18, above your 17."
+  expect postscript(:cambay, :sail(:calicut), condition: :cargo(:cloth, :above, 30))
+    == "I carried 30 lots of cloth."
+}
+
 test "no reason in the margin is contradicted by the journal" (seed: u16) {
   var dice = random.new(seed)
   voyage = voyage_of(seed, likely_letter(edit dice))
