@@ -1,5 +1,5 @@
 import random
-import ../rules/clauses { Clause, Condition, Order }
+import ../rules/clauses { Clause, Condition, Order, Side }
 import ../rules/game { Chronicle, Move, replay }
 import ../rules/helpers { likely_letter }
 import ../rules/models { Model }
@@ -65,5 +65,57 @@ test "no reason in the margin is contradicted by the journal" (seed: u16) {
     }
 
     if text.starts_with("We were home") { expect calls.any(here => here.has_returned()) }
+  }
+}
+
+fn eased_bound(side: Side, bound: Int, slack: Int) -> Int {
+  if side == :above { max(0, bound - slack) } else { bound + slack }
+}
+
+// The clause as a player would rewrite it, with each of its numbers easier to meet.
+fn eased(clause: Clause, slack: Int) -> Clause {
+  condition: Condition = match clause.condition {
+    :price(good, side, bound) => :price(good, side, eased_bound(side, bound, slack))
+    :cargo(good, side, bound) => :cargo(good, side, eased_bound(side, bound, slack))
+    :purse(side, bound) => :purse(side, eased_bound(side, bound, slack * 20))
+    :heard_price(port, good, side, bound) =>
+      :heard_price(port, good, side, eased_bound(side, bound, slack))
+    else => clause.condition
+  }
+
+  order: Order = match clause.order {
+    :buy(good, limit) => :buy(good, eased_bound(:below, limit, slack))
+    :sell(good, limit) => :sell(good, eased_bound(:above, limit, slack))
+    else => clause.order
+  }
+
+  Clause { ..clause, condition, order }
+}
+
+test "the margin points to the word that needs changing, and by how little" (seed: u16) {
+  var dice = random.new(seed)
+  voyage = voyage_of(seed, Model.coasting.letter() + likely_letter(edit dice))
+  for position, clause in voyage.commission.letter {
+    text = verdict(voyage, position).text
+    chances = voyage.journal
+      .map(entry => entry.situation)
+      .filter(here => clause.obstacle(here) is not some(:voyage_over | :other_port))
+      .filter(here => not (clause.order is :sell(good, _) and here.cargo.of(good) == 0))
+
+    quoted = chances.first_where(
+      here => clause.obstacle(here) is some(it) and journal.excuse(clause, it, here) == text
+    ) else continue
+
+    // A condition is only blamed if it never came true.
+    blamed = clause.obstacle(quoted)
+    misses = chances.filter(here => clause.obstacle(here) == blamed)
+    if blamed == :condition_unmet { expect misses.size == chances.size }
+
+    // A change that's too small for the figure that's quoted wouldn't have helped anywhere.
+    for slack in 1..60 {
+      easier = eased(clause, slack)
+      if easier.obstacle(quoted) != blamed { break }
+      expect misses.count(here => easier.obstacle(here) != blamed) == 0
+    }
   }
 }
