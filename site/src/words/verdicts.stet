@@ -1,5 +1,5 @@
 // How each clause of a letter fared over a whole voyage.
-import ../rules/clauses { Clause }
+import ../rules/clauses { Clause, Condition }
 import ../rules/situation { Situation }
 import ../rules/voyage { Voyage }
 import ./journal
@@ -25,17 +25,30 @@ pub fn verdict(voyage: Voyage, position: Size) -> Verdict {
 }
 
 // The lower this is, the nearer the clause came to being followed. An order to sell is judged where
-// its good was aboard, so "I had no cloth" is only said by a captain who had none there.
-fn remoteness(clause: Clause, here: Situation) -> (Bool, Int) {
+// its good was aboard, so "I had no cloth" is only said by a captain who had none there. Likewise a
+// condition is only blamed if it never came true.
+fn remoteness(clause: Clause, here: Situation) -> (Bool, Int, Int) {
   has_nothing_to_sell = clause.order is :sell(good, _) and here.cargo.of(good) <= 0
   would_apply_on_setting_out = clause.obstacle(Situation { ..here, has_sailed: false }) is none
-  rank = match clause.obstacle(here) {
-    some(:too_dear | :too_cheap) => 0
-    some(:voyage_over) => if would_apply_on_setting_out { 1 } else { 3 }
-    else => 2
+  (rank, gap) = match (clause.obstacle(here), clause.order) {
+    (some(:too_dear | :too_cheap), :buy(good, limit) | :sell(good, limit)) =>
+      (0, (here.prices.of(good) - limit).abs())
+    (some(:voyage_over), _) => (if would_apply_on_setting_out { 1 } else { 4 }, 0)
+    (some(:condition_unmet), _) => (3, distance_from_bound(clause.condition, here))
+    else => (2, 0)
   }
 
-  (has_nothing_to_sell, rank)
+  (has_nothing_to_sell, rank, gap)
+}
+
+fn distance_from_bound(condition: Condition, here: Situation) -> Int {
+  match condition {
+    :price(good, _, bound) => (here.prices.of(good) - bound).abs()
+    :cargo(good, _, bound) => (here.cargo.of(good) - bound).abs()
+    :purse(_, bound) => (here.purse - bound).abs()
+    :heard_price(port, good, _, bound) => (here.news.of(port).scene.prices.of(good) - bound).abs()
+    :always | :wind(_) | :heard_pirates(_) => 0
+  }
 }
 
 fn why_unused(voyage: Voyage, position: Size) -> Text {
