@@ -1,4 +1,4 @@
-import test_tabs { BrowserTab, css }
+import test_tabs { BrowserTab, css, role }
 import ../helpers { enter, open_orders, saved_letter }
 
 with test_tabs
@@ -116,4 +116,17 @@ test "Undo can't erase what was written in another tab" {
   enter(second, "Clause 4 amount", "21")
   expect first.is_disabled("Undo")
   expect first.value("Clause 1 amount") == "61" and first.value("Clause 4 amount") == "21"
+}
+
+test "a letter that was copied over can still be had back after a look at the news" {
+  tab = open_orders()
+  enter(tab, "Clause 1 amount", "61")
+  written = saved_letter(tab, :baraka)
+  tab.click("Copy from…")
+  tab.click("The long run to Malacca")
+  tab.click(role(:tab, "News"))
+  tab.click("Orders")
+  expect not tab.is_disabled("Undo")
+  tab.click("Undo")
+  expect saved_letter(tab, :baraka) == written
 }
