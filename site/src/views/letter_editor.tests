@@ -1,5 +1,6 @@
 import test_tabs { BrowserTab, css, role }
-import ../helpers { enter, open_orders, saved_letter }
+import ../helpers { enter, open_orders, sail_a_year, saved_letter }
+import ../words/phrases
 
 with test_tabs
 
@@ -129,4 +130,46 @@ test "a letter that was copied over can still be had back after a look at the ne
   expect not tab.is_disabled("Undo")
   tab.click("Undo")
   expect saved_letter(tab, :baraka) == written
+}
+
+type Errand = harbor | journals | news | ledger | other_letter | new_ship | voyage
+
+fn run_errand(tab: BrowserTab, errand: Errand) {
+  match errand {
+    :harbor | :journals | :news | :ledger => tab.click(role(:tab, phrases.capitalized(errand.name)))
+    :other_letter => for button in ["Zuhura", "Add a clause"] { tab.click(button) }
+    :new_ship => for button in ["Kanji", "Buy the ship for 1,200 dinars"] { tab.click(button) }
+    :voyage => sail_a_year(tab)
+  }
+
+  tab.click("Orders")
+  tab.click("Baraka")
+}
+
+test "every version of a letter can be had back, wherever the player has been since" {
+  tab = open_orders()
+  enter(tab, "Clause 1 amount", "61")
+  var versions = List<List<Text>>()
+  changes: List<List<Str>> = [
+    ["Add a clause"],
+    ["Strike out clause 3"],
+    ["Copy from…", "Zuhura’s letter"],
+  ]
+  for buttons in changes {
+    versions.push(saved_letter(tab, :baraka))
+    for button in buttons { tab.click(button) }
+  }
+
+  run_errand(tab, each(Errand.all))
+  other_letter = saved_letter(tab, :zuhura)
+  for version in reverse versions {
+    tab.click("Undo")
+    expect saved_letter(tab, :baraka) == version and saved_letter(tab, :zuhura) == other_letter
+  }
+}
+
+test "Undo doesn't reach back into the last game" {
+  tab = start_blank()
+  for button in ["Start again", "Replay the same years", "Orders"] { tab.click(button) }
+  expect tab.is_disabled("Undo")
 }
