@@ -1,6 +1,7 @@
 // The game in progress, which is saved in the browser after every change.
 import json { Json }
 import storage
+import extra/undo
 import ./passing
 import ./rules/captains { Captain }
 import ./rules/desk { Desk, Line }
@@ -15,8 +16,11 @@ const first_seed = 1402
 data Saved { chronicle: Chronicle = Chronicle { seed: first_seed }, desk: Desk = Desk {} }
 Saved is Json
 
-// This goes up when the drafts are replaced from elsewhere, after which Undo mustn't reach back.
+// This goes up when the game is replaced, by a new one or by another tab.
 pub var edition = 0
+
+// The earlier versions of each draft. They're kept here so that they outlast its editor.
+var histories = Map<Captain, undo.History<List<Line>>>()
 
 live store = storage.slot("letters-from-kilwa", Saved {}, on.outside_change: start_afresh())
 live chronicle = @store.value.chronicle
@@ -33,6 +37,7 @@ live rehearsals = if @is_planning { ocean.rehearse(@house.news, @commissions) } 
 
 fn start_afresh() {
   @edition += 1
+  @histories.clear()
   passing.skip()
 }
 
@@ -49,8 +54,25 @@ pub fn set_stake(captain: Captain, coins: Coins) {
   @store.change(saved => saved.desk.wish(captain, coins))
 }
 
-pub fn set_lines(captain: Captain, lines: List<Line>) {
+fn save_lines(captain: Captain, lines: List<Line>) {
   @store.change(saved => saved.desk.drafts[captain] = lines)
+}
+
+pub fn set_lines(captain: Captain, lines: List<Line>) {
+  before = @drafts.lines(captain)
+  if lines == before { return }
+  @histories.get_or_insert(captain, undo.History<List<Line>>.new()).record(before)
+  save_lines(captain, lines)
+}
+
+pub fn can_undo(captain: Captain) -> Bool {
+  @histories.get(captain) is some(history) and history.can_undo()
+}
+
+pub fn undo_change(captain: Captain) {
+  var lines = @drafts.lines(captain)
+  if edit @histories.get(captain) is some(history) { history.undo(edit lines) }
+  save_lines(captain, lines)
 }
 
 pub fn divide_by_hold() {

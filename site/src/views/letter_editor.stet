@@ -1,7 +1,6 @@
 // A letter of instruction that's still being written.
 import icons { Icon }
 import extra/sortable { Sortable }
-import extra/undo
 import widgets/menus
 import ../rules/captains { Captain }
 import ../rules/clauses { Clause }
@@ -13,19 +12,13 @@ import ./clause_fields { ClauseFields }
 import ./journals { Verdict }
 
 pub view LetterEditor(captain: Captain) {
-  var history = undo.History<List<Line>>.new()
   live lines = state.drafts.lines(captain)
   live rehearsal = state.rehearsal_of(captain)
 
   fn change(make_change: fn(edit List<Line>)) {
     var changed = copy @lines
-    @history.change(edit changed, it => make_change(edit it))
+    make_change(edit changed)
     state.set_lines(captain, changed)
-  }
-
-  fn undo_change() {
-    var earlier = copy @lines
-    if @history.undo(edit earlier) { state.set_lines(captain, earlier) }
   }
 
   fn add_clause() {
@@ -82,7 +75,11 @@ pub view LetterEditor(captain: Captain) {
         <Icon name={icons.feather}/>"Add a clause"
       </button>
       <Copybook captain={captain} on.pick={change(it => it = lines_of(value))}/>
-      <button class="ghost small" disabled={not @history.can_undo()} on.click={undo_change()}>
+      <button
+        class="ghost small"
+        disabled={not state.can_undo(captain)}
+        on.click={state.undo_change(captain)}
+      >
         <Icon name={icons.undo_2}/>"Undo"
       </button>
     </footer>
