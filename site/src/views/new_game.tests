@@ -1,5 +1,5 @@
 import test_tabs { BrowserTab, css, open_tab }
-import ../helpers { enter, open_orders, sail_a_year, storage_key }
+import ../helpers { enter, open_orders, sail_a_year, storage_key, ten_years_json }
 
 with test_tabs
 
@@ -65,4 +65,12 @@ test "a save that can't be read gives a new game" {
   tab.store(:local, storage_key, `{"chronicle": {"seed": 1, "moves": [{"hire": "sinbad"}]}}`)
   tab.reload()
   expect figures(tab) == ["1 of 10", "2,000", "0", "2,000"]
+}
+
+test "the main button of a finished game asks before it erases the house" {
+  tab = open_tab("/")
+  tab.store(:local, storage_key, "\{\"chronicle\": {ten_years_json}}")
+  tab.click(css(".ending .primary"))
+  expect figures(tab)[3] == "37,579"
+  expect tab.is_visible("Your house, its letters and its journals will be lost.")
 }
