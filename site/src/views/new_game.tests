@@ -1,14 +1,14 @@
-import test_tabs { BrowserTab, css, open_tab }
+import test_tabs { BrowserTab, css, open_tab, role }
 import ../helpers { enter, open_orders, sail_a_year, storage_key, ten_years_json }
 
 with test_tabs
 
 fn figures(tab: BrowserTab) -> List<Text> { tab.texts(css(".masthead dd")) }
 
-// Nine years go by with no ship sent.
-fn open_last_year() -> BrowserTab {
+// These years go by with no ship sent.
+fn open_after(years: Size) -> BrowserTab {
   tab = open_orders()
-  moves = List.filled(9, Text(`{"sail": []}`)).join(",")
+  moves = List.filled(years, Text(`{"sail": []}`)).join(",")
   tab.store(:local, storage_key, `{"chronicle": {"seed": 1402, "moves": [` + moves + "]}}")
   tab
 }
@@ -26,7 +26,7 @@ test "the house gains a wing when it gains a rank, and only ships that are home 
 }
 
 test "the game ends when the last ship of the tenth year is home" {
-  tab = open_last_year()
+  tab = open_after(9)
   tab.click("Add a clause")
   tab.type("Clause 5 order", "wait")
   enter(tab, "Clause 5 months", "9")
@@ -73,4 +73,18 @@ test "the main button of a finished game asks before it erases the house" {
   tab.click(css(".ending .primary"))
   expect figures(tab)[3] == "37,579"
   expect tab.is_visible("Your house, its letters and its journals will be lost.")
+}
+
+test "no button that's worded on the page erases a game in one click, even after it has ended" {
+  tab = open_after(each(9, 10))
+  desk_tab = role(:tab, each("Harbor", "Orders", "Journals", "News", "Ledger"))
+  tab.click(desk_tab)
+  for words in tab.texts(css("button")) {
+    tab.click(desk_tab)
+    button = css("button:enabled", text: words)
+    if tab.count(button) != 1 { continue }
+    tab.click(button)
+    tab.press("escape")
+    expect (words, figures(tab)[0]) == (words, "10 of 10")
+  }
 }
