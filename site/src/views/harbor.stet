@@ -7,7 +7,7 @@ import ../screen
 import ../state
 import ../words/phrases
 import ../words/year_log
-import ./new_game { NewGameButtons }
+import ./new_game { PlayAgain }
 import ./portrait { Portrait }
 import ./waterfront { Waterfront }
 
@@ -52,7 +52,7 @@ view Ending(rank: Rank) {
     <h2>"The books are closed"</h2>
     <p class="final">"{rank.label}, worth {phrases.dinars(state.house.worth())}"</p>
     <p class="hint">{rank.epitaph}</p>
-    <NewGameButtons/>
+    <PlayAgain/>
   </div>
 }
 

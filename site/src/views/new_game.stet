@@ -1,4 +1,4 @@
-// Starting over, which always asks first unless the game has ended.
+// Starting over, which always asks first.
 import icons { Icon }
 import widgets/dialog
 import ../screen
@@ -15,29 +15,32 @@ pub view NewGame() {
   >
     <Icon name={icons.rotate_ccw}/>
   </button>
-  if @is_asking {
-    <dialog.Dialog aria-label="Start again" on.close={@is_asking = false}>
-      <div class="stack">
-        <h2>"Start again?"</h2>
-        <p>"Your house, its letters and its journals will be lost."</p>
-        <NewGameButtons on.start={@is_asking = false}>
-          <button autofocus on.click={@is_asking = false}>"Keep playing"</button>
-        </NewGameButtons>
-      </div>
-    </dialog.Dialog>
-  }
+  if @is_asking { <StartAgain on.close={@is_asking = false}/> }
 }
 
-pub view NewGameButtons(on.start, children: view() = view() {}) {
+pub view PlayAgain() {
+  var is_asking = false
+
+  <button class="primary" on.click={@is_asking = true}>"Play again"</button>
+  if @is_asking { <StartAgain on.close={@is_asking = false}/> }
+}
+
+view StartAgain(on.close) {
   fn start(has_same_winds: Bool) {
     state.start_again(has_same_winds)
     screen.begin_game()
-    on.start()
+    on.close()
   }
 
-  <div class="row">
-    children()
-    <button on.click={start(true)}>"Replay the same years"</button>
-    <button class="primary" on.click={start(false)}>"Start with new winds"</button>
-  </div>
+  <dialog.Dialog aria-label="Start again" on.close={on.close()}>
+    <div class="stack">
+      <h2>"Start again?"</h2>
+      <p>"Your house, its letters and its journals will be lost."</p>
+      <div class="row">
+        <button autofocus on.click={on.close()}>"Keep playing"</button>
+        <button on.click={start(true)}>"Replay the same years"</button>
+        <button class="primary" on.click={start(false)}>"Start with new winds"</button>
+      </div>
+    </div>
+  </dialog.Dialog>
 }

@@ -38,6 +38,7 @@ test "the game ends when the last ship of the tenth year is home" {
   expect tab.is_visible("The books are closed") and tab.count(css(".next")) == 0
   expect tab.texts(css(".final")) == ["Peddler, worth {figures(tab)[3]} dinars"]
 
+  tab.click("Play again")
   tab.click("Replay the same years")
   sail_a_year(tab)
   expect figures(tab) == ["2 of 10", "3,518", "0", "3,518"]
