@@ -68,6 +68,20 @@ test "a save that can't be read gives a new game" {
   expect figures(tab) == ["1 of 10", "2,000", "0", "2,000"]
 }
 
+test "the player is told of a save that can't be read, and a copy of it is kept" {
+  tab = open_tab("/")
+  expect tab.count(css(".alert")) == 0
+  damaged = ten_years_json[..500]
+  tab.store(:local, storage_key, damaged)
+  tab.reload()
+  expect tab.texts(css(".alert")) == [
+    "Your saved game couldn’t be read, so this is a new one. The browser will keep a copy of the old save.",
+  ]
+
+  sail_a_year(tab)
+  expect tab.count(css(".alert")) == 0 and tab.stored(:local, "{storage_key}.unread") == damaged
+}
+
 test "the main button of a finished game asks before it erases the house" {
   tab = open_tab("/")
   tab.store(:local, storage_key, "\{\"chronicle\": {ten_years_json}}")
