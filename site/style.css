@@ -43,6 +43,7 @@ body { background: var(--night); }
   padding: 0 1.25rem 1.25rem;
 }
 
+.page > main > .alert { grid-column: 1 / -1; background: var(--paper); }
 .desk { background: var(--paper-shade); border-radius: 6px; }
 
 .page :is(p, h1, h2, h3, h4) { margin: 0; }

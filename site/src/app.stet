@@ -15,6 +15,11 @@ view Page() {
   <div class="page light">
     <Masthead/>
     <main>
+      if state.is_save_unreadable {
+        <p class="alert warning" role="alert">
+          "Your saved game couldn’t be read, so this is a new one. The browser will keep a copy of the old save."
+        </p>
+      }
       <Outlook/>
       <Desk/>
     </main>

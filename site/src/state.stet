@@ -23,6 +23,7 @@ pub var edition = 0
 var histories = Map<Captain, undo.History<List<Line>>>()
 
 live store = storage.slot("letters-from-kilwa", Saved {}, on.outside_change: start_afresh())
+pub live is_save_unreadable = @store.is_unreadable
 live chronicle = @store.value.chronicle
 live current = replay(@chronicle)
 
