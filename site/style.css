@@ -116,7 +116,7 @@ body { background: var(--night); }
 
 .tool { color: #cfe2df; }
 .tool:hover { background: #27505c; }
-dialog { color: var(--ink); background: var(--paper); }
+dialog { color: var(--ink); background: var(--paper); text-align: start; }
 
 /* The chart gives the passages, so a narrow table can do without them. */
 @media (max-width: 560px), (min-width: 960px) and (max-width: 1220px) {

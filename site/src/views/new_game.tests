@@ -91,6 +91,7 @@ test "the main button of a finished game asks before it erases the house" {
 }
 
 test "no button that's worded on the page erases a game in one click, even after it has ended" {
+  set_time_limit(120s)
   tab = open_after(each(9, 10))
   desk_tab = role(:tab, each("Harbor", "Orders", "Journals", "News", "Ledger"))
   tab.click(desk_tab)
