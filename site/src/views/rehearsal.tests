@@ -1,4 +1,4 @@
-import test_tabs { css }
+import test_tabs { BrowserTab, css }
 import ../helpers { enter, open_orders }
 
 with test_tabs
@@ -49,4 +49,32 @@ test "a captain with no stake has no rehearsal" {
   enter(tab, "Stake", "0")
   expect tab.is_visible("With no stake, Baraka stays in port this year.")
   expect tab.count(css(".forecast, .verdict, .route")) == 0
+}
+
+// Tabs through the letter, and gives the fields that were under the forecast when they had the
+// focus.
+fn hidden_fields(tab: BrowserTab) -> List<Text> {
+  var hidden = List<Text>()
+  tab.focus("Stake")
+  while not tab.is_focused("Undo") {
+    tab.press("tab")
+    if tab.bounding_box(css(":focus")).overlaps(tab.bounding_box(css(".forecast"))) {
+      hidden.push(tab.attribute(css(":focus"), "aria-label") else tab.texts(css(":focus"))[0])
+    }
+  }
+
+  hidden
+}
+
+fn open_coasting_letter() -> BrowserTab {
+  tab = open_orders()
+  tab.click("Copy from…")
+  tab.click("Along the coast: Aden, Hormuz, Cambay")
+  tab
+}
+
+test "on a small laptop, the forecast doesn't cover the word that the keyboard is on" {
+  tab = open_coasting_letter()
+  tab.resize(1280, 600)
+  expect hidden_fields(tab) == []
 }
