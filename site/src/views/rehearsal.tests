@@ -78,3 +78,12 @@ test "on a small laptop, the forecast doesn't cover the word that the keyboard i
   tab.resize(1280, 600)
   expect hidden_fields(tab) == []
 }
+
+test "the keyboard's place stays in sight in any window, even beside the longest route" {
+  set_time_limit(120s)
+  tab = open_coasting_letter()
+  if each(false, true) { tab.type("Clause 6 place", "Aden") }
+  (width, height) = each((375, 667), (800, 500), (1024, 700))
+  tab.resize(width, height)
+  expect hidden_fields(tab) == []
+}
