@@ -19,6 +19,12 @@
   --gain: #23643f;
 }
 
+/* The forecast sticks to the bottom of the window, so the focus is scrolled clear of it. */
+:root:has(.forecast) {
+  --tallest-forecast: 6rem;
+  scroll-padding-bottom: calc(var(--tallest-forecast) + 2.5rem);
+}
+
 body { background: var(--night); }
 
 .page {

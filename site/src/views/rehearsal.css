@@ -2,8 +2,10 @@
 .forecast {
   position: sticky;
   bottom: 0;
+  max-height: var(--tallest-forecast);
+  overflow-y: auto;
   display: flex;
-  align-items: center;
+  align-items: safe center;
   justify-content: space-between;
   gap: 1rem;
   padding: 0.4rem 1rem;
