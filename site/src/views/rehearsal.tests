@@ -1,5 +1,5 @@
 import test_tabs { BrowserTab, css }
-import ../helpers { enter, open_orders }
+import ../helpers { enter, open_orders, sail_a_year }
 
 with test_tabs
 
@@ -86,4 +86,23 @@ test "the keyboard's place stays in sight in any window, even beside the longest
   (width, height) = each((375, 667), (800, 500), (1024, 700))
   tab.resize(width, height)
   expect hidden_fields(tab) == []
+}
+
+test "a rehearsal knows that the house's own cargo has just lowered a price in Kilwa" {
+  // Zuhura lingers, and sells her porcelain at home in the very April that Baraka sails again.
+  tab = open_orders()
+  tab.click("Zuhura")
+  tab.click("Add a clause")
+  tab.type("Clause 5 order", "wait")
+  enter(tab, "Clause 5 months", "6")
+  sail_a_year(tab)
+
+  tab.click("Orders")
+  tab.click("Baraka")
+  tab.type("Clause 1 good", "porcelain")
+  enter(tab, "Clause 1 amount", "115")
+  rehearsed = tab.texts(css(".verdict"))[0]
+  sail_a_year(tab)
+  tab.click("Read Baraka’s journal")
+  expect rehearsed == tab.texts(css(".verdict"))[0]
 }
