@@ -147,6 +147,26 @@ test "a rehearsal trades at the prices in the old letters, and not at the true o
   expect sail(1402, 12, [commission]).voyages[0].journal[2].situation.prices.gold == 71
 }
 
+test "in any year, a rehearsal is right about all that's done on the day of sailing" (seed: u16) {
+  var dice = random.new(seed), ocean = Ocean(Fortune { seed })
+  for _ in 0..3 {
+    (april, earlier) = (ocean.month, ocean.voyages.size)
+    commissions = Captain.all.map(captain => Commission {
+      captain,
+      stake: 3000,
+      letter: likely_letter(edit dice),
+    })
+
+    rehearsed = rehearse(ocean.news_at(:kilwa), commissions)
+    for commission in commissions { ocean.launch(commission) }
+    for _ in 0..12 { ocean.pass_month() }
+    for position, voyage in ocean.voyages[earlier..] {
+      expect deeds_of(rehearsed[position]).filter(deed => deed.month == april)
+        == deeds_of(voyage).filter(deed => deed.month == april)
+    }
+  }
+}
+
 // Follows a journal as a suspicious owner would, and checks that nothing is missing from it.
 fn audit(voyage: Voyage) {
   var cargo = PerGood {}, purse = voyage.commission.stake
