@@ -6,7 +6,6 @@ import ./passing
 import ./rules/captains { Captain }
 import ./rules/desk { Desk, Line }
 import ./rules/game { Chronicle, Move, replay }
-import ./rules/ocean
 import ./rules/shares { Coins }
 import ./rules/voyage { Voyage }
 
@@ -34,7 +33,7 @@ pub live is_over = @house.is_closed() and not passing.is_under_way
 pub live drafts = @store.value.desk
 pub live stakes = @drafts.stakes(@house)
 pub live commissions = @drafts.commissions(@house)
-live rehearsals = if @is_planning { ocean.rehearse(@house.news, @commissions) } else { [] }
+live rehearsals = if @is_planning { @current.rehearse(@commissions) } else { [] }
 
 fn start_afresh() {
   @edition += 1

@@ -62,6 +62,10 @@ pub fn Game.pass_month(edit self) {
   @house.read_news(@ocean.news_at(:kilwa))
 }
 
+pub fn Game.rehearse(self, commissions: [Commission]) -> List<Voyage> {
+  @ocean.rehearse(commissions)
+}
+
 // A move either buys a captain's ship, or sends out a fleet and lets a year go by.
 pub type Move = hire(Captain) | sail(List<Commission>)
 

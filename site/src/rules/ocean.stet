@@ -1,6 +1,7 @@
 // The whole ocean as it truly is. The player never sees this, but only what reaches Kilwa.
 import ./fortune { Fortune }
 import ./harbor { Harbor }
+import ./market { Market }
 import ./news { News }
 import ./ports { Port, can_sail, lanes }
 import ./voyage { Commission, Voyage }
@@ -56,26 +57,47 @@ fn Ocean.beginning(take world: World, month: Int) -> Ocean {
   Ocean { world, month, harbors }
 }
 
-// How these voyages would go if nothing had changed since the last letters, which are all that this
-// is given. The ships sail together, so they spoil each other's prices as they really would.
-pub fn rehearse(known: News, commissions: [Commission]) -> List<Voyage> {
+// A rehearsal is given only what's known in Kilwa.
+pub fn Ocean.rehearse(self, commissions: [Commission]) -> List<Voyage> {
+  home = @harbors[Int(Port.kilwa)]
+  waiting = @voyages.filter(voyage => voyage.stage == :in_port and not voyage.situation.has_sailed)
+  rehearse(home.news, home.market, waiting, commissions)[waiting.size..]
+}
+
+// How these voyages would go if nothing had changed since the last letters. The ships deal
+// together, after any that are still `waiting` to leave Kilwa from an earlier year, so they spoil
+// each other's prices as they really would.
+pub fn rehearse(
+  known: News,
+  home_market: Market,
+  waiting: [Voyage],
+  commissions: [Commission],
+) -> List<Voyage> {
   require known.place == :kilwa and known.month.floor_mod(12) == 0
+  require home_market.port == :kilwa and home_market.town_prices == known.of(:kilwa).scene.prices
+  require waiting.all(voyage => voyage.stage == :in_port and not voyage.situation.has_sailed)
+  require waiting.all(voyage => voyage.is_due(known.month) and voyage.began.floor_mod(12) == 0)
   claim terminates
-  claim result.map(voyage => voyage.commission) == commissions
+  spec sent = waiting.map(voyage => voyage.commission) + commissions
+  claim result.map(voyage => voyage.commission) == sent
   claim every voyage in result { voyage.stage == :finished }
 
-  var ocean = Ocean.beginning(:remembered(known), known.month)
-  ocean.harbors[Int(Port.kilwa)] = Harbor(known)
+  var ocean = Ocean.beginning(:remembered(known), known.month), home = Harbor(known)
+  home.market = home_market
+  ocean.harbors[Int(Port.kilwa)] = home
+  ocean.voyages = waiting
   for commission in commissions {
     invariant ocean.month == known.month
-    invariant every voyage in ocean.voyages { voyage.began == known.month }
+    invariant every voyage in ocean.voyages {
+      voyage.began <= known.month and voyage.began.floor_mod(12) == 0
+    }
 
     ocean.launch(commission)
   }
 
   while ocean.voyages.any(voyage => voyage.stage != :finished) {
     decreases known.month + 25 - ocean.month
-    invariant ocean.commissions() == commissions
+    invariant ocean.commissions() == sent
 
     ocean.pass_month()
   }

@@ -135,7 +135,8 @@ test "two ships in one market push up each other's price" {
 }
 
 test "a rehearsal trades at the prices in the old letters, and not at the true ones" {
-  known = Ocean(Fortune { seed: 1402 }).news_at(:kilwa)
+  ocean = Ocean(Fortune { seed: 1402 })
+  known = ocean.news_at(:kilwa)
   letter = [
     Clause { port: :kilwa, order: :buy(:gold, 66) },
     to_cambay,
@@ -143,8 +144,18 @@ test "a rehearsal trades at the prices in the old letters, and not at the true o
   ]
   commission = Commission { captain: :baraka, stake: 900, letter }
   expect known.of(:cambay).scene.prices.gold == 89
-  expect rehearse(known, [commission])[0].journal[2].situation.prices.gold == 89
+  expect ocean.rehearse([commission])[0].journal[2].situation.prices.gold == 89
   expect sail(1402, 12, [commission]).voyages[0].journal[2].situation.prices.gold == 71
+}
+
+test "a rehearsal allows for last year's ship, if that's only now loading at Kilwa" {
+  letter = [Clause { port: :kilwa, order: :buy(:gold, 999) }, to_cambay]
+  lingering: List<Clause> = [Clause { port: :kilwa, order: :wait(12) }] + letter
+  ocean = sail(1402, 12, [Commission { captain: :zuhura, stake: 5000, letter: lingering }])
+
+  // Gold is 61 in town, and Zuhura's 40 lots add 40/640 to that.
+  rehearsed = ocean.rehearse([Commission { captain: :baraka, stake: 900, letter }])
+  expect rehearsed.map(voyage => voyage.journal[0].situation.prices.gold) == [65]
 }
 
 test "in any year, a rehearsal is right about all that's done on the day of sailing" (seed: u16) {
@@ -157,7 +168,7 @@ test "in any year, a rehearsal is right about all that's done on the day of sail
       letter: likely_letter(edit dice),
     })
 
-    rehearsed = rehearse(ocean.news_at(:kilwa), commissions)
+    rehearsed = ocean.rehearse(commissions)
     for commission in commissions { ocean.launch(commission) }
     for _ in 0..12 { ocean.pass_month() }
     for position, voyage in ocean.voyages[earlier..] {

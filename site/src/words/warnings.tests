@@ -1,6 +1,7 @@
 import ../rules/captains { Captain }
 import ../rules/clauses { Clause }
 import ../rules/goods { PerGood }
+import ../rules/market { Market }
 import ../rules/news { News, Scene }
 import ../rules/ocean
 import ../rules/voyage { Commission }
@@ -17,7 +18,8 @@ fn warnings_of_aden(captain: Captain) -> List<Text> {
     Clause { port: :aden, order: :sell(:gold, 1) },
   ]
 
-  warnings(ocean.rehearse(known, [Commission { captain, stake: 1000, letter }])[0])
+  market = Market(:kilwa, known.of(:kilwa).scene.prices)
+  warnings(ocean.rehearse(known, market, [], [Commission { captain, stake: 1000, letter }])[0])
 }
 
 expect warnings_of_aden(:baraka) == ["There were pirates off Aden, when last you heard."]
