@@ -16,8 +16,8 @@ pub fn items(house: House, since: Int) -> List<Item> {
 
   var words = List<Item>()
   for position, delivery in house.letter_book {
-    if delivery.received > since
-        and change_in(delivery, house.letter_book[..position]) is some(text) {
+    if delivery.received <= since { continue }
+    for text in changes_in(delivery, house.letter_book[..position]) {
       words.push(Item { month: delivery.received, event: :word(text) })
     }
   }
@@ -25,15 +25,18 @@ pub fn items(house: House, since: Int) -> List<Item> {
   (ships + words).sorted_by(item => item.month)
 }
 
-// A letter is only worth a line if it tells of a happening that has begun or ended.
-fn change_in(delivery: Delivery, earlier: [Delivery]) -> Text? {
+// A letter is worth a line for a happening that has ended, and a line for one that has begun.
+fn changes_in(delivery: Delivery, earlier: [Delivery]) -> List<Text> {
   report = delivery.report
-  before = (try earlier.last_where(it => it.report.port == report.port)).report.scene.happening
-  if before == report.scene.happening { return none }
+  last = earlier.last_where(it => it.report.port == report.port) else return []
+  (before, now) = (last.report.scene.happening, report.scene.happening)
+  if before == now { return [] }
 
   source = if report.port == :kilwa { "In town" } else { "From {report.port.label}" }
-  if report.scene.happening is some(begun) { return "{source}: {correspondence.gossip(begun)}" }
-  "{source}: {correspondence.all_clear(try before)}"
+  var lines = List<Text>()
+  if before is some(ended) { lines.push("{source}: {correspondence.all_clear(ended)}") }
+  if now is some(begun) { lines.push("{source}: {correspondence.gossip(begun)}") }
+  lines
 }
 
 pub fn itinerary(voyage: Voyage) -> Text {
