@@ -1,6 +1,6 @@
 // One ship's voyage, from the sealing of its letter to the sale of its last lot at home.
 import json { Json }
-import ./captains { Captain }
+import ./captains { Captain, Talent }
 import ./clauses { Clause }
 import ./fortune { Weather }
 import ./goods { Good, PerGood }
@@ -68,6 +68,9 @@ pub type Voyage {
   claim @situation.months_away
     == @journal.count(entry => entry.choice.step == :wait)
       + @passages.sum(passage => passage.landed - passage.left)
+  // No sailing is left out of the journal, and nor is the end of the voyage.
+  claim @journal.count(entry => entry.choice.step is :sail(_)) == @passages.size
+  claim if @stage == :finished { @journal.last()?.choice.step == :finish }
   claim is_shipshape(@situation) and @situation.hold == @commission.captain.hold
   // The months that the crew is paid for are those since the letter was sealed.
   claim @situation.months_away == @situation.month() - @began and @situation.months_away >= 0
@@ -176,7 +179,10 @@ pub fn Voyage.spend_month(edit self, edit market: Market, weather: Weather) {
     match step {
       :buy(_) | :sell(_) => continue
       :wait => pass_month(edit @situation)
-      :sail(port) => @sail(port, weather)
+      :sail(port) => {
+        @passages.push(cross(edit @situation, port, weather, @commission.captain.talent))
+        @stage = :at_sea
+      }
       :finish => @stage = :finished
     }
 
@@ -259,31 +265,30 @@ fn pass_month(edit here: Situation) {
 }
 
 // A passage of one month stays close to land, and always has fair weather.
-fn Voyage.sail(edit self, to: Port, weather: Weather) {
-  proved require @stage == :in_port and can_sail(@situation.port(), to, @situation.month())
-  proved require @situation.months_away < 18 or to == :kilwa
+fn cross(edit here: Situation, to: Port, weather: Weather, talent: Talent) -> Passage {
+  proved require can_sail(here.port(), to, here.month())
+  proved require here.months_away < 18 or to == :kilwa
 
-  (from, left) = (@situation.port(), @situation.month())
+  (from, left) = (here.port(), here.month())
   is_open_sea = months_between(from, to) > 1
-  talent = @commission.captain.talent
   was_becalmed = is_open_sea and weather == :calm and talent != :pilot
   is_storm_tossed = is_open_sea and weather == :storm and talent != :stower
 
-  var news = @situation.news.carried_to(to)
+  var news = here.news.carried_to(to)
   if was_becalmed { news.pass_month() }
   landed = news.month
-  jettisoned = if is_storm_tossed { take_part(edit @situation.cargo, 5) } else { PerGood {} }
-  @passages.push(Passage { from, to, left, landed, was_becalmed, jettisoned })
-  @stage = :at_sea
-  @situation = Situation {
-    ..@situation,
+  jettisoned = if is_storm_tossed { take_part(edit here.cargo, 5) } else { PerGood {} }
+  here = Situation {
+    ..here,
     news,
     bought_here: [],
     sold_here: [],
     months_here: 0,
-    months_away: landed - @began,
+    months_away: here.months_away + landed - left,
     has_sailed: true,
   }
+
+  Passage { from, to, left, landed, was_becalmed, jettisoned }
 }
 
 // Hears the port's news, and meets any pirates that lie off it if the ship is just landing.
