@@ -39,7 +39,7 @@ view Customs() {
     </dd>
     <dt>"Markets"</dt>
     <dd>
-      "Each lot that you buy raises the price, and each that you sell lowers it, for a few months. So a large fleet does best when it spreads out. The table of prices leaves out your own dealings, but a rehearsal allows for what you’ve sold in Kilwa. A captain never undoes a trade during one call at a port. Whatever is brought home is sold at once."
+      "Each lot that you buy raises the price, and each that you sell lowers it, for a few months. So a large fleet does best when it spreads out. The table of prices leaves out your own dealings, but a rehearsal allows for what you’ve sold in Kilwa. No clause undoes a trade during one call at a port. Whatever is brought home is sold at once, as is the cargo of a ship that never leaves."
     </dd>
     <dt>"News"</dt>
     <dd>
