@@ -1,5 +1,5 @@
 import json { Json }
-import test_tabs { BrowserTab, open_tab }
+import test_tabs { BrowserTab, open_blank_tab, open_tab }
 import ./rules/captains { Captain }
 import ./rules/desk { Desk }
 import ./rules/game { Chronicle }
@@ -20,6 +20,16 @@ pub fn saved_letter(tab: BrowserTab, captain: Captain) -> List<Text> {
 pub fn enter(tab: BrowserTab, field: Str, text: Str) {
   tab.type(field, text)
   tab.press("tab")
+}
+
+// A save as the first version of the page wrote it, with the usual letters on the desk.
+pub fn save_of(chronicle: Chronicle) -> Text { "\{\"chronicle\": {json.encode(chronicle)}}" }
+
+pub fn open_save(text: Str) -> BrowserTab {
+  tab = open_blank_tab()
+  tab.store(:local, storage_key, text)
+  tab.visit("/")
+  tab
 }
 
 pub fn open_orders() -> BrowserTab {

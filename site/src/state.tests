@@ -1,0 +1,60 @@
+import test_tabs { BrowserTab, css, open_tab }
+import ./helpers { open_save, sail_a_year, save_of, storage_key, ten_years }
+import ./rules/voyage { Commission }
+
+with test_tabs
+
+const unreadable_notice = "Your saved game couldn’t be read, so this is a new one. The browser will keep a copy of the old save."
+
+fn figures(tab: BrowserTab) -> List<Text> { tab.texts(css(".masthead dd")) }
+
+fn prices(tab: BrowserTab) -> List<Text> { tab.texts(css(".markets .price")) }
+
+// Each captain has his or her usual letter.
+fn sailing(stakes: List<(Captain, Coins)>) -> Move {
+  :sail(stakes.map(((captain, stake)) => Commission {
+    captain,
+    stake,
+    letter: Desk {}.letter(captain),
+  }))
+}
+
+fn save_of_one(move: Move) -> Text { save_of(Chronicle { seed: 1402, moves: [move] }) }
+
+// The page says that it can't read `text`, and plays the first game without losing that text.
+fn expect_set_aside(tab: BrowserTab, text: Str) {
+  newcomer = open_tab("/", browser: "newcomer")
+  expect tab.texts(css(".alert")) == [unreadable_notice]
+  expect figures(tab) == ["1 of 10", "2,000", "0", "2,000"] and prices(tab) == prices(newcomer)
+  expect tab.stored(:local, storage_key) == text
+
+  for each_tab in [tab, newcomer] { sail_a_year(each_tab) }
+  expect tab.stored(:local, "{storage_key}.unread") == text and tab.count(css(".alert")) == 0
+  expect tab.stored(:local, storage_key) == newcomer.stored(:local, storage_key)
+}
+
+test "a save with a move that the house can't make is set aside" {
+  text = save_of_one(
+    each(
+      sailing([(:baraka, 2001)]),
+      Move.hire(:nadim),
+      sailing([(:baraka, 900), (:zuhura, 1101)]),
+      sailing([(:baraka, 100), (:baraka, 100)]),
+      sailing([(:kanji, 100)]),
+    )
+  )
+
+  expect_set_aside(open_save(text), text)
+}
+
+test "a save that stakes the last coin opens" {
+  tab = open_save(save_of_one(sailing([(:baraka, 900), (:zuhura, 1100)])))
+  expect figures(tab) == ["2 of 10", "3,518", "0", "3,518"] and tab.count(css(".alert")) == 0
+}
+
+test "the saved game of ten years opens whole, with no notice" {
+  tab = open_save(save_of(ten_years()))
+  expect figures(tab)[3] == "37,579" and tab.count(css(".alert")) == 0
+  tab.click("Journals")
+  expect tab.count(css(".chooser option")) == 36
+}
