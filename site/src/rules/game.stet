@@ -102,7 +102,23 @@ pub fn Game.play(edit self, move: Move) {
   }
 }
 
+spec fn ships_bought(move: Move) -> [Captain] {
+  if move is :hire(captain) { [captain] } else { [] }
+}
+
+spec fn letters_sent(move: Move) -> [Commission] {
+  if move is :sail(sent) { sent } else { [] }
+}
+
 pub fn replay(chronicle: Chronicle) -> Game {
+  // A game opens whole or not at all. It has every ship, letter, stake and year that was saved.
+  spec moves = chronicle.moves
+  claim if succeeds {
+    result.house.fleet == [Captain.baraka, :zuhura] + moves.flat_map(ships_bought)
+      and result.house.commissions() == moves.flat_map(letters_sent)
+      and result.house.month() == 12 * moves.count(move => move is :sail(_))
+  }
+
   var game = Game(chronicle.seed)
   for move in chronicle.moves { game.play(move) }
   game
