@@ -15,16 +15,29 @@ const first_seed = 1402
 data Saved { chronicle: Chronicle = Chronicle { seed: first_seed }, desk: Desk = Desk {} }
 Saved is Json
 
+// A save opens whole or not at all.
+fn read_save(text: Str) -> Saved? {
+  saved = try json.try_decode<Saved>(text)
+  _ = replay(saved.chronicle) catch _ { return none }
+  saved
+}
+
 // This goes up when the game is replaced, by a new one or by another tab.
 pub var edition = 0
 
 // The earlier versions of each draft. They're kept here so that they outlast its editor.
 var histories = Map<Captain, undo.History<List<Line>>>()
 
-live store = storage.slot("letters-from-kilwa", Saved {}, on.outside_change: start_afresh())
+live store = storage.slot(
+  "letters-from-kilwa",
+  Saved {},
+  from_text: read_save,
+  on.outside_change: start_afresh(),
+)
+
 pub live is_save_unreadable = @store.is_unreadable
 live chronicle = @store.value.chronicle
-live current = replay(@chronicle)
+live current = replay(@chronicle) catch _ { panic("the save has a move that was refused") }
 
 // While a year is being watched, the whole page shows the month that it has reached.
 pub live house = passing.house else @current.house
@@ -82,6 +95,10 @@ pub fn divide_by_hold() {
 
 // A move that was chosen before another tab moved on is dropped, and then this is false.
 fn play(move: Move) -> Bool {
+  // One move that the house refuses would make the whole save unreadable, so each is tried first.
+  var trial = copy @current
+  trial.play(move)
+
   seen = @chronicle
   @store.change(saved => saved.chronicle.record(move, seen))
 }

@@ -31,13 +31,20 @@ spec fn is_booked(venture: Venture, voyage: Voyage) -> Bool {
 }
 
 pub fn Game.new(seed: Int) -> Game {
+  claim result.house.fleet == [Captain.baraka, :zuhura] and result.house.ventures.is_empty()
+  claim result.house.month() == 0
+
   ocean = Ocean(Fortune { seed })
   Game { house: House(ocean.news_at(:kilwa)), ocean }
 }
 
+// The house can't buy that ship, send that captain, or go on once its books are closed.
+pub data Refused {}
+
 pub fn Game.hire(edit self, captain: Captain) {
   claim @ocean.commissions() == old @ocean.commissions()
 
+  if not @house.can_hire(captain) { fail Refused {} }
   @house.hire(captain)
 }
 
@@ -47,11 +54,12 @@ pub fn Game.send(edit self, commission: Commission) {
   claim @ocean.commissions() == old @ocean.commissions()
     or @ocean.commissions() == old @ocean.commissions() + [commission]
 
-  if @house.send(commission) { @ocean.launch(commission) }
+  if not @house.send(commission) { fail Refused {} }
+  @ocean.launch(commission)
 }
 
 pub fn Game.pass_month(edit self) {
-  claim @house.month() == old @house.month() + 1
+  claim @house.month() == old @house.month() + 1 and @house.fleet == old @house.fleet
   claim @ocean.commissions() == old @ocean.commissions()
 
   @ocean.pass_month()
@@ -84,7 +92,28 @@ pub fn Chronicle.record(edit self, move: Move, seen: Chronicle) -> Bool {
   true
 }
 
+spec fn is_allowed(move: Move, house: House) -> Bool {
+  not house.is_closed() and match move {
+    :hire(captain) => house.can_hire(captain)
+    :sail(sent) => sent.sum(it => it.stake) <= house.coin and every at, commission in sent {
+      house.is_sailing_season()
+        and house.fleet.has(commission.captain)
+        and not house.is_away(commission.captain)
+        and every earlier in 0..at { sent[earlier].captain != commission.captain }
+    }
+  }
+}
+
+// If one ship of a sailing is refused, those before it have already been sent.
 pub fn Game.play(edit self, move: Move) {
+  // A move is made in full, unless it's against the rules.
+  claim succeeds == is_allowed(move, old @house)
+  claim if succeeds {
+    @house.fleet == old @house.fleet + ships_bought(move)
+      and @ocean.commissions() == old @ocean.commissions() + letters_sent(move)
+      and @house.month() == old @house.month() + if move is :sail(_) { 12 } else { 0 }
+  }
+
   // Whatever the player does, every letter that has been sent stays as it was.
   spec sent = old @ocean.commissions()
   claim @ocean.commissions().size >= sent.size and @ocean.commissions()[..sent.size] == sent
@@ -92,11 +121,21 @@ pub fn Game.play(edit self, move: Move) {
   // Whatever the letters say, the year comes to an end.
   claim terminates
 
-  if @house.is_closed() { return }
+  if @house.is_closed() { fail Refused {} }
   match move {
     :hire(captain) => @hire(captain)
     :sail(commissions) => {
-      for commission in commissions { @send(commission) }
+      spec before = @house
+      for at, commission in commissions {
+        invariant @house.coin == before.coin - commissions[..at].sum(it => it.stake)
+        invariant every captain: Captain {
+          @house.is_away(captain)
+            == (before.is_away(captain) or commissions[..at].any(it => it.captain == captain))
+        }
+
+        @send(commission)
+      }
+
       for _ in 0..calendar.months_in_year { @pass_month() }
     }
   }
@@ -120,6 +159,13 @@ pub fn replay(chronicle: Chronicle) -> Game {
   }
 
   var game = Game(chronicle.seed)
-  for move in chronicle.moves { game.play(move) }
+  for at, move in chronicle.moves {
+    invariant game.house.fleet == [Captain.baraka, :zuhura] + moves[..at].flat_map(ships_bought)
+    invariant game.ocean.commissions() == moves[..at].flat_map(letters_sent)
+    invariant game.house.month() == 12 * moves[..at].count(it => it is :sail(_))
+
+    game.play(move)
+  }
+
   game
 }

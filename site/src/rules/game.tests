@@ -41,21 +41,18 @@ test "a captain who is away can't be sent new orders, but letters may say where 
   expect game.house.in_harbor() == [Captain.zuhura]
   expect game.house.last_heard_of(game.house.ventures[0]) is some((:aden, 6..=10))
 
-  game.play(sailing(:baraka, 500, gold_for_cloth))
+  expect game.play(sailing(:baraka, 500, gold_for_cloth)) fails Refused {}
+  game.play(:sail([]))
   expect game.house.ventures.map(it => it.homecoming?.voyage.commission.letter) == [some(overstays)]
 }
 
 test "a stake or a ship that the house can't pay for is refused" {
-  game = replay(Chronicle {
-    seed: 1,
-    moves: [
-      :hire(:ramisht),
-      :hire(:kanji),
-      :hire(:kanji),
-      sailing(:kanji, 801, []),
-      sailing(:nadim, 1, []),
-    ],
-  })
+  var game = Game(1)
+  expect game.play(:hire(:ramisht)) fails Refused {}
+  game.play(:hire(:kanji))
+  for move in [Move.hire(:kanji), sailing(:kanji, 801, []), sailing(:nadim, 1, [])] {
+    expect game.play(move) fails Refused {}
+  }
 
   expect game.house.fleet == [Captain.baraka, :zuhura, :kanji]
   expect game.house.coin == 800 and game.house.ventures.is_empty()
@@ -66,9 +63,10 @@ test "the books close after ten years, but not until the last ship is in" {
   var game = replay(Chronicle { seed: 1, moves: idle + [sailing(:baraka, 300, overstays)] })
   expect game.house.month() == closing_month and not game.house.is_closed()
 
-  game.play(sailing(:zuhura, 300, gold_for_cloth))
-  expect game.house.is_closed() and game.house.ventures.size == 1
+  expect game.play(sailing(:zuhura, 300, gold_for_cloth)) fails Refused {}
   game.play(:sail([]))
+  expect game.house.is_closed() and game.house.ventures.size == 1
+  expect game.play(:sail([])) fails Refused {}
   expect game.house.month() == closing_month + 12
 }
 
@@ -84,7 +82,13 @@ test "each purse goes to someone, and the strongbox gets just the house's part" 
     )
   )
 
-  books = replay(Chronicle { seed, moves }).house
+  var game = Game(seed)
+  for move in moves {
+    // If Zuhura is still away, or the stake is too large, the year goes by without a sailing.
+    game.play(move) catch _ { game.play(:sail([])) }
+  }
+
+  books = game.house
   var coin = 2000
   for venture in books.ventures {
     coin -= venture.commission.stake
@@ -149,20 +153,25 @@ fn PlainGame.worth(self) -> Int {
   @coin() + @away().sum(it => it.stake) + @fleet.sum(it => it.price)
 }
 
-fn PlainGame.play(edit self, move: Move) {
+// Makes as much of a move as the house can, and returns that part.
+fn PlainGame.play(edit self, move: Move) -> Move? {
   is_open = @ocean.month < 120
   match move {
-    :hire(captain) => if is_open and not @fleet.has(captain) and captain.price <= @coin() {
+    :hire(captain) => {
+      if not is_open or @fleet.has(captain) or captain.price > @coin() { return none }
       @fleet.push(captain)
+      move
     }
     :sail(commissions) => {
-      if not is_open and @away().is_empty() { return }
+      if not is_open and @away().is_empty() { return none }
+      earlier = @ocean.ships.size
       for sent in commissions {
         is_ready = @fleet.has(sent.captain) and not @away().any(it => it.captain == sent.captain)
         if is_open and is_ready and sent.stake <= @coin() { @ocean.launch(sent) }
       }
 
       for _ in 0..12 { @ocean.pass_month() }
+      Move.sail(@ocean.ships[earlier..].map(ship => ship.commission))
     }
   }
 }
@@ -170,8 +179,14 @@ fn PlainGame.play(edit self, move: Move) {
 fn compare_with_model(chronicle: Chronicle) {
   var game = Game(chronicle.seed), model = PlainGame { ocean: PlainOcean(chronicle.seed) }
   for move in chronicle.moves {
-    game.play(move)
-    model.play(move)
+    // The game refuses any move that can't be made in full, and goes on with the part that can.
+    made = model.play(move)
+    if made != move {
+      var trial = copy game
+      expect trial.play(move) fails Refused {}
+    }
+
+    if made is some(part) { game.play(part) }
     books = game.house
     expect (books.month(), books.coin, books.worth())
       == (model.ocean.month, model.coin(), model.worth())

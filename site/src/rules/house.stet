@@ -109,9 +109,9 @@ pub fn House.can_hire(self, captain: Captain) -> Bool {
 }
 
 pub fn House.hire(edit self, captain: Captain) {
+  proved require @can_hire(captain)
   claim @ventures == old @ventures and @news == old @news
 
-  if not @can_hire(captain) { return }
   @coin -= captain.price
   @fleet.push(captain)
 }

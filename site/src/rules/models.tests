@@ -8,10 +8,12 @@ fn final_worth(seed: Int, models: [Model]) -> Int {
   var game = Game(seed)
   while not game.house.is_closed() {
     for captain in Captain.all {
-      if captain.price + 1800 * game.house.fleet.size < game.house.coin { game.hire(captain) }
+      is_cheap = captain.price + 1800 * game.house.fleet.size < game.house.coin
+      if is_cheap and game.house.can_hire(captain) { game.hire(captain) }
     }
 
-    (ready, coin) = (game.house.in_harbor(), game.house.coin)
+    ready = if game.house.is_sailing_season() { game.house.in_harbor() } else { [] }
+    coin = game.house.coin
     holds = ready.sum(captain => captain.hold)
     game.play(:sail(ready.map(captain => Commission {
       captain,

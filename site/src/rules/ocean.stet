@@ -43,7 +43,7 @@ spec fn keeps_time(voyage: Voyage, month: Int) -> Bool {
 }
 
 pub fn Ocean.new(fortune: Fortune) -> Ocean {
-  claim result.voyages.is_empty()
+  claim result.voyages.is_empty() and result.month == 0
 
   var ocean = Ocean.beginning(:real(fortune), -months_before_game)
   for _ in 0..months_before_game { ocean.pass_month() }
