@@ -58,3 +58,10 @@ test "the saved game of ten years opens whole, with no notice" {
   tab.click("Journals")
   expect tab.count(css(".chooser option")) == 36
 }
+
+test "a save that another tab writes is set aside too, and the game that it replaced isn't shown" {
+  tab = open_save(save_of_one(sailing([(:baraka, 900)])))
+  text = save_of_one(sailing([(:baraka, 2001)]))
+  tab.store(:local, storage_key, text)
+  expect_set_aside(tab, text)
+}
