@@ -1,5 +1,5 @@
 import test_tabs { BrowserTab, css, open_tab }
-import ./helpers { open_save, sail_a_year, save_of, storage_key, ten_years }
+import ./helpers { enter, open_save, sail_a_year, save_of, storage_key, ten_years, ten_years_json }
 import ./rules/voyage { Commission }
 
 with test_tabs
@@ -64,4 +64,52 @@ test "a save that another tab writes is set aside too, and the game that it repl
   text = save_of_one(sailing([(:baraka, 2001)]))
   tab.store(:local, storage_key, text)
   expect_set_aside(tab, text)
+}
+
+fn open_second_year() -> BrowserTab {
+  tab = open_save(save_of_one(sailing([(:baraka, 900)])))
+  tab.click("Orders")
+  enter(tab, "Clause 1 amount", "61")
+  tab
+}
+
+test "whatever a tab is doing when its save turns unreadable, it keeps nothing of the old game" {
+  tab = open_second_year()
+  steps: List<Str> = ["Send the fleet", "Seal and sail"]
+  for button in steps[..each(0..=2)] { tab.click(button) }
+
+  text = each(ten_years_json[..500], save_of_one(:hire(:nadim)))
+  tab.store(:local, storage_key, text)
+  expect tab.count(css("dialog")) == 0
+  tab.click("Orders")
+  expect tab.is_disabled("Undo")
+  expect_set_aside(tab, text)
+}
+
+test "a tab that missed the other's write tells the player before it saves over it" {
+  tab = open_second_year()
+  text = save_of_one(:hire(:nadim))
+  tab.store(:local, storage_key, text, is_heard: false)
+  changes: List<List<Str>> = [
+    ["Add a clause"],
+    ["Undo"],
+    ["Stake it all"],
+    ["Kanji", "Buy the ship for 1,200 dinars"],
+    ["Send the fleet", "Seal and sail"],
+  ]
+  for button in changes[each(0..changes.size)] { tab.click(button) }
+  expect_set_aside(tab, text)
+}
+
+test "the new game goes on if it can't be saved, and the old text is still kept" {
+  tab = open_second_year()
+  text = save_of_one(:hire(:nadim))
+  tab.store(:local, storage_key, text)
+  tab.set_storage_full(true)
+  for _ in 0..2 { sail_a_year(tab) }
+  expect figures(tab)[0] == "3 of 10" and tab.stored(:local, storage_key) == text
+
+  tab.set_storage_full(false)
+  sail_a_year(tab)
+  expect figures(tab)[0] == "4 of 10" and tab.stored(:local, "{storage_key}.unread") == text
 }
