@@ -36,14 +36,19 @@ live store = storage.slot(
 )
 
 pub live is_save_unreadable = @store.is_unreadable
-live chronicle = @store.value.chronicle
+
+// When another tab writes a save that can't be read, the slot goes on holding the game that it had.
+// That's set aside for a new one. After a failed save, the slot already holds the new one.
+live is_set_aside = @store.is_unreadable and not @store.has_failed
+live save = if @is_set_aside { Saved {} } else { @store.value }
+live chronicle = @save.chronicle
 live current = replay(@chronicle) catch _ { panic("the save has a move that was refused") }
 
 // While a year is being watched, the whole page shows the month that it has reached.
 pub live house = passing.house else @current.house
 pub live is_planning = @house.is_sailing_season() and not passing.is_under_way
 pub live is_over = @house.is_closed() and not passing.is_under_way
-pub live drafts = @store.value.desk
+pub live drafts = @save.desk
 pub live stakes = @drafts.stakes(@house)
 pub live commissions = @drafts.commissions(@house)
 live rehearsals = if @is_planning { @current.rehearse(@commissions) } else { [] }
@@ -52,6 +57,25 @@ fn start_afresh() {
   @edition += 1
   @histories.clear()
   passing.skip()
+}
+
+task forget_old_game {
+  run while @is_set_aside
+
+  start_afresh()
+}
+
+// Returns none if this finds that the save has become unreadable. It then changes nothing, so that
+// the player is told before the save is replaced.
+fn change_save<R: Owned>(make_change: pure fn(edit Saved) -> R) -> R? {
+  was_told = @is_set_aside
+  @store.read_again()
+  if @is_set_aside {
+    if not was_told { return none }
+    @store.set(Saved {})
+  }
+
+  @store.change(make_change)
 }
 
 pub fn stake_of(captain: Captain) -> Coins {
@@ -64,11 +88,11 @@ pub fn rehearsal_of(captain: Captain) -> Voyage? {
 }
 
 pub fn set_stake(captain: Captain, coins: Coins) {
-  @store.change(saved => saved.desk.wish(captain, coins))
+  _ = change_save(saved => saved.desk.wish(captain, coins))
 }
 
 fn save_lines(captain: Captain, lines: List<Line>) {
-  @store.change(saved => saved.desk.drafts[captain] = lines)
+  _ = change_save(saved => saved.desk.drafts[captain] = lines)
 }
 
 pub fn set_lines(captain: Captain, lines: List<Line>) {
@@ -90,7 +114,7 @@ pub fn undo_change(captain: Captain) {
 
 pub fn divide_by_hold() {
   books = @house
-  @store.change(saved => saved.desk.divide_by_hold(books))
+  _ = change_save(saved => saved.desk.divide_by_hold(books))
 }
 
 // A move that was chosen before another tab moved on is dropped, and then this is false.
@@ -100,7 +124,7 @@ fn play(move: Move) -> Bool {
   trial.play(move)
 
   seen = @chronicle
-  @store.change(saved => saved.chronicle.record(move, seen))
+  change_save(saved => saved.chronicle.record(move, seen)) else false
 }
 
 pub fn can_hire(captain: Captain) -> Bool { @is_planning and @house.can_hire(captain) }

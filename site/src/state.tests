@@ -1,4 +1,4 @@
-import test_tabs { BrowserTab, css, open_tab }
+import test_tabs { BrowserTab, css, open_tab, wait }
 import ./helpers { enter, open_save, sail_a_year, save_of, storage_key, ten_years, ten_years_json }
 import ./rules/voyage { Commission }
 
@@ -112,4 +112,14 @@ test "the new game goes on if it can't be saved, and the old text is still kept"
   tab.set_storage_full(false)
   sail_a_year(tab)
   expect figures(tab)[0] == "4 of 10" and tab.stored(:local, "{storage_key}.unread") == text
+}
+
+test "the notice is in sight on a phone, however far the page had been scrolled" {
+  tab = open_second_year()
+  tab.resize(375, 667)
+  tab.focus("Add a clause")
+  tab.store(:local, storage_key, save_of_one(:hire(:nadim)))
+  wait(1s)
+  notice = tab.bounding_box(css(".alert"))
+  expect notice.y > -1.0 and notice.y + notice.height <= 667.0
 }
