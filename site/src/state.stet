@@ -12,7 +12,17 @@ import ./rules/voyage { Voyage }
 // Everyone's first game has the same winds. It opens on a year in which the model letters do well.
 const first_seed = 1402
 
-data Saved { chronicle: Chronicle = Chronicle { seed: first_seed }, desk: Desk = Desk {} }
+// The editions of the rules that this page can replay. A change to any price, choice or payment
+// makes a new edition.
+type Edition = Int where it == 1
+
+// A save that names no edition is of the first.
+data Saved {
+  edition: Edition = 1,
+  chronicle: Chronicle = Chronicle { seed: first_seed },
+  desk: Desk = Desk {},
+}
+
 Saved is Json
 
 // A save opens whole or not at all.
@@ -23,7 +33,7 @@ fn read_save(text: Str) -> Saved? {
 }
 
 // This goes up when the game is replaced, by a new one or by another tab.
-pub var edition = 0
+pub var games_replaced = 0
 
 // The earlier versions of each draft. They're kept here so that they outlast its editor.
 var histories = Map<Captain, undo.History<List<Line>>>()
@@ -54,7 +64,7 @@ pub live commissions = @drafts.commissions(@house)
 live rehearsals = if @is_planning { @current.rehearse(@commissions) } else { [] }
 
 fn start_afresh() {
-  @edition += 1
+  @games_replaced += 1
   @histories.clear()
   passing.skip()
 }

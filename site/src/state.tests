@@ -66,6 +66,30 @@ test "a save that another tab writes is set aside too, and the game that it repl
   expect_set_aside(tab, text)
 }
 
+test "a save names the first edition, and one of any other is set aside" {
+  tab = open_tab("/")
+  sail_a_year(tab)
+  shown = tab.screen()
+  tab.reload()
+  expect tab.screen() == shown
+
+  text = tab.stored(:local, storage_key) else panic("nothing is saved")
+  expect text.starts_with(`{"edition":1,`)
+  unknown = text.replace(`"edition":1,`, `"edition":` + each("2", "0", `"next"`) + ",")
+  tab.store(:local, storage_key, unknown, is_heard: false)
+  tab.reload()
+  expect_set_aside(tab, unknown)
+}
+
+test "a save that names no edition is of the first, and says so after its next move" {
+  tab = open_save(save_of_one(sailing([(:baraka, 900)])))
+  sail_a_year(tab)
+  text = tab.stored(:local, storage_key) else panic("nothing is saved")
+  expect text.starts_with(`{"edition":1,"chronicle":{"seed":1402,`)
+  tab.reload()
+  expect figures(tab)[0] == "3 of 10" and tab.count(css(".alert")) == 0
+}
+
 fn open_second_year() -> BrowserTab {
   tab = open_save(save_of_one(sailing([(:baraka, 900)])))
   tab.click("Orders")

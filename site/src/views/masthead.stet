@@ -27,7 +27,7 @@ pub view Masthead() {
       <div><dt>"Worth"</dt><dd>{state.house.worth().with_commas()}</dd></div>
     </dl>
     <div class="tools"><Help/><NewGame/></div>
-    <NextYear key={state.edition}/>
+    <NextYear key={state.games_replaced}/>
   </header>
 }
 
