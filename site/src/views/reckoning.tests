@@ -1,0 +1,60 @@
+import test_tabs { BrowserTab, css }
+import ../helpers { enter, open_orders, sail_a_year }
+
+with test_tabs
+
+fn read_barakas_journal(tab: BrowserTab) {
+  sail_a_year(tab)
+  tab.click("Read Baraka’s journal")
+}
+
+// Baraka's whole letter is "At Kilwa, sail for Cambay", so he's owed 9 months' wages at 6.
+fn send_empty(stake: Str) -> BrowserTab {
+  tab = open_orders()
+  for clause in [4, 3, 1] { tab.click("Strike out clause {clause}") }
+  enter(tab, "Stake", stake)
+  tab
+}
+
+test "a crew's unpaid wages are warned of twice, and told in the reckoning and the journal" {
+  warning = "The crew would go 53 dinars short of its wages."
+  tab = open_orders()
+  enter(tab, "Stake", "1")
+  expect tab.texts(css(".desk .caution")).has(warning)
+  tab.click("Send the fleet")
+  expect tab.texts(css("dialog .caution")).has(warning)
+  tab.click("Not yet")
+
+  read_barakas_journal(tab)
+  expect tab.texts(css(".reckoning p")) == [
+    "Sent with 1 dinar, and home in 9 months with 1. The house lost 1, and the crew went 53 short of its wages.",
+  ]
+  expect tab.texts(css(".payments > div"))[0] == "Wages 1"
+  expect tab.texts(css(".deed")).last()
+    == "Gave the crew what there was, and left it 53 dinars short."
+}
+
+test "wages that are short by one dinar are short" {
+  tab = send_empty("53")
+  expect tab.texts(css(".caution")).has("The crew would go 1 dinar short of its wages.")
+  read_barakas_journal(tab)
+  expect tab.has_text(
+    css(".reckoning"),
+    "The house lost 53, and the crew went 1 short of its wages.",
+  )
+}
+
+test "a purse that just covers the wages is the house's loss alone" {
+  tab = send_empty("54")
+  expect not tab.has_text(css(".desk"), "short")
+  read_barakas_journal(tab)
+  expect not tab.has_text(css(".desk"), "short")
+  expect tab.has_text(css(".reckoning"), "The loss of 54 is yours alone.")
+  expect tab.texts(css(".deed")).last() == "Paid off the crew, and brought you the purse."
+}
+
+test "the help says who bears short wages" {
+  tab = open_orders()
+  tab.click("How to play")
+  expect tab.has_text(css("dialog"), "the crew takes what there is and goes short of the rest")
+}
