@@ -1,5 +1,8 @@
 import test_tabs { BrowserTab, css }
-import ../helpers { enter, open_orders, sail_a_year }
+import ../helpers { enter, open_orders, open_save, sail_a_year, save_of }
+import ../rules/clauses { Clause, Order }
+import ../rules/game { Chronicle, Move, replay }
+import ../rules/voyage { Commission }
 
 with test_tabs
 
@@ -57,4 +60,27 @@ test "the help says who bears short wages" {
   tab = open_orders()
   tab.click("How to play")
   expect tab.has_text(css("dialog"), "the crew takes what there is and goes short of the rest")
+}
+
+test "every journal owns up to just what its crew wasn't paid, even if the ship never left" {
+  order = each(Order.sail(:mogadishu), Order.wait(5))
+  letter = [Clause { port: :kilwa, order }]
+  sent = [
+    Commission { captain: :baraka, stake: each(0, 29, 300), letter },
+    Commission { captain: :zuhura, stake: 40, letter },
+  ]
+
+  chronicle = Chronicle { seed: 1402, moves: [Move.sail(sent)] }
+  tab = open_save(save_of(chronicle))
+  for venture in replay(chronicle).house.ventures {
+    Commission { captain, stake, .. } = venture.commission
+    end = venture.homecoming?.voyage.situation else panic("the ship isn't home")
+    unpaid = captain.wages * end.month() - end.purse
+    tab.click("Harbor")
+    tab.click("Read {captain.label}’s journal")
+    expect tab.has_text(css(".desk"), "Paid off") == (unpaid <= 0)
+    expect tab.has_text(css(".desk"), "yours alone") == (unpaid <= 0)
+    expect tab.has_text(css(".reckoning"), "lost {stake}, and the crew went {unpaid} short")
+      == (unpaid > 0)
+  }
 }

@@ -1,5 +1,8 @@
+import random
 import ../rules/captains { Captain }
 import ../rules/clauses { Clause }
+import ../rules/game { Game }
+import ../rules/helpers
 import ../rules/goods { PerGood }
 import ../rules/market { Market }
 import ../rules/news { News, Scene }
@@ -24,3 +27,20 @@ fn warnings_of_aden(captain: Captain) -> List<Text> {
 
 expect warnings_of_aden(:baraka) == ["There were pirates off Aden, when last you heard."]
 expect warnings_of_aden(:mithqal).is_empty()
+
+test "a rehearsal warns of just the wages that its purse won't cover" (
+  seed: u32,
+  captain: Captain,
+  stake: u8,
+) {
+  var dice = random.new(seed)
+  letter = each(helpers.likely_letter(edit dice), [Clause { port: :kilwa, order: :wait(9) }])
+  voyage = Game(seed).rehearse([Commission { captain, stake, letter }])[0]
+  unpaid = captain.wages * voyage.situation.month() - voyage.situation.purse
+  expect warnings(voyage).filter(warning => warning.contains("crew"))
+    == if unpaid > 0 {
+      ["The crew would go {phrases.dinars(unpaid)} short of its wages."]
+    } else {
+      []
+    }
+}
