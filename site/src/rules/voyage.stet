@@ -340,11 +340,20 @@ pub fn Voyage.settlement(self) -> Settlement {
   claim result.captain == gain * @commission.captain.qirats / 24 and result.crew == gain * 2 / 24
   claim result.house == gain * (22 - @commission.captain.qirats) / 24
 
-  captain = @commission.captain
-  shares.settle(
-    @situation.purse,
-    @commission.stake,
-    captain.wages * @situation.months_away,
-    captain.qirats,
-  )
+  shares.settle(@situation.purse, @commission.stake, @wages_due(), @commission.captain.qirats)
+}
+
+fn Voyage.wages_due(self) -> Coins { @commission.captain.wages * @situation.months_away }
+
+// How far the crew goes short, once the voyage has finished.
+pub fn Voyage.unpaid_wages(self) -> Coins {
+  // Every month's wages are either paid or owned up to.
+  claim @settlement().wages + result == @commission.captain.wages * (@situation.month() - @began)
+
+  // The crew only goes short if it has the whole purse, so the house has lost all of its stake.
+  claim if result > 0 {
+    @settlement().wages == @situation.purse and @settlement().paid_to_house() == 0
+  }
+
+  @wages_due() - @settlement().wages
 }

@@ -51,7 +51,7 @@ view Customs() {
     </dd>
     <dt>"Shares"</dt>
     <dd>
-      "Wages are paid first, and then your stake. The rest is profit, which is divided by the agreed shares, and the odd coins are given as alms. A loss is yours alone. Your worth counts ships and stakes at what they cost."
+      "Wages are paid first, and then your stake. The rest is profit, which is divided by the agreed shares, and the odd coins are given as alms. You bear any loss, but you risk only your stake. If a purse can’t cover the wages, the crew takes what there is and goes short of the rest. Your worth counts ships and stakes at what they cost."
     </dd>
     <dt>"Two tricks"</dt>
     <dd>

@@ -19,7 +19,10 @@ pub fn payments(paid: Settlement, captain: Str) -> List<Payment> {
 pub view Reckoning(voyage: Voyage, settlement: Settlement) {
   live commission = voyage.commission
   live loss = @commission.stake - settlement.stake_repaid
-  live outcome = if @loss > 0 {
+  live unpaid = voyage.unpaid_wages()
+  live outcome = if @unpaid > 0 {
+    "The house lost {@loss.with_commas()}, and the crew went {@unpaid.with_commas()} short of its wages."
+  } else if @loss > 0 {
     "The loss of {@loss.with_commas()} is yours alone."
   } else {
     "After wages, the profit is {settlement.profit().with_commas()}."

@@ -29,7 +29,7 @@ pub view Stays(voyage: Voyage, can_visit: Bool = false) {
           }
         </header>
         for line, entry in stay.entries key line {
-          <Line letter={voyage.commission.letter} entry={entry}/>
+          <Line letter={voyage.commission.letter} entry={entry} unpaid_wages={voyage.unpaid_wages()}/>
         }
       </li>
     }
@@ -42,13 +42,13 @@ view Mishaps(stay: Stay) {
   for mishap in journal.mishaps(passage) { <p class="mishap">{mishap}</p> }
 }
 
-view Line(letter: List<Clause>, entry: Entry) {
+view Line(letter: List<Clause>, entry: Entry, unpaid_wages: Int) {
   <details>
     <summary>
       <span class="month">{calendar.month_name(entry.situation.month())[..3]}</span>
       <span class="deed">
         if entry.choice.step is :buy(good) | :sell(good) { <GoodIcon good={good}/> }
-        {journal.deed(entry)}
+        {journal.deed(entry, unpaid_wages)}
       </span>
       if entry.coins != 0 { <span class="coins">{phrases.signed(entry.coins)}</span> }
       <span class="source">

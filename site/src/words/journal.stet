@@ -30,7 +30,8 @@ fn cargo_words(cargo: PerGood) -> List<Text> {
   Good.all.filter(good => cargo.of(good) > 0).map(good => lots(cargo.of(good), good))
 }
 
-pub fn deed(entry: Entry) -> Text {
+// `unpaid_wages` is how far the crew went short at the end of this entry's voyage.
+pub fn deed(entry: Entry, unpaid_wages: Int) -> Text {
   each = (F64(entry.coins.abs()) / F64(max(1, entry.lots))).to_fixed(0)
   is_custom = entry.choice.clause is none
   match entry.choice.step {
@@ -42,6 +43,8 @@ pub fn deed(entry: Entry) -> Text {
     } else {
       "Waited a month, as told."
     }
+    :finish if unpaid_wages > 0 =>
+      "Gave the crew what there was, and left it {phrases.dinars(unpaid_wages)} short."
     :finish => "Paid off the crew, and brought you the purse."
   }
 }

@@ -6,9 +6,16 @@ import ./phrases
 
 pub fn warnings(voyage: Voyage) -> List<Text> {
   name = voyage.commission.captain.label
-  if voyage.passages.is_empty() { return ["No clause takes {name} out of Kilwa."] }
-
   var found = List<Text>()
+  if voyage.unpaid_wages() > 0 {
+    found.push("The crew would go {phrases.dinars(voyage.unpaid_wages())} short of its wages.")
+  }
+
+  if voyage.passages.is_empty() {
+    found.push("No clause takes {name} out of Kilwa.")
+    return found
+  }
+
   if voyage.situation.months_away > calendar.months_in_year {
     found.push("{name} would miss the wind home, and next April’s sailing.")
   }
