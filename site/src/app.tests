@@ -1,8 +1,8 @@
-import test_tabs { css, open_tab, role }
-import ./helpers { sail_a_year }
+import test_tabs { css, role }
+import ./helpers { open_game, sail_a_year }
 
 test "the chart shows the date, the wind and the news of each port" with test_tabs {
-  tab = open_tab("/")
+  tab = open_game()
   expect tab.texts(css(".chart .date, .chart .wind")) == ["April 1405", "The kusi blows north"]
   expect tab.texts(css(".chart .name"))[..3] == ["Kilwa", "Mogadishu", "Aden"]
   expect tab.texts(css(".chart .happening")) == ["New coinage", "Treasure fleet", "Pilgrims"]
@@ -10,7 +10,7 @@ test "the chart shows the date, the wind and the news of each port" with test_ta
 }
 
 test "the table and the letters give the same old prices" with test_tabs {
-  tab = open_tab("/")
+  tab = open_game()
   expect tab.texts(css(".markets td"))[12..18]
     == ["Aden", "2 months", "3 months old", "32", "81", "53"]
   expect tab.texts(css(".markets .cheapest")) == ["59", "53", "18"]
@@ -21,7 +21,7 @@ test "the table and the letters give the same old prices" with test_tabs {
 }
 
 test "the rules can be opened and closed" with test_tabs {
-  tab = open_tab("/")
+  tab = open_game()
   tab.click("How to play")
   expect tab.has_text(css("dialog"), "A captain follows the first clause that applies")
   tab.click("Close")
@@ -29,7 +29,7 @@ test "the rules can be opened and closed" with test_tabs {
 }
 
 test "every tab fits a phone, and the table of prices fits any window" with test_tabs {
-  tab = open_tab("/")
+  tab = open_game()
   tab.resize(375, 760)
   sail_a_year(tab)
   for name in ["Harbor", "Orders", "Journals", "News", "Ledger"] {
@@ -44,7 +44,7 @@ test "every tab fits a phone, and the table of prices fits any window" with test
 }
 
 test "the game goes on if the browser can't save it" with test_tabs {
-  tab = open_tab("/")
+  tab = open_game()
   tab.set_storage_full(true)
   sail_a_year(tab)
   expect tab.texts(css(".masthead dd")) == ["2 of 10", "3,518", "0", "3,518"]
@@ -52,7 +52,7 @@ test "the game goes on if the browser can't save it" with test_tabs {
 
 test "random clicks never break the page" with test_tabs {
   set_time_limit(120s)
-  tab = open_tab("/")
+  tab = open_game()
   tab.set_frame_rate(4)
   sail_a_year(tab)
   tab.run_random_steps(80)

@@ -1,5 +1,5 @@
 import json { Json }
-import test_tabs { BrowserTab, open_blank_tab, open_tab }
+import test_tabs { BrowserTab, open_blank_tab }
 import ./rules/captains { Captain }
 import ./rules/desk { Desk }
 import ./rules/game { Chronicle }
@@ -32,8 +32,19 @@ pub fn open_save(text: Str) -> BrowserTab {
   tab
 }
 
+// Most of the tests' figures were worked out on seed 1402. A second tab joins the first one's game.
+pub fn open_game() -> BrowserTab {
+  tab = open_blank_tab()
+  if tab.stored(:local, storage_key) is none {
+    tab.store(:local, storage_key, save_of(Chronicle { seed: 1402 }))
+  }
+
+  tab.visit("/")
+  tab
+}
+
 pub fn open_orders() -> BrowserTab {
-  tab = open_tab("/")
+  tab = open_game()
   tab.click("Orders")
   tab
 }

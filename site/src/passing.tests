@@ -1,9 +1,10 @@
-import test_tabs { BrowserTab, becomes_true, css, open_tab, wait }
+import test_tabs { BrowserTab, becomes_true, css, wait }
+import ./helpers { open_game }
 
 with test_tabs
 
 fn start_year() -> BrowserTab {
-  tab = open_tab("/")
+  tab = open_game()
   tab.set_frame_rate(10)
   tab.click("Send the fleet")
   tab.click("Seal and sail")

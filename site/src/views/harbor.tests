@@ -1,5 +1,5 @@
-import test_tabs { BrowserTab, css, open_tab }
-import ../helpers { enter, open_orders, sail_a_year }
+import test_tabs { BrowserTab, css }
+import ../helpers { enter, open_game, open_orders, sail_a_year }
 
 with test_tabs
 
@@ -16,7 +16,7 @@ fn strand_baraka() -> BrowserTab {
 }
 
 test "the first year can be sailed as it stands, and the strongbox gains what the log says" {
-  tab = open_tab("/")
+  tab = open_game()
   expect figures(tab) == ["1 of 10", "2,000", "0", "2,000"]
   sail_a_year(tab)
   expect tab.texts(css(".ship p")) == ["Baraka is home Cambay", "Zuhura is home Calicut"]
@@ -66,7 +66,7 @@ test "a year's log has a ship that was sent the year before, and none of that ye
 }
 
 test "sailing in one tab takes away the question in another, so that a year isn't sent twice" {
-  (first, second) = (open_tab("/"), open_tab("/"))
+  (first, second) = (open_game(), open_game())
   second.click("Send the fleet")
   expect second.is_visible("Seal and sail")
   sail_a_year(first)

@@ -1,11 +1,11 @@
-import test_tabs { BrowserTab, css, open_tab, wait }
+import test_tabs { BrowserTab, css, wait }
 import ../chart/courses
-import ../helpers { enter, open_orders, sail_a_year }
+import ../helpers { enter, open_game, open_orders, sail_a_year }
 
 with test_tabs
 
 fn read_zuhuras_journal() -> BrowserTab {
-  tab = open_tab("/")
+  tab = open_game()
   tab.set_frame_rate(10)
   sail_a_year(tab)
   tab.click("Read Zuhura’s journal")
@@ -13,7 +13,7 @@ fn read_zuhuras_journal() -> BrowserTab {
 }
 
 test "there's no journal before a ship is home" {
-  tab = open_tab("/")
+  tab = open_game()
   tab.click("Journals")
   expect tab.has_text(css(".desk"), "No ship has come home yet.")
 }

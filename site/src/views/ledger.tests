@@ -1,17 +1,17 @@
-import test_tabs { css, open_tab }
-import ../helpers { sail_a_year, storage_key, ten_years_json }
+import test_tabs { css }
+import ../helpers { open_game, sail_a_year, storage_key, ten_years_json }
 
 with test_tabs
 
 test "the ledger starts with only the inheritance" {
-  tab = open_tab("/")
+  tab = open_game()
   tab.click("Ledger")
   expect tab.texts(css(".worth")) == ["2,000"]
   expect tab.is_visible("Each voyage will be entered here when it ends.")
 }
 
 test "the ledger adds up both voyages, and leads to their journals" {
-  tab = open_tab("/")
+  tab = open_game()
   sail_a_year(tab)
   tab.click("Ledger")
 
@@ -30,7 +30,7 @@ test "the ledger adds up both voyages, and leads to their journals" {
 }
 
 test "a saved game of ten years opens to the same worths as ever" {
-  tab = open_tab("/")
+  tab = open_game()
   tab.store(:local, storage_key, "\{\"chronicle\": {ten_years_json}}")
   expect tab.texts(css(".final")) == ["Great Shipowner, worth 37,579 dinars"]
   tab.click("Ledger")

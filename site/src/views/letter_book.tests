@@ -1,9 +1,9 @@
-import test_tabs { css, open_tab, role }
-import ../helpers { sail_a_year }
+import test_tabs { css, role }
+import ../helpers { open_game, sail_a_year }
 import ../rules/fortune { Fortune }
 
 test "Kilwa's graph of gold follows the town's price, month by month" with test_tabs {
-  tab = open_tab("/")
+  tab = open_game()
   tab.click(role(:tab, "News"))
   expect tab.count(css("figure")) == 0
   sail_a_year(tab)

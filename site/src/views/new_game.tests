@@ -1,5 +1,5 @@
-import test_tabs { BrowserTab, css, open_tab, role }
-import ../helpers { enter, open_orders, sail_a_year, storage_key, ten_years_json }
+import test_tabs { BrowserTab, css, role }
+import ../helpers { enter, open_game, open_orders, sail_a_year, storage_key, ten_years_json }
 
 with test_tabs
 
@@ -14,7 +14,7 @@ fn open_after(years: Size) -> BrowserTab {
 }
 
 test "the house gains a wing when it gains a rank, and only ships that are home are drawn" {
-  tab = open_tab("/")
+  tab = open_game()
   expect tab.texts(css(".standing b")) == ["Peddler"] and tab.count(css(".wing")) == 1
   for _ in 0..2 { sail_a_year(tab) }
   expect tab.texts(css(".standing")) == ["Trader Next: Merchant, at a worth of 12,000"]
@@ -45,7 +45,7 @@ test "the game ends when the last ship of the tenth year is home" {
 }
 
 test "starting again asks first, and works even while a year is going by" {
-  tab = open_tab("/")
+  tab = open_game()
   prices = tab.texts(css(".markets .price"))
   sail_a_year(tab)
   tab.click("Start again")
@@ -61,7 +61,7 @@ test "starting again asks first, and works even while a year is going by" {
 }
 
 test "a save that can't be read gives a new game" {
-  tab = open_tab("/")
+  tab = open_game()
   sail_a_year(tab)
   tab.store(:local, storage_key, `{"chronicle": {"seed": 1, "moves": [{"hire": "sinbad"}]}}`)
   tab.reload()
@@ -69,7 +69,7 @@ test "a save that can't be read gives a new game" {
 }
 
 test "the player is told of a save that can't be read, and a copy of it is kept" {
-  tab = open_tab("/")
+  tab = open_game()
   expect tab.count(css(".alert")) == 0
   damaged = ten_years_json[..500]
   tab.store(:local, storage_key, damaged)
@@ -83,7 +83,7 @@ test "the player is told of a save that can't be read, and a copy of it is kept"
 }
 
 test "the main button of a finished game asks before it erases the house" {
-  tab = open_tab("/")
+  tab = open_game()
   tab.store(:local, storage_key, "\{\"chronicle\": {ten_years_json}}")
   tab.click(css(".ending .primary"))
   expect figures(tab)[3] == "37,579"

@@ -29,7 +29,11 @@ pub view Stays(voyage: Voyage, can_visit: Bool = false) {
           }
         </header>
         for line, entry in stay.entries key line {
-          <Line letter={voyage.commission.letter} entry={entry} unpaid_wages={voyage.unpaid_wages()}/>
+          <Line
+            letter={voyage.commission.letter}
+            entry={entry}
+            unpaid_wages={voyage.unpaid_wages()}
+          />
         }
       </li>
     }
