@@ -1,5 +1,5 @@
-import test_tabs { BrowserTab, css, role }
-import ../helpers { enter, open_game, open_orders, sail_a_year, storage_key, ten_years_json }
+import test_tabs { BrowserTab, css, open_tab, role }
+import ../helpers { enter, open_game, open_orders, open_save, sail_a_year, storage_key, ten_years_json }
 
 with test_tabs
 
@@ -103,4 +103,32 @@ test "no button that's worded on the page erases a game in one click, even after
     tab.press("escape")
     expect (words, figures(tab)[0]) == (words, "10 of 10")
   }
+}
+
+fn kilwas_prices(tab: BrowserTab) -> List<Text> { tab.texts(css(".markets .price"))[..3] }
+
+test "the first game opens well, and has pirates even for a player who changes nothing" {
+  tab = open_tab("/")
+  expect kilwas_prices(tab) == ["37", "51", "119"]
+  tab.click("Orders")
+  expect tab.texts(css(".forecast .gain")) == ["+739"]
+
+  sail_a_year(tab)
+  expect tab.texts(css(".log > li:has(.ship) :is(.month, b, .gain)"))
+    == ["Jan", "Zuhura is home", "+1,214", "Feb", "Baraka is home", "+749"]
+  expect figures(tab)[1] == "3,963"
+
+  for _ in 0..5 { sail_a_year(tab) }
+  expect figures(tab)[1] == "12,589"
+  tab.click("Ledger")
+  tab.click("Baraka’s journal of 1410")
+  expect tab.texts(css(".mishap")).has("Pirates took 3 lots of gold and 6 dinars.")
+}
+
+test "a saved game keeps its own seed, and so does a replay of its years" {
+  tab = open_save(each(`{"chronicle": {"seed": 1402, "moves": []}}`, `{"desk": {}}`))
+  expect kilwas_prices(tab) == ["37", "59", "115"]
+  tab.click("Start again")
+  tab.click("Replay the same years")
+  expect kilwas_prices(tab) == ["37", "59", "115"]
 }
