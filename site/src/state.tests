@@ -1,5 +1,7 @@
 import test_tabs { BrowserTab, css, open_tab, wait }
 import ./helpers { enter, open_save, sail_a_year, save_of, storage_key, ten_years, ten_years_json }
+import ./rules/fortune { Fortune, Weather }
+import ./rules/ports { Port }
 import ./rules/voyage { Commission }
 
 with test_tabs
@@ -146,4 +148,17 @@ test "the notice is in sight on a phone, however far the page had been scrolled"
   wait(1s)
   notice = tab.bounding_box(css(".alert"))
   expect notice.y > -1.0 and notice.y + notice.height <= 667.0
+}
+
+test "the first game has every peril that a captain's talent guards against" {
+  fortune = Fortune { seed: first_seed }
+  var weathers = Set<Weather>(), has_pirates = false
+  for month in 0..120 {
+    for port in Port.all {
+      weathers.add(fortune.weather(port, month))
+      if fortune.scene(port, month).happening == :pirates { has_pirates = true }
+    }
+  }
+
+  expect weathers.has(:calm) and weathers.has(:storm) and has_pirates
 }

@@ -1,5 +1,7 @@
 import test_tabs { BrowserTab, css, open_tab, role }
-import ../helpers { enter, open_game, open_orders, open_save, sail_a_year, storage_key, ten_years_json }
+import ../helpers {
+  enter, open_game, open_orders, open_save, sail_a_year, storage_key, ten_years_json,
+}
 
 with test_tabs
 
