@@ -9,17 +9,19 @@ import ./rules/game { Chronicle, Move, replay }
 import ./rules/shares { Coins }
 import ./rules/voyage { Voyage }
 
-// Everyone's first game has the same winds. It opens on a year in which the model letters do well.
-const first_seed = 1402
+// Everyone's first game has the same winds. It opens on a year in which the model letters do well,
+// and has pirates later on.
+const first_seed = 1438
+const first_game = Saved { chronicle: Chronicle { seed: first_seed } }
 
 // The editions of the rules that this page can replay. A change to any price, choice or payment
 // makes a new edition.
 type Edition = Int where it == 1
 
-// A save that names no edition is of the first.
+// The defaults say what an older save meant by leaving a field out, so they never change.
 data Saved {
   edition: Edition = 1,
-  chronicle: Chronicle = Chronicle { seed: first_seed },
+  chronicle: Chronicle = Chronicle { seed: 1402 },
   desk: Desk = Desk {},
 }
 
@@ -40,7 +42,7 @@ var histories = Map<Captain, undo.History<List<Line>>>()
 
 live store = storage.slot(
   "letters-from-kilwa",
-  Saved {},
+  first_game,
   from_text: read_save,
   on.outside_change: start_afresh(),
 )
@@ -50,7 +52,7 @@ pub live is_save_unreadable = @store.is_unreadable
 // When another tab writes a save that can't be read, the slot goes on holding the game that it had.
 // That's set aside for a new one. After a failed save, the slot already holds the new one.
 live is_set_aside = @store.is_unreadable and not @store.has_failed
-live save = if @is_set_aside { Saved {} } else { @store.value }
+live save = if @is_set_aside { first_game } else { @store.value }
 live chronicle = @save.chronicle
 live current = replay(@chronicle) catch _ { panic("the save has a move that was refused") }
 
@@ -82,7 +84,7 @@ fn change_save<R: Owned>(make_change: pure fn(edit Saved) -> R) -> R? {
   @store.read_again()
   if @is_set_aside {
     if not was_told { return none }
-    @store.set(Saved {})
+    @store.set(first_game)
   }
 
   @store.change(make_change)

@@ -20,8 +20,9 @@ fn fingerprint(seed: Int) -> Int {
   folded
 }
 
-// A saved game is replayed from its seed, so a change here changes the past of every one. The page
-// starts with 1402, and the other two are the ends of the range that a new game draws from.
+// A saved game is replayed from its seed, so a change here changes the past of every one. A first
+// game has 1438, or 1402 in an older save, and the others are the ends of a new game's range.
 test "a seed gives the same prices, happenings, weather and sailings as it always has" {
-  expect [1402, 0, 999_999_999].map(fingerprint) == [88_797_976, 203_175_590, 182_896_758]
+  expect [1438, 1402, 0, 999_999_999].map(fingerprint)
+    == [251_561_334, 88_797_976, 203_175_590, 182_896_758]
 }
