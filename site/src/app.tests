@@ -1,5 +1,5 @@
-import test_tabs { css, role }
-import ./helpers { open_game, sail_a_year }
+import test_tabs { BrowserTab, css, role }
+import ./helpers { enter, open_game, open_orders, sail_a_year, saved_letter, storage_key }
 
 test "the chart shows the date, the wind and the news of each port" with test_tabs {
   tab = open_game()
@@ -56,4 +56,52 @@ test "random clicks never break the page" with test_tabs {
   tab.set_frame_rate(4)
   sail_a_year(tab)
   tab.run_random_steps(80)
+}
+
+const stake_rule = "Enter a whole number of dinars, 0 or more."
+const amount_rule = "Enter a whole number from 0 to 99,999."
+const wait_rule = "Enter from 1 to 12 months."
+
+// Clause 5 is a wait.
+fn open_letter_with_wait() -> BrowserTab {
+  tab = open_orders()
+  tab.click("Add a clause")
+  tab.type("Clause 5 order", "wait")
+  tab
+}
+
+test "a refused number is told what its field allows, and nothing is saved" with test_tabs {
+  refusals: List<(Str, List<Str>, Str)> = [
+    ("Stake", ["abc", "-5", "900.5"], stake_rule),
+    ("Clause 1 amount", ["66.5", "100000"], amount_rule),
+    ("Clause 5 months", ["0", "13"], wait_rule),
+  ]
+
+  tab = open_letter_with_wait()
+  saved = tab.stored(:local, storage_key)
+  for (field, entries, rule) in refusals {
+    before = tab.value(field)
+    for typed in entries {
+      enter(tab, field, typed)
+      expect tab.texts(role(:alert)) == ["{field}: {rule} Dismiss"]
+      expect tab.value(field) == before and tab.stored(:local, storage_key) == saved
+      tab.click("Dismiss")
+    }
+  }
+}
+
+test "a stake can have a comma, and a field's own limits are allowed" with test_tabs {
+  tab = open_letter_with_wait()
+  enter(tab, "Stake", "1,500")
+  enter(tab, "Clause 1 amount", "99,999")
+  enter(tab, "Clause 3 amount", "0")
+  enter(tab, "Clause 5 months", "12")
+  expect tab.count(role(:alert)) == 0 and tab.texts(css(".fleet small"))[0] == "1,500 dinars"
+  expect saved_letter(tab, :baraka) == [
+    "At Kilwa, buy gold at 99999 or less.",
+    "At Kilwa, sail for Cambay.",
+    "At Cambay, sell gold at 0 or more.",
+    "At Cambay, buy cloth at 26 or less.",
+    "At Cambay, wait up to 12 months.",
+  ]
 }
