@@ -105,3 +105,31 @@ test "a stake can have a comma, and a field's own limits are allowed" with test_
     "At Cambay, wait up to 12 months.",
   ]
 }
+
+test "every field that takes typing can say what it allows" with test_tabs {
+  tab = open_letter_with_wait()
+  conditions = ["if the price of", "if you carry", "if your purse holds", "if the news from"]
+  for position, condition in conditions { tab.type("Clause {position + 1} condition", condition) }
+
+  typed_in = `input:not([type="range"])`
+  fields = tab.count(css(typed_in))
+  tab.focus("Stake slider")
+  while not tab.is_focused("Add a clause") {
+    if tab.count(css("{typed_in}:focus")) == 1 { tab.type(css(":focus"), "many") }
+    tab.press("tab")
+  }
+
+  told = tab.texts(role(:alert))
+  expect fields == 9 and told.size == fields
+  expect told.all(text => [stake_rule, amount_rule, wait_rule].any(rule => text.contains(rule)))
+}
+
+test "a refusal keeps its words wherever the player goes next, even in a dialog" with test_tabs {
+  tab = open_orders()
+  tab.type("Stake", "abc")
+  if each(false, true) { tab.press("enter") }
+  tab.click(each("Zuhura", "Ledger", "Send the fleet", "How to play", "Start again"))
+  expect tab.texts(role(:alert)) == ["Stake: {stake_rule} Dismiss"]
+  tab.click("Dismiss")
+  expect tab.count(role(:alert)) == 0
+}
