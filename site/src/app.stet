@@ -10,6 +10,7 @@ import ./views/letter_book { LetterBook }
 import ./views/masthead { Masthead }
 import ./views/orders { Orders }
 import ./views/outlook { Outlook }
+import ./views/refusals { Refusals }
 
 view Page() {
   <div class="page light">
@@ -19,6 +20,7 @@ view Page() {
       <Outlook/>
       <Desk/>
     </main>
+    <Refusals/>
     <tooltips.Tooltips/>
   </div>
 }

@@ -130,6 +130,7 @@ test "a refusal keeps its words wherever the player goes next, even in a dialog"
   if each(false, true) { tab.press("enter") }
   tab.click(each("Zuhura", "Ledger", "Send the fleet", "How to play", "Start again"))
   expect tab.texts(role(:alert)) == ["Stake: {stake_rule} Dismiss"]
+  tab.press("escape")
   tab.click("Dismiss")
   expect tab.count(role(:alert)) == 0
 }
