@@ -88,6 +88,18 @@ test "the keyboard's place stays in sight in any window, even beside the longest
   expect hidden_fields(tab) == []
 }
 
+// Whether the forecast lies over a captain's button, or the stake's slider or field.
+fn is_covering(tab: BrowserTab) -> Bool {
+  strip = tab.bounding_box(css(".forecast"))
+  tab.bounding_boxes(css(".fleet button, .stake input")).any(box => box.overlaps(strip))
+}
+
+test "on a phone, the forecast doesn't hide whose it is" {
+  tab = open_orders()
+  tab.resize(390, 800)
+  expect not is_covering(tab)
+}
+
 test "a rehearsal knows that the house's own cargo has just lowered a price in Kilwa" {
   // Zuhura lingers, and sells her porcelain at home in the very April that Baraka sails again.
   tab = open_orders()
