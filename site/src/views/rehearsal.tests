@@ -100,6 +100,34 @@ test "on a phone, the forecast doesn't hide whose it is" {
   expect not is_covering(tab)
 }
 
+fn scroll(tab: BrowserTab, pixels: F64) { tab.scroll_by(css(".page"), 0.0, pixels) }
+
+test "however the page is scrolled, the forecast is clear of the captains and the stake" {
+  set_time_limit(120s)
+  tab = open_coasting_letter()
+  (width, height) = each((390, 800), (375, 667), (800, 500), (1280, 400))
+  tab.resize(width, height)
+  scroll(tab, -9000.0)
+  page = tab.bounding_box(css(".page"))
+  expect page.y == 0.0 and not is_covering(tab)
+
+  // A step is less than the strip's height, so nothing can pass under it unseen.
+  while tab.bounding_box(css(".page")).y + page.height > F64(height + 1) {
+    scroll(tab, 50.0)
+    expect not is_covering(tab)
+  }
+}
+
+test "the forecast is in sight while the middle of a long letter is being changed" {
+  tab = open_coasting_letter()
+  (width, height) = each((390, 800), (375, 667))
+  tab.resize(width, height)
+  scroll(tab, tab.bounding_box("Clause 3 order").y - F64(height / 2))
+  expect (tab.bounding_box("Clause 3 order").y - F64(height / 2)).abs() < 2.0
+  strip = tab.bounding_box(css(".forecast"))
+  expect strip.y > 0.0 and strip.y + strip.height <= F64(height + 1)
+}
+
 test "a rehearsal knows that the house's own cargo has just lowered a price in Kilwa" {
   // Zuhura lingers, and sells her porcelain at home in the very April that Baraka sails again.
   tab = open_orders()
