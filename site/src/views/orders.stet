@@ -20,7 +20,9 @@ pub view Orders() {
     <p class="hint">"{@captain.label} is home, and no ship sails from Kilwa now."</p>
   } else {
     <StakeField key={@captain} captain={@captain}/>
-    <LetterEditor key={@captain} captain={@captain}/>
-    <Rehearsal captain={@captain}/>
+    <div class="drafting">
+      <LetterEditor key={@captain} captain={@captain}/>
+      <Rehearsal captain={@captain}/>
+    </div>
   }
 }

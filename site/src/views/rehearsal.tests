@@ -112,10 +112,12 @@ test "however the page is scrolled, the forecast is clear of the captains and th
   expect page.y == 0.0 and not is_covering(tab)
 
   // A step is less than the strip's height, so nothing can pass under it unseen.
-  while tab.bounding_box(css(".page")).y + page.height > F64(height + 1) {
+  for _ in 0..(page.height.to_int_clamped(0, 9000) - height).ceil_div(50) {
     scroll(tab, 50.0)
     expect not is_covering(tab)
   }
+
+  expect tab.bounding_box(css(".steps")).y < F64(height)
 }
 
 test "the forecast is in sight while the middle of a long letter is being changed" {
