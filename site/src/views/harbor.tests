@@ -1,5 +1,5 @@
 import test_tabs { BrowserTab, css }
-import ../helpers { enter, open_game, open_orders, sail_a_year }
+import ../helpers { enter, open_game, open_orders, open_save, sail_a_year, save_of, ten_years }
 
 with test_tabs
 
@@ -79,4 +79,9 @@ test "a ship that's told to wait at Kilwa is known to be there" {
   enter(tab, "Clause 1 months", "12")
   sail_a_year(tab)
   expect tab.texts(css(".away small")) == ["The ship is in the harbor, under sealed orders."]
+}
+
+test "a finished game names no next rank" {
+  tab = open_save(save_of(ten_years()))
+  expect tab.texts(css(".standing")) == ["Great Shipowner"]
 }
