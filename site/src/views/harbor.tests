@@ -1,5 +1,6 @@
 import test_tabs { BrowserTab, css }
 import ../helpers { enter, open_game, open_orders, open_save, sail_a_year, save_of, ten_years }
+import ../rules/game { Chronicle }
 
 with test_tabs
 
@@ -84,4 +85,13 @@ test "a ship that's told to wait at Kilwa is known to be there" {
 test "a finished game names no next rank" {
   tab = open_save(save_of(ten_years()))
   expect tab.texts(css(".standing")) == ["Great Shipowner"]
+}
+
+// The saved game's last three moves buy a ship in the tenth year, send the fleet, and wait for it.
+test "a next rank is named until the books are closed, and no longer" {
+  whole = ten_years()
+  moves = whole.moves[..whole.moves.size - each(0..=3)]
+  tab = open_save(save_of(Chronicle { ..whole, moves }))
+  expect tab.is_visible("The books are closed") == (moves == whole.moves)
+  expect tab.has_text(css(".standing"), "Next: ") == (moves != whole.moves)
 }
