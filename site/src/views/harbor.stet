@@ -18,7 +18,7 @@ pub view Harbor() {
     <Waterfront rank={@rank} in_harbor={state.house.in_harbor()} month={state.house.month()}/>
     <p class="standing">
       <b>{@rank.label}</b>
-      if @rank.next() is some(next) {
+      if not state.is_over and @rank.next() is some(next) {
         <span>"Next: {next.label}, at a worth of {next.worth.with_commas()}"</span>
       }
     </p>
