@@ -1,5 +1,7 @@
+import random
 import ../helpers
-import ./game { Chronicle, Game, replay }
+import ./game { Chronicle, Game, Move, replay }
+import ./helpers as players
 
 fn coins(desk: Desk) -> List<Int> { desk.stakes(Game(1).house).map(stake => stake.coins) }
 
@@ -44,4 +46,28 @@ test "the house accepts all that the desk sends, each with its own letter and st
       expect commission.letter == letter
     }
   }
+}
+
+// The page buys a ship if the house can, and otherwise sends whatever the desk gives.
+test "any game that's played from the desk opens again as it was, up to its last ship" (seed: u32) {
+  var dice = random.new(seed), desk = Desk {}, game = Game(seed), moves = List<Move>()
+  while not game.house.is_closed() {
+    captain = Captain.all[dice.below(Captain.all.size)]
+    desk.wish(captain, dice.below(3000))
+    if dice.chance(0.5) {
+      desk.drafts[captain] = lines_of(players.likely_letter(edit dice))
+    }
+
+    move: Move = if game.house.can_hire(captain) {
+      :hire(captain)
+    } else {
+      :sail(desk.commissions(game.house))
+    }
+
+    game.play(move)
+    moves.push(move)
+  }
+
+  saved = json.encode(Chronicle { seed, moves })
+  expect replay(json.decode<Chronicle>(saved)).house == game.house
 }
