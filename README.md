@@ -8,15 +8,6 @@ A trading game in a web page, drawn in HTML and SVG. It's 1405, and you have two
 
 It's written in Stet, whose pages are experimental. It has been tried only in Chromium. Running and testing it need Node 22.15 or later, and a few tests need Chromium.
 
-## Questions for the owner
-The brief doesn't settle these. Changing 2, 3 or 4 would rewrite saved games, so 1 comes first.
-
-1. **Should a save record which rules it was played under?** It's only a seed and moves, and a replay silently drops a move that the house can no longer afford. With Baraka's wages a dinar higher, the saved game of ten years loses 12 of its 36 voyages. The tests notice such a change, but nothing migrates a save.
-2. **Should a letter still apply at the homecoming?** Today "At Kilwa, sell cloth at 60 or more" doesn't stop a sale at 44, and the margin says why. Obeying it would need a warehouse for what's unsold.
-3. **Should the house pay the wages that a purse can't?** Today Baraka can be sent to Cambay with 1 dinar, and his crew gets 1 of the 54 that it's owed.
-4. **Should a ship that never leaves make a profit?** Today it buys at Kilwa, and custom sells the cargo straight back for a little more, with no wages or risk. That made the house 5 dinars on a stake of 2,000, and 32 with Nadim's hold full. The alternative is to price a sale after its own lot has moved the market.
-5. **Should the first game have pirates?** Its seed, 1402, is one of about 1 in 80 that bring none, so Mithqal's archers are useless there. A save keeps its own seed, so another would only change new games and the page tests' figures.
-
 ## How to play
 1. Under **Orders**, set each captain's stake, and change any underlined word of the letter. Drag the clauses into order. The margin and the green strip rehearse the letter at the last prices that you know, which will be wrong by the time that the ship gets there.
 2. **Send the fleet**, and watch the year go by from Kilwa.
@@ -36,25 +27,31 @@ The question mark at the top gives the rules of the winds, the markets and the s
 | News travels no faster than ships | Every report that a port, a ship or the house holds is dated at least the fastest passage ago, and has no sighting that's later than its date. A port notes a ship down only in a month when it's there. Reports are passed on whole, and the house's news is just Kilwa's. | That a report was true on its date, that the winds could have brought it, and that it comes as soon as a ship does. The lengths of the passages, the letter book, and that "last heard of" gives the latest sighting. |
 | The winds carry ships north in one season and home in the other | A crossing is open just when its wind lasts for its usual length, and every crossing that's made keeps to that. A calm can add a month. Whatever its letter says, every ship is home within 25 months, and no year or rehearsal runs forever. | Which ports share a coast, and what calms, storms and pirates do to whom. |
 | Journals show every choice | Each line is the choice that the letter gives for what the captain knew. The lines and the passages add up to the purse, the cargo and the months away. There's a line for each sailing, and the last line ends the voyage. The house has a journal as soon as its voyage has ended, and never before. | That each line begins where the last one left off. The wording, the reasons in the margin, and that the page shows nothing of a voyage before the ship is home. |
-| Profits are divided by the agreed shares, and every coin goes to someone | A voyage ends at Kilwa with an empty hold. The crew is paid for every month away, as far as the purse goes. The wages, the stake, the three shares and the alms add up to the purse. Each share is the agreed part of the profit, rounded down, and at most two coins are alms. The house is paid once for each voyage that it sent, out of that voyage's purse, as soon as it has ended. Its strongbox is never overdrawn. | Each captain's share, wages, hold and price, and the house's worth. |
+| Profits are divided by the agreed shares, and every coin goes to someone | A voyage ends at Kilwa with an empty hold. The crew is paid for every month away, as far as the purse goes. The wages, the stake, the three shares and the alms add up to the purse. Each share is the agreed part of the profit, rounded down, and at most two coins are alms. The house is paid once for each voyage that it sent, out of that voyage's purse, as soon as it has ended. Its strongbox is never overdrawn. The wages that are paid and those that go short add up to what was owed, and they only go short if the house gets nothing back. | Each captain's share, wages, hold and price, and the house's worth. That the rehearsal, the reckoning and the journal tell of short wages. |
 | A rehearsal knows what Kilwa knows | That it ends, and gives a finished voyage for each letter. | That it trades abroad at the old letters' prices, and is exactly right about the day of sailing. Choosing what it's given, and picking this year's voyages out of its answer. |
-| A saved game keeps its past | Nothing. | A saved game of ten years, with all six captains, replays to known figures, in the rules and on the page. Three seeds give the same prices, weather and sailings as they always have. |
+| A saved game opens whole or not at all, and keeps its past | A replay that succeeds has every ship, letter, stake and year of the save, and no others. A move is refused just when the books are closed, the ship can't be bought, or a sailing sends a captain out of season, twice, away or unhired, or stakes more than the strongbox. | That the page only opens a save that replays and is of a known edition, and otherwise says so and keeps the text. That whatever it saves opens again, which is also checked before each move is saved. A saved game of ten years, with all six captains, replays to known figures, in the rules and on the page. Four seeds give the same prices, weather and sailings as they always have. |
 
 Much of the last column is tested against a plain model of the game, lot by lot, on generated letters and seeds. It's in rules/plain_ocean.tests and rules/game.tests, and takes only the seed's luck and the table of captains from the game. The saved game's figures were recorded from the game, and the model gives the same ones.
 
 Nothing about what the page draws is proved. Page tests read back its figures, journals, graphs and routes, and the first year's figures were worked out apart from the game.
 
 ## What the brief left open
-- The captain's and the crew's shares are fixed when a captain joins. The house bears a loss alone. If a purse can't cover the wages, the crew takes what there is.
+- The captain's and the crew's shares are fixed when a captain joins. The house bears any loss, but risks only its stake.
+- If a purse can't cover the wages, the crew takes what there is. The reckoning then says what the house lost and how far the crew went short, and the journal doesn't say that it was paid off. A rehearsal that ends so warns of the amount, under Orders and before sealing.
 - No clause applies once a ship is back at Kilwa, not even one that names Kilwa. The captain sells the whole cargo at once, whatever it fetches, and the voyage ends.
+- A ship that never leaves sells its cargo straight back, and may make a few dinars by it.
 - "Wait up to 2 months" counts every month of that call, including any spent waiting for the wind.
 - A captain with no stake stays in port. If the stakes come to more than the strongbox, the one that was set last is met first.
 - Ships that are in one market in one month deal in the order that they were sent. A letter from a port quotes the town's price, without the house's own effect on it, and so does the table of prices. "What I knew here" shows the captain's news on landing.
 - No ship is ever lost, so every journal comes home.
-- Everyone's first game has the same winds, and a new game can have new ones. Starting one always asks first.
-- Each letter's Undo lasts until a reload, a new game or a change in another tab. A typed number is saved on Enter, or on leaving its field.
-- If a save fails, the page says so and the game goes on. A browser that's killed can lose the last minute's saves. If a save can't be read, the page says so and starts a new game, and the old text is kept under "letters-from-kilwa.unread".
-- A game is saved as its seed and its moves, and is replayed when the page opens. So a change to the rules or the prices also changes the past of a saved game. The tests of golden/ten_years.json, the captains and the seeds are there to notice that.
+- Everyone's first game has the same winds, those of seed 1438, which bring pirates. A saved game keeps its own seed, also for "Replay the same years", and a new game can have new winds. Starting one always asks first.
+- The next rank is named until the books are closed.
+- The green strip stays in sight beside a long letter, and never covers the captains' buttons or the stake.
+- Each letter's Undo lasts until a reload, a new game or a change in another tab.
+- A typed number is saved on Enter, or on leaving its field, so a reload before then loses it. A stake is a whole number of dinars, 0 or more, a clause's amount is a whole number from 0 to 99,999, and a wait is 1 to 12 months. Anything else keeps the old value, and unless it's blank, the page says what the field allows.
+- If a save fails, the page says so and the game goes on. A browser that's killed can lose the last minute's saves.
+- A game is saved as its seed, its moves and the edition of the rules that it was played under, and is replayed when the page opens. Today's rules are edition 1, and so is a save that names none. A change to any price, choice or payment needs a new edition, or it would change the past of a saved game. The tests of golden/ten_years.json, the captains and the seeds are there to notice such a change.
+- A save can't be read if it's damaged, if its edition is unknown, or if the house can't make all of one of its moves, which includes a year after the books have closed. The page then says so and starts the first game, even if another tab has just written that save. The old text stays where it is until the new game is saved, and is then kept under "letters-from-kilwa.unread", which holds the latest such text.
 
 ## The code
 | In site/src | What it has |
@@ -66,4 +63,4 @@ Nothing about what the page draws is proved. Page tests read back its figures, j
 | golden/ | A saved game for the tests, which shouldn't be edited |
 | state.stet, passing.stet, screen.stet | The saved game and its Undo, the year that's being watched, and the tab that's open |
 
-It uses Stet's look, icons, data tables, sortable lists, undo, dialogs, menus, tabs and tooltips. It leaves out extra/zoomable, because the chart has no detail to zoom in on, and its labels grow on a phone. It leaves out toasts, because a letter has its own Undo and each year's news stays in a log. A clause's words are plain selects and not comboboxes, since none has more than eight choices.
+It uses Stet's look, icons, data tables, sortable lists, undo, dialogs, menus, notices, tabs and tooltips. It leaves out extra/zoomable, because the chart has no detail to zoom in on, and its labels grow on a phone. It leaves out toasts, because a letter has its own Undo and each year's news stays in a log. A clause's words are plain selects and not comboboxes, since none has more than eight choices.
