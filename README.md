@@ -29,7 +29,7 @@ The question mark at the top gives the rules of the winds, the markets and the s
 | Journals show every choice | Each line is the choice that the letter gives for what the captain knew. The lines and the passages add up to the purse, the cargo and the months away. There's a line for each sailing, and the last line ends the voyage. The house has a journal as soon as its voyage has ended, and never before. | That each line begins where the last one left off. The wording, the reasons in the margin, and that the page shows nothing of a voyage before the ship is home. |
 | Profits are divided by the agreed shares, and every coin goes to someone | A voyage ends at Kilwa with an empty hold. The crew is paid for every month away, as far as the purse goes. The wages, the stake, the three shares and the alms add up to the purse. Each share is the agreed part of the profit, rounded down, and at most two coins are alms. The house is paid once for each voyage that it sent, out of that voyage's purse, as soon as it has ended. Its strongbox is never overdrawn. The wages that are paid and those that go short add up to what was owed, and they only go short if the house gets nothing back. | Each captain's share, wages, hold and price, and the house's worth. That the rehearsal, the reckoning and the journal tell of short wages. |
 | A rehearsal knows what Kilwa knows | That it ends, and gives a finished voyage for each letter. | That it trades abroad at the old letters' prices, and is exactly right about the day of sailing. Choosing what it's given, and picking this year's voyages out of its answer. |
-| A saved game opens whole or not at all, and keeps its past | A replay that succeeds has every ship, letter, stake and year of the save, and no others. A move is refused just when the books are closed, the ship can't be bought, or a sailing sends a captain out of season, twice, away or unhired, or stakes more than the strongbox. | That the page only opens a save that replays and is of a known edition, and otherwise says so and keeps the text. That whatever it saves opens again, which is also checked before each move is saved. A saved game of ten years, with all six captains, replays to known figures, in the rules and on the page. Four seeds give the same prices, weather and sailings as they always have. |
+| A saved game opens whole or not at all, and keeps its past | A replay that succeeds has every ship, letter, stake and year of the save, and no others. A move is refused just when the books are closed, the ship can't be bought, or a sailing sends a captain out of season, twice, away or unhired, or stakes more than the strongbox. | When a ship can be bought. That the page only opens a save that replays and is of a known edition, and otherwise says so and keeps the text. That whatever it saves opens again, which is also checked before each move is saved. A saved game of ten years, with all six captains, replays to known figures, in the rules and on the page. Four seeds give the same prices, weather and sailings as they always have. |
 
 Much of the last column is tested against a plain model of the game, lot by lot, on generated letters and seeds. It's in rules/plain_ocean.tests and rules/game.tests, and takes only the seed's luck and the table of captains from the game. The saved game's figures were recorded from the game, and the model gives the same ones.
 
