@@ -53,6 +53,16 @@ Nothing about what the page draws is proved. Page tests read back its figures, j
 - A game is saved as its seed, its moves and the edition of the rules that it was played under, and is replayed when the page opens. Today's rules are edition 1, and so is a save that names none. A change to any price, choice or payment needs a new edition, or it would change the past of a saved game. The tests of golden/ten_years.json, the captains and the seeds are there to notice such a change.
 - A save can't be read if it's damaged, if its edition is unknown, or if the house can't make all of one of its moves, which includes a year after the books have closed. The page then says so and starts the first game, even if another tab has just written that save. The old text stays where it is until the new game is saved, and is then kept under "letters-from-kilwa.unread", which holds the latest such text.
 
+## Trials in past years
+"Try it in past years" makes one trial of a captain's present letter and stake for each earlier April.
+- A trial starts from that April as it really was, with the prices, weather, pirates and news that those months had. The letter and stake take the place of those that the captain was sent with, or else the ship is added after that April's others. If the captain was away, there's no trial. The strongbox limits no stake, and no trial affects another.
+- Every other ship sails when it really did, with its real letter and stake, even if the trial has made it late home from its last voyage. This captain's later sailings are left out, and so is the fleet that hasn't been sent yet.
+- A trial may use each port up to the date of Kilwa's latest report from it, and Kilwa up to today. As soon as the captain would know anything later, by being there or by hearing of it, the trial is unfinished. It has no gain, and its journal ends with the last choice before then. The port that it was last sailing for isn't among those called at.
+- So a trial never shows a price, happening or weather that's later than Kilwa's news of that port, nor the weather that this year's fleet will meet.
+- Tried with the letter and stake that were really sent, a year gives just the journal and reckoning that came home.
+- The count, the average, the worst gain and each clause's tally are over the finished trials alone. The average is rounded down, so −0.5 is −1.
+- Trying changes nothing in the game or its save. The trials stay open, from one captain or year to the next, until they're closed or the page is reloaded. Nothing is worked out for them while they're closed.
+
 ## The code
 | In site/src | What it has |
 |-|-|
