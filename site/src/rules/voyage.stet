@@ -343,6 +343,9 @@ pub fn Voyage.settlement(self) -> Settlement {
   shares.settle(@situation.purse, @commission.stake, @wages_due(), @commission.captain.qirats)
 }
 
+// What the house makes once the voyage has finished, which is negative for a loss.
+pub fn Voyage.gain(self) -> Int { @settlement().paid_to_house() - @commission.stake }
+
 fn Voyage.wages_due(self) -> Coins { @commission.captain.wages * @situation.months_away }
 
 // How far the crew goes short, once the voyage has finished.

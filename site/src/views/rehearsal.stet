@@ -10,7 +10,7 @@ import ./stays { Stays }
 
 pub view Rehearsal(captain: Captain) {
   if state.rehearsal_of(captain) is some(voyage) {
-    gain = voyage.settlement().paid_to_house() - voyage.commission.stake
+    gain = voyage.gain()
     <div class="forecast" role="status">
       <p>
         <small>"Rehearsal, at the last known prices"</small>

@@ -1,0 +1,97 @@
+// How a letter would have done in the years that have gone by, as far as Kilwa's news can tell.
+import ./calendar
+import ./captains { Captain }
+import ./fortune { Fortune }
+import ./house { Homecoming, House }
+import ./news { News }
+import ./ocean { Ocean }
+import ./situation { Situation }
+import ./voyage { Commission, Entry, Passage, Voyage }
+
+// An unfinished trial has only the part of its voyage that may be told.
+pub type Outcome = away | unfinished(List<Entry>, List<Passage>) | finished(Voyage)
+
+// `real` is the voyage that the captain really began in that April.
+pub data Trial { april: Int, outcome: Outcome, real: Homecoming? }
+
+// `aprils` has the ocean as it was in each earlier April, before that year's fleet was sent. Those
+// know more than Kilwa does, so they're kept private.
+pub type Past { house: House, aprils: List<Ocean> }
+
+// The house's books say what was sent and when, and the rest follows from the seed.
+pub fn Past.new(seed: Int, take house: House) -> Past {
+  var ocean = Ocean(Fortune { seed }), aprils = List<Ocean>()
+  while ocean.month < house.month() {
+    aprils.push(ocean)
+    for commission in sent_in(ocean.month, house) { ocean.launch(commission) }
+    for _ in 0..calendar.months_in_year { ocean.pass_month() }
+  }
+
+  Past { house, aprils }
+}
+
+fn sent_in(month: Int, house: House) -> List<Commission> {
+  house.ventures.filter(venture => venture.began == month).map(venture => venture.commission)
+}
+
+// Gives a trial for each earlier April, oldest first.
+pub fn Past.trials(self, commission: Commission) -> List<Trial> {
+  @aprils.map(april => Trial {
+    april: april.month,
+    outcome: try_from(april, commission, @house),
+    real: real_voyage(commission.captain, april.month, @house),
+  })
+}
+
+fn real_voyage(captain: Captain, april: Int, house: House) -> Homecoming? {
+  house.ventures.first_where(
+    it => it.began == april and it.commission.captain == captain
+  )?.homecoming
+}
+
+fn try_from(april: Ocean, commission: Commission, house: House) -> Outcome {
+  if april.voyages.any(
+    it => it.commission.captain == commission.captain and it.stage != :finished
+  ) {
+    return :away
+  }
+
+  as_far_as_known(sail_again(april, commission, house), house.news)
+}
+
+// Sails until the ship is home, or else to the end of today's business.
+fn sail_again(april: Ocean, commission: Commission, house: House) -> Voyage {
+  var ocean = copy april, fleet = sent_in(april.month, house)
+  place = fleet.find_where(it => it.captain == commission.captain) else fleet.size
+  if place < fleet.size { fleet[place] = commission } else { fleet.push(commission) }
+  for sent in fleet { ocean.launch(sent) }
+
+  number = april.voyages.size + place
+  while ocean.voyages[number].stage != :finished and ocean.month <= house.month() {
+    ocean.pass_month()
+    for sent in sent_in(ocean.month, house) {
+      if sent.captain != commission.captain { ocean.launch(sent) }
+    }
+  }
+
+  ocean.voyages[number]
+}
+
+// Cuts a voyage off before the first month in which its captain knew more than Kilwa does. A
+// passage is only told if it landed before then.
+fn as_far_as_known(take voyage: Voyage, known: News) -> Outcome {
+  situations = voyage.journal.map(entry => entry.situation) + [voyage.situation]
+  end = situations.filter(here => is_beyond(here, known)).map(here => here.month()).min()
+    else return :finished(voyage)
+
+  :unfinished(
+    voyage.journal.filter(entry => entry.situation.month() < end),
+    voyage.passages.filter(passage => passage.landed < end),
+  )
+}
+
+// Whether the captain knows something later than Kilwa does, by being there or by hearing of it.
+fn is_beyond(here: Situation, known: News) -> Bool {
+  here.month() > known.of(here.port()).month
+    or here.news.reports.any(report => report.month > known.of(report.port).month)
+}
