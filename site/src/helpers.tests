@@ -60,3 +60,10 @@ pub fn sail_a_year(tab: BrowserTab) {
 pub const ten_years_json: Str = embed "golden/ten_years.json"
 
 pub fn ten_years() -> Chronicle { json.decode<Chronicle>(ten_years_json) }
+
+// That game in its tenth April, when it has the most years to try a letter in.
+pub fn before_tenth_sailing() -> Chronicle {
+  var chronicle = ten_years()
+  while chronicle.moves.count(move => move is :sail(_)) > 9 { _ = chronicle.moves.pop() }
+  chronicle
+}

@@ -6,7 +6,7 @@ import ./fortune { Fortune }
 import ./goods { Good }
 import ./letter { Step }
 import ./ports { Port }
-import ./voyage { Commission, Voyage }
+import ./voyage { Commission, Entry, Voyage }
 
 const lanes: List<(Port, Port, Int)> = [
   (:kilwa, :mogadishu, 1), (:mogadishu, :aden, 1), (:mogadishu, :hormuz, 2),
@@ -229,9 +229,11 @@ pub fn PlainOcean.pass_month(edit self) {
   }
 }
 
+pub fn deeds_of(voyage: Voyage) -> List<Deed> { deeds_in(voyage.journal) }
+
 // A run of lots is one entry of a journal, and a deed for each lot here.
-pub fn deeds_of(voyage: Voyage) -> List<Deed> {
-  voyage.journal.flat_map(entry => {
+pub fn deeds_in(journal: [Entry]) -> List<Deed> {
+  journal.flat_map(entry => {
     here = entry.situation
     by_lot: List<Int> = if entry.lots == 0 { [0] } else { entry.coins_by_lot }
     by_lot.map(coins => Deed {
