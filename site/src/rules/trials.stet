@@ -14,6 +14,11 @@ pub type Outcome = away | unfinished(List<Entry>, List<Passage>) | finished(Voya
 // `real` is the voyage that the captain really began in that April.
 pub data Trial { april: Int, outcome: Outcome, real: Homecoming? }
 
+// This is none unless the trial finished.
+pub fn Trial.voyage(self) -> Voyage? {
+  if @outcome is :finished(voyage) { voyage } else { none }
+}
+
 // `aprils` has the ocean as it was in each earlier April, before that year's fleet was sent. Those
 // know more than Kilwa does, so they're kept private.
 pub type Past { house: House, aprils: List<Ocean> }
@@ -94,4 +99,25 @@ fn as_far_as_known(take voyage: Voyage, known: News) -> Outcome {
 fn is_beyond(here: Situation, known: News) -> Bool {
   here.month() > known.of(here.port()).month
     or here.news.reports.any(report => report.month > known.of(report.port).month)
+}
+
+// `followed` has, for each clause, the number of finished trials in which it was followed.
+pub data Tally { finished: Int, average: Int, worst: Int, followed: List<Int> }
+
+// Only finished trials count, so this is none if there aren't any.
+pub fn tally(trials: [Trial], clauses: Size) -> Tally? {
+  voyages = trials.filter_map(trial => trial.voyage())
+  gains = voyages.map(voyage => voyage.gain())
+  worst = try gains.min()
+  Tally {
+    finished: voyages.size,
+    average: gains.sum().floor_div(voyages.size),
+    worst,
+    followed: List.filled_by(
+      clauses,
+      position => voyages.count(
+        voyage => voyage.journal.any(entry => entry.choice.clause == position)
+      ),
+    ),
+  }
 }

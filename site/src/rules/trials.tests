@@ -27,7 +27,7 @@ fn trials_in(game: Game, commission: Commission, seed: Int = first_seed) -> List
 }
 
 fn gains(trials: [Trial]) -> List<Int?> {
-  trials.map(trial => if trial.outcome is :finished(voyage) { some(voyage.gain()) } else { none })
+  trials.map(trial => trial.voyage().map(voyage => voyage.gain()))
 }
 
 fn real_gains(trials: [Trial]) -> List<Int?> { trials.map(it => it.real.map(home => home.gain())) }
@@ -106,6 +106,30 @@ test "a captain who was really away has no trial, whatever the trial of the year
     expect gains(trials) == [gain, none] and real_gains(trials) == [696, none]
     expect trials[1].outcome == :away
   }
+}
+
+test "the tally gives the average, the worst and how often each clause was followed" {
+  game = after_usual_years(6)
+  expect tally(trials_in(game, usual), 4)
+    == Tally { finished: 6, average: 564, worst: 432, followed: [6, 6, 6, 6] }
+  expect tally(trials_in(game, thrifty()), 4)
+    == Tally { finished: 6, average: 410, worst: -33, followed: [6, 6, 6, 4] }
+}
+
+test "an unfinished trial counts for nothing, not even for the clauses that it followed" {
+  trials = trials_in(after_usual_years(2), lingering())
+  expect tally(trials, 5)
+    == Tally { finished: 1, average: 696, worst: 696, followed: [1, 1, 1, 1, 1] }
+  expect tally(trials[1..], 5) is none and tally([], 5) is none
+}
+
+test "an average loss is rounded down, and not toward zero" {
+  idle = Commission { ..usual, letter: [usual.letter[1]] }
+  trials = trials_in(after_usual_years(6), idle)
+
+  // The ship goes empty to Cambay and back. Its losses come to 561, or 93.5 a year.
+  expect gains(trials) == [-60, -54, -54, -54, -54, -285]
+  expect tally(trials, 1)?.average == -94
 }
 
 // Three captains, in any order, each of whom may stay in port. The stakes are as large as the house
