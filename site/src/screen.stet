@@ -12,6 +12,7 @@ pub table Tab | label: Str {
 
 pub var tab = Tab.harbor
 pub var captain = Captain.baraka
+pub var are_trials_open = false
 
 // The number of the journal that was asked for, and which of its ports is on the chart.
 var journal: Int? = none
@@ -32,6 +33,8 @@ pub fn show_captain(chosen: Captain) {
   @captain = chosen
   show(:orders)
 }
+
+pub fn toggle_trials() { @are_trials_open = not @are_trials_open }
 
 pub fn show_journal(number: Int) {
   (@journal, @stay) = (number, none)

@@ -7,6 +7,7 @@ import ./rules/captains { Captain }
 import ./rules/desk { Desk, Line }
 import ./rules/game { Chronicle, Move, replay }
 import ./rules/shares { Coins }
+import ./rules/trials { Past }
 import ./rules/voyage { Voyage }
 
 // Everyone's first game has the same winds. It opens on a year in which the model letters do well,
@@ -98,6 +99,9 @@ pub fn stake_of(captain: Captain) -> Coins {
 pub fn rehearsal_of(captain: Captain) -> Voyage? {
   @rehearsals.first_where(voyage => voyage.commission.captain == captain)
 }
+
+// This plays the whole game again, so keep it for as long as it's needed.
+pub fn past() -> Past { Past(@chronicle.seed, @house) }
 
 pub fn set_stake(captain: Captain, coins: Coins) {
   _ = change_save(saved => saved.desk.wish(captain, coins))

@@ -5,6 +5,7 @@ import ./fleet { Capital, Fleet, Offer, StakeField, Terms }
 import ./letter_editor { LetterEditor }
 import ./rehearsal { Rehearsal }
 import ./sealed_letter { SealedLetter }
+import ./trials { Trials }
 
 pub view Orders() {
   live captain = screen.captain
@@ -24,5 +25,8 @@ pub view Orders() {
       <LetterEditor key={@captain} captain={@captain}/>
       <Rehearsal captain={@captain}/>
     </div>
+    if state.commissions.first_where(it => it.captain == @captain) is some(commission) {
+      <Trials commission={commission}/>
+    }
   }
 }

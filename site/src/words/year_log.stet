@@ -1,7 +1,7 @@
 // What Kilwa saw and heard in a year.
 import ../rules/calendar
 import ../rules/house { Delivery, Homecoming, House, Venture }
-import ../rules/voyage { Voyage }
+import ../rules/voyage { Passage, Voyage }
 import ./correspondence
 
 pub type Event = homecoming(Homecoming) | word(Text)
@@ -39,10 +39,12 @@ fn changes_in(delivery: Delivery, earlier: [Delivery]) -> List<Text> {
   lines
 }
 
-pub fn itinerary(voyage: Voyage) -> Text {
-  calls =
-    voyage.passages.filter(passage => passage.to != :kilwa).map(passage => Text(passage.to.label))
-  if calls.is_empty() { "Never left Kilwa" } else { calls.join(" → ") }
+pub fn itinerary(voyage: Voyage) -> Text { ports_of_call(voyage.passages) else "Never left Kilwa" }
+
+// This is none if the ship called at no port abroad.
+pub fn ports_of_call(passages: [Passage]) -> Text? {
+  calls = passages.filter(passage => passage.to != :kilwa).map(passage => Text(passage.to.label))
+  if calls.is_empty() { none } else { calls.join(" → ") }
 }
 
 pub fn whereabouts(house: House, venture: Venture) -> Text {

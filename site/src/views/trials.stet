@@ -1,0 +1,98 @@
+// How the letter on the desk would have done in each year that has gone by.
+import fields
+import icons { Icon }
+import extra/data_table
+import ../rules/calendar
+import ../rules/captains { Captain }
+import ../rules/trials { Trial }
+import ../rules/voyage { Commission }
+import ../screen
+import ../state
+import ../words/phrases
+import ../words/year_log
+
+pub view Trials(commission: Commission) {
+  <section class="trials" aria-label="Trials in past years">
+    <button class="small" aria-expanded={screen.are_trials_open} on.click={screen.toggle_trials()}>
+      <Icon name={if screen.are_trials_open { icons.chevron_down } else { icons.chevron_right }}/>
+      "Try it in past years"
+    </button>
+    if screen.are_trials_open { <Results commission={commission}/> }
+  </section>
+}
+
+// Nothing is worked out until this is drawn, and a change of letter doesn't replay the past.
+view Results(commission: Commission) {
+  live past = state.past()
+  live tried = @past.trials(commission)
+
+  if @tried.is_empty() {
+    <p class="hint">"There are no past years yet."</p>
+  } else {
+    <p class="hint">
+      "If {commission.captain.label} had been sent with this letter and {phrases.dinars(commission.stake)}:"
+    </p>
+    <Years tried={@tried} commission={commission}/>
+  }
+}
+
+data Row { april: Int }
+Row is fields.Fields
+
+fn column(field: Str, label: Str, numeric: Bool = false) -> data_table.Column {
+  data_table.column(field, label, sortable: false, numeric: numeric, has_data: false)
+}
+
+view Years(tried: List<Trial>, commission: Commission) {
+  live columns = [
+    column("year", "Year"),
+    column("ports", "Ports"),
+    column("gain", "Trial gain", numeric: true),
+    column("real_stake", "Real stake", numeric: true),
+    column("real_gain", "Real gain", numeric: true),
+  ]
+  live table =
+    data_table.table(tried.map(it => Row { april: it.april }), row => "{row.april}", @columns)
+
+  <data_table.Table table={@table} label="Trials" cards={false} class="account">
+    view row(index, row) {
+      trial = tried.get(index) else return
+      <data_table.TableRow table={@table} index={index} row={row} class="year">
+        view cell(_, field) {
+          <Cell trial={trial} captain={commission.captain} field={field}/>
+        }
+      </data_table.TableRow>
+    }
+  </data_table.Table>
+}
+
+view Cell(trial: Trial, captain: Captain, field: Str) {
+  match field {
+    "year" => "{calendar.year_of(trial.april)}"
+    "ports" => <Route trial={trial} captain={captain}/>
+    "gain" => match trial.outcome {
+      :away => "—"
+      :unfinished(..) => <i>"Unfinished"</i>
+      :finished(voyage) => <Gain coins={voyage.gain()}/>
+    }
+    "real_stake" => "{trial.real?.voyage.commission.stake.with_commas() else "—"}"
+    else => if trial.real is some(home) { <Gain coins={home.gain()}/> } else { "—" }
+  }
+}
+
+view Route(trial: Trial, captain: Captain) {
+  <div class="route-taken">
+    match trial.outcome {
+      :away => <i>"{captain.label} was away."</i>
+      :unfinished(_, passages) => {
+        if year_log.ports_of_call(passages) is some(ports) { <p>{ports}</p> }
+        <i>"Your news doesn’t reach far enough."</i>
+      }
+      :finished(voyage) => "{year_log.itinerary(voyage)}"
+    }
+  </div>
+}
+
+view Gain(coins: Int) {
+  <span class="gain" class.loss={coins < 0}>{phrases.signed(coins)}</span>
+}

@@ -1,0 +1,158 @@
+import test_tabs { BrowserTab, css }
+import ../helpers { enter, open_save, sail_a_year, save_of }
+import ../rules/clauses { Clause }
+import ../rules/desk { Desk }
+import ../rules/game { Chronicle, Game, Move }
+import ../rules/models { Model }
+
+with test_tabs
+
+// The ticket's cases are all on the first game.
+const first_seed = 1438
+const offer = "Try it in past years"
+
+fn open_orders_after(moves: List<Move>) -> BrowserTab {
+  tab = open_save(save_of(Chronicle { seed: first_seed, moves }))
+  tab.click("Orders")
+  tab
+}
+
+fn usual_years(years: Int) -> List<Move> {
+  var game = Game(first_seed), moves = List<Move>()
+  for _ in 0..years {
+    move = Move.sail(Desk {}.commissions(game.house))
+    game.play(move)
+    moves.push(move)
+  }
+
+  moves
+}
+
+fn open_trials(years: Int) -> BrowserTab {
+  tab = open_orders_after(usual_years(years))
+  tab.click(offer)
+  tab
+}
+
+fn rows(tab: BrowserTab) -> List<Text> {
+  tab.texts(css(".trials .year td")).chunks(5).map(cells => cells.join(" | "))
+}
+
+fn gains(tab: BrowserTab) -> List<Text> { tab.texts(css(".trials .year td:nth-child(3)")) }
+
+fn copy_letter(tab: BrowserTab, name: Str) {
+  tab.click("Copy from…")
+  tab.click(name)
+}
+
+fn lingering_letter() -> List<Clause> {
+  var letter = Model.cambay_cloth.letter()
+  letter.insert(1, Clause { port: :kilwa, order: :wait(12) })
+  letter
+}
+
+// Makes the usual letter do as `lingering_letter` does, with its sailing as clause 5.
+fn write_wait_at_kilwa(tab: BrowserTab) {
+  tab.type("Clause 2 order", "wait")
+  enter(tab, "Clause 2 months", "12")
+  tab.click("Add a clause")
+  tab.type("Clause 5 port", "Kilwa")
+  tab.type("Clause 5 order", "sail for")
+  tab.type("Clause 5 place", "Cambay")
+}
+
+test "each past year has a row, which follows the letter while the real voyage stays" {
+  tab = open_trials(6)
+  expect rows(tab) == [
+    "1405 | Cambay | +749 | 900 | +749",
+    "1406 | Cambay | +634 | 900 | +634",
+    "1407 | Cambay | +473 | 900 | +473",
+    "1408 | Cambay | +432 | 900 | +432",
+    "1409 | Cambay | +597 | 900 | +597",
+    "1410 | Cambay | +504 | 900 | +504",
+  ]
+
+  enter(tab, "Clause 4 amount", "19")
+  expect rows(tab) == [
+    "1405 | Cambay | +776 | 900 | +749",
+    "1406 | Cambay | +601 | 900 | +634",
+    "1407 | Cambay | +473 | 900 | +473",
+    "1408 | Cambay | −33 | 900 | +432",
+    "1409 | Cambay | +226 | 900 | +597",
+    "1410 | Cambay | +420 | 900 | +504",
+  ]
+
+  tab.click(offer)
+  expect rows(tab) == []
+}
+
+test "the rows follow the stake, which can be more than the house then had" {
+  tab = open_trials(6)
+  copy_letter(tab, "Zuhura’s letter")
+  enter(tab, "Stake", "2000")
+  expect gains(tab) == ["+1,721", "+1,981", "+1,543", "+1,236", "+1,609", "+305"]
+  expect rows(tab)[0] == "1405 | Calicut | +1,721 | 900 | +749"
+}
+
+test "a new captain's trial is unfinished until the news comes" {
+  tab = open_trials(2)
+  tab.click("Kanji")
+  tab.click("Buy the ship for 1,200 dinars")
+  expect tab.value("Stake") == "1200"
+  expect rows(tab) == [
+    "1405 | Calicut → Malacca | +1,231 | — | —",
+    "1406 | Calicut Your news doesn’t reach far enough. | Unfinished | — | —",
+  ]
+
+  sail_a_year(tab)
+  tab.click("Orders")
+  expect gains(tab) == ["+1,231", "+1,251", "+114"]
+  expect rows(tab)[2] == "1407 | Calicut → Malacca | +114 | 1,200 | +114"
+}
+
+test "a ship that would only leave today has called nowhere" {
+  tab = open_trials(2)
+  write_wait_at_kilwa(tab)
+  expect rows(tab) == [
+    "1405 | Cambay | +696 | 900 | +749",
+    "1406 | Your news doesn’t reach far enough. | Unfinished | 900 | +634",
+  ]
+}
+
+test "a year in which the captain was away says so" {
+  baraka = Commission { captain: :baraka, stake: 900, letter: lingering_letter() }
+  zuhura = Commission { captain: :zuhura, stake: 1100, letter: Model.calicut_porcelain.letter() }
+  tab = open_orders_after([:sail([baraka, zuhura]), :sail([Commission { ..zuhura, stake: 1200 }])])
+  tab.click(offer)
+  write_wait_at_kilwa(tab)
+  away = "1406 | Baraka was away. | — | — | —"
+  expect rows(tab) == ["1405 | Cambay | +696 | 900 | +696", away]
+
+  copy_letter(tab, "Gold to Cambay, cloth home")
+  expect rows(tab) == ["1405 | Cambay | +749 | 900 | +696", away]
+}
+
+test "the first year has no past years" {
+  tab = open_trials(0)
+  expect tab.is_visible("There are no past years yet.") and rows(tab) == []
+}
+
+test "only a captain who is about to sail has trials, and they stay open past one who isn't" {
+  baraka = Commission { captain: :baraka, stake: 900, letter: lingering_letter() }
+  tab = open_orders_after([:sail([baraka])])
+  expect not tab.is_visible(offer)
+  tab.click("Zuhura")
+  tab.click(offer)
+  shown = rows(tab)
+  expect shown.size == 1
+
+  for other in ["Baraka", "Nadim"] {
+    tab.click(other)
+    expect tab.count(css(".trials")) == 0
+  }
+
+  tab.click("Zuhura")
+  expect rows(tab) == shown
+  enter(tab, "Stake", "0")
+  expect tab.count(css(".trials")) == 0
+}
