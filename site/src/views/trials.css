@@ -2,3 +2,8 @@
 .trials > button { justify-self: start; }
 .route-taken { white-space: normal; line-height: 1.25; }
 i { color: var(--faded-ink); }
+
+.tally { display: grid; gap: 0.4rem; font-size: 0.95rem; }
+dl { display: flex; flex-wrap: wrap; gap: 0.3rem 1.8rem; margin: 0; line-height: 1.2; }
+dt { font-size: 0.82rem; font-weight: 400; color: var(--faded-ink); }
+dd { margin: 0; font-size: 1.2rem; font-weight: 700; }

@@ -4,10 +4,12 @@ import icons { Icon }
 import extra/data_table
 import ../rules/calendar
 import ../rules/captains { Captain }
+import ../rules/clauses { Clause }
 import ../rules/trials { Trial }
 import ../rules/voyage { Commission }
 import ../screen
 import ../state
+import ../words/instructions
 import ../words/phrases
 import ../words/year_log
 
@@ -33,6 +35,32 @@ view Results(commission: Commission) {
       "If {commission.captain.label} had been sent with this letter and {phrases.dinars(commission.stake)}:"
     </p>
     <Years tried={@tried} commission={commission}/>
+    <Summary tried={@tried} letter={commission.letter}/>
+  }
+}
+
+view Summary(tried: List<Trial>, letter: List<Clause>) {
+  if trials.tally(tried, letter.size) is some(tally) {
+    <div class="sheet tally">
+      <dl>
+        <div><dt>"Trials finished"</dt><dd>"{tally.finished}"</dd></div>
+        <div><dt>"Average gain"</dt><dd><Gain coins={tally.average}/></dd></div>
+        <div><dt>"Worst gain"</dt><dd><Gain coins={tally.worst}/></dd></div>
+      </dl>
+      <ol class="clauses">
+        for position, count in tally.followed key position {
+          <li>
+            <span class="numeral"></span>
+            <span class="sentence">{instructions.clause_text(letter[position])}</span>
+            <span class="verdict" class.unused={count == 0}>
+              "followed in {count} of {tally.finished}"
+            </span>
+          </li>
+        }
+      </ol>
+    </div>
+  } else {
+    <p class="hint">"No trial finished."</p>
   }
 }
 

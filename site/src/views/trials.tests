@@ -94,10 +94,15 @@ test "the rows follow the stake, which can be more than the house then had" {
   expect rows(tab)[0] == "1405 | Calicut | +1,721 | 900 | +749"
 }
 
-test "a new captain's trial is unfinished until the news comes" {
+fn open_kanjis_trials() -> BrowserTab {
   tab = open_trials(2)
   tab.click("Kanji")
   tab.click("Buy the ship for 1,200 dinars")
+  tab
+}
+
+test "a new captain's trial is unfinished until the news comes" {
+  tab = open_kanjis_trials()
   expect tab.value("Stake") == "1200"
   expect rows(tab) == [
     "1405 | Calicut → Malacca | +1,231 | — | —",
@@ -155,4 +160,46 @@ test "only a captain who is about to sail has trials, and they stay open past on
   expect rows(tab) == shown
   enter(tab, "Stake", "0")
   expect tab.count(css(".trials")) == 0
+}
+
+// The number that finished, the average and the worst.
+fn figures(tab: BrowserTab) -> List<Text> { tab.texts(css(".tally dd")) }
+
+fn followed(tab: BrowserTab) -> List<Text> {
+  tab.texts(css(".tally .verdict")).map(text => text.replace("followed in ", ""))
+}
+
+test "the tally follows the letter and the stake" {
+  tab = open_trials(6)
+  expect tab.texts(css(".tally dl > div"))
+    == ["Trials finished 6", "Average gain +564", "Worst gain +432"]
+  expect followed(tab) == ["6 of 6", "6 of 6", "6 of 6", "6 of 6"]
+
+  enter(tab, "Clause 4 amount", "19")
+  expect figures(tab) == ["6", "+410", "−33"]
+  expect followed(tab) == ["6 of 6", "6 of 6", "6 of 6", "4 of 6"]
+  expect tab.texts(css(".tally li"))[3] == "At Cambay, buy cloth at 19 or less. followed in 4 of 6"
+
+  copy_letter(tab, "Zuhura’s letter")
+  enter(tab, "Stake", "2000")
+  expect figures(tab) == ["6", "+1,399", "+305"]
+
+  copy_letter(tab, "A blank sheet")
+  expect figures(tab) == ["6", "+0", "+0"] and followed(tab) == []
+}
+
+test "the tally leaves out a trial until it has finished" {
+  tab = open_kanjis_trials()
+  expect figures(tab) == ["1", "+1,231", "+1,231"]
+  sail_a_year(tab)
+  tab.click("Orders")
+  expect figures(tab) == ["3", "+865", "+114"] and followed(tab)[2] == "2 of 3"
+}
+
+test "if no trial finished, that's said in place of the tally" {
+  tab = open_trials(1)
+  expect not tab.is_visible("No trial finished.") and figures(tab).size == 3
+  write_wait_at_kilwa(tab)
+  expect gains(tab) == ["Unfinished"]
+  expect tab.is_visible("No trial finished.") and tab.count(css(".tally")) == 0
 }
