@@ -1,7 +1,7 @@
 // A journal, port by port. Each line opens to show which clauses were passed over, and why.
 import ../rules/calendar
 import ../rules/clauses { Clause }
-import ../rules/voyage { Entry, Voyage }
+import ../rules/voyage { Commission, Entry, Voyage }
 import ../screen
 import ../words/instructions
 import ../words/journal { Stay }
@@ -11,8 +11,22 @@ import ./portrait
 
 // With `can_visit`, each port has a button that shows the chart as the captain knew it there.
 pub view Stays(voyage: Voyage, can_visit: Bool = false) {
-  <ol class="stays" style.border-color={portrait.color(voyage.commission.captain)}>
-    for position, stay in journal.stays(voyage) key position {
+  <StayList
+    commission={voyage.commission}
+    stays={journal.stays(voyage)}
+    unpaid_wages={voyage.unpaid_wages()}
+    can_visit={can_visit}
+  />
+}
+
+pub view StayList(
+  commission: Commission,
+  stays: List<Stay>,
+  unpaid_wages: Int = 0,
+  can_visit: Bool = false,
+) {
+  <ol class="stays" style.border-color={portrait.color(commission.captain)}>
+    for position, stay in stays key position {
       <li class.visited={can_visit and screen.stay == position}>
         <Mishaps stay={stay}/>
         <header>
@@ -29,11 +43,7 @@ pub view Stays(voyage: Voyage, can_visit: Bool = false) {
           }
         </header>
         for line, entry in stay.entries key line {
-          <Line
-            letter={voyage.commission.letter}
-            entry={entry}
-            unpaid_wages={voyage.unpaid_wages()}
-          />
+          <Line letter={commission.letter} entry={entry} unpaid_wages={unpaid_wages}/>
         }
       </li>
     }

@@ -10,13 +10,16 @@ import ../rules/voyage { Commission }
 import ../screen
 import ../state
 import ../words/instructions
+import ../words/journal
 import ../words/phrases
 import ../words/year_log
+import ./reckoning { Reckoning }
+import ./stays { StayList, Stays }
 
 pub view Trials(commission: Commission) {
   <section class="trials" aria-label="Trials in past years">
     <button class="small" aria-expanded={screen.are_trials_open} on.click={screen.toggle_trials()}>
-      <Icon name={if screen.are_trials_open { icons.chevron_down } else { icons.chevron_right }}/>
+      <Chevron is_open={screen.are_trials_open}/>
       "Try it in past years"
     </button>
     if screen.are_trials_open { <Results commission={commission}/> }
@@ -85,27 +88,74 @@ view Years(tried: List<Trial>, commission: Commission) {
   <data_table.Table table={@table} label="Trials" cards={false} class="account">
     view row(index, row) {
       trial = tried.get(index) else return
-      <data_table.TableRow table={@table} index={index} row={row} class="year">
-        view cell(_, field) {
-          <Cell trial={trial} captain={commission.captain} field={field}/>
-        }
-      </data_table.TableRow>
+      <Year table={@table} index={index} row={row} trial={trial} commission={commission}/>
     }
   </data_table.Table>
 }
 
-view Cell(trial: Trial, captain: Captain, field: Str) {
-  match field {
-    "year" => "{calendar.year_of(trial.april)}"
-    "ports" => <Route trial={trial} captain={captain}/>
-    "gain" => match trial.outcome {
-      :away => "—"
-      :unfinished(..) => <i>"Unfinished"</i>
-      :finished(voyage) => <Gain coins={voyage.gain()}/>
+// A year's row, with its journal under it if that has been opened.
+view Year(
+  table: data_table.table<Row>,
+  index: Size,
+  row: data_table.Row<Row>,
+  trial: Trial,
+  commission: Commission,
+) {
+  var is_open = false
+  live year = calendar.year_of(trial.april)
+
+  <data_table.TableRow table={table} index={index} row={row} class="year">
+    view cell(_, field) {
+      match field {
+        "year" if trial.outcome == :away => <span class="no-trial">"{@year}"</span>
+        "year" => <button
+          class="link row-link"
+          aria-label="Trial of {@year}"
+          aria-expanded={@is_open}
+          on.click={@is_open = not @is_open}
+        >
+          <Chevron is_open={@is_open}/>"{@year}"
+        </button>
+        "ports" => <Route trial={trial} captain={commission.captain}/>
+        "gain" => match trial.outcome {
+          :away => "—"
+          :unfinished(..) => <i>"Unfinished"</i>
+          :finished(voyage) => <Gain coins={voyage.gain()}/>
+        }
+        "real_stake" => "{trial.real?.voyage.commission.stake.with_commas() else "—"}"
+        else => if trial.real is some(home) { <Gain coins={home.gain()}/> } else { "—" }
+      }
     }
-    "real_stake" => "{trial.real?.voyage.commission.stake.with_commas() else "—"}"
-    else => if trial.real is some(home) { <Gain coins={home.gain()}/> } else { "—" }
+  </data_table.TableRow>
+  if @is_open and trial.outcome != :away {
+    <tr>
+      <td colspan={table.visible_columns.size} class="opened">
+        <Journal trial={trial} commission={commission}/>
+      </td>
+    </tr>
   }
+}
+
+view Journal(trial: Trial, commission: Commission) {
+  <div class="journal">
+    <p class="caveat">
+      <b>"This voyage never happened. "</b>
+      "It’s how this letter would have gone from {calendar.date(trial.april)}."
+    </p>
+    if trial.outcome is :finished(voyage) {
+      <Reckoning voyage={voyage} settlement={voyage.settlement()}/>
+      <Stays voyage={voyage}/>
+    } else if trial.outcome is :unfinished(entries, passages) {
+      <StayList commission={commission} stays={journal.stays_in(entries, passages)}/>
+      <p class="hint">
+        "Your news doesn’t reach far enough to tell the rest. More may come in a later year."
+      </p>
+    }
+  </div>
+}
+
+view Chevron(is_open: Bool) {
+  <Icon name={if is_open { icons.chevron_down } else { icons.chevron_right }}/>
 }
 
 view Route(trial: Trial, captain: Captain) {

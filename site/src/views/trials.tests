@@ -1,5 +1,5 @@
-import test_tabs { BrowserTab, css }
-import ../helpers { enter, open_save, sail_a_year, save_of }
+import test_tabs { BrowserTab, css, role }
+import ../helpers { before_tenth_sailing, enter, open_save, sail_a_year, save_of, storage_key }
 import ../rules/clauses { Clause }
 import ../rules/desk { Desk }
 import ../rules/game { Chronicle, Game, Move }
@@ -132,6 +132,7 @@ test "a year in which the captain was away says so" {
   write_wait_at_kilwa(tab)
   away = "1406 | Baraka was away. | — | — | —"
   expect rows(tab) == ["1405 | Cambay | +696 | 900 | +696", away]
+  expect tab.is_visible("Trial of 1405") and not tab.is_visible("Trial of 1406")
 
   copy_letter(tab, "Gold to Cambay, cloth home")
   expect rows(tab) == ["1405 | Cambay | +749 | 900 | +696", away]
@@ -202,4 +203,125 @@ test "if no trial finished, that's said in place of the tally" {
   write_wait_at_kilwa(tab)
   expect gains(tab) == ["Unfinished"]
   expect tab.is_visible("No trial finished.") and tab.count(css(".tally")) == 0
+}
+
+// Opens every line of the journal that's in `place`, and gives all that it and its reckoning say.
+fn read_in_full(tab: BrowserTab, place: Str) -> List<Text> {
+  for stay in 1..=tab.count(css("{place} .stays > li")) {
+    lines = "{place} .stays > li:nth-of-type({stay}) details"
+    for line in 1..=tab.count(css(lines)) { tab.click(css("{lines}:nth-of-type({line}) summary")) }
+  }
+
+  parts = [".reckoning", ".stays h4", ".stays header small", ".mishap", ".stays details"]
+  parts.flat_map(part => tab.texts(css("{place} {part}")))
+}
+
+test "a trial of the real letter has the real journal, but says that it never happened" {
+  tab = open_trials(6)
+  expect tab.count(css(".trials .stays")) == 0
+  tab.click("Trial of 1410")
+  expect tab.texts(css(".caveat"))
+    == ["This voyage never happened. It’s how this letter would have gone from April 1410."]
+  tried = read_in_full(tab, ".trials")
+  expect tried.has("Pirates took 3 lots of gold and 6 dinars.")
+  expect tried.any(text => text.contains("It was for another port."))
+
+  tab.click("Trial of 1410")
+  expect tab.count(css(".trials .stays")) == 0
+
+  tab.click("Journals")
+  tab.type("Journal", "Baraka, 1410: +504")
+  expect read_in_full(tab, ".desk") == tried
+}
+
+fn all_that_is_kept(tab: BrowserTab) -> List<Text> {
+  var kept = tab.texts(css(".masthead dd")) + [tab.stored(:local, storage_key) else ""]
+  for name in ["Journals", "News", "Ledger", "Orders"] {
+    tab.click(role(:tab, name))
+    if name != "Orders" { kept.push(tab.screen()) }
+  }
+
+  kept
+}
+
+test "an open journal follows the letter, and reading trials changes nothing" {
+  tab = open_trials(6)
+  tab.click("Trial of 1410")
+  copy_letter(tab, "Zuhura’s letter")
+  enter(tab, "Stake", "2000")
+  told = read_in_full(tab, ".trials").join(" ")
+  expect told.contains("Porcelain cost") and told.contains("above your 76.")
+  expect not told.contains("lots of porcelain") and told.contains("Sent with 2,000 dinars")
+
+  tab.reload()
+  before = all_that_is_kept(tab)
+  expect rows(tab) == []
+  tab.click(offer)
+  for year in 1405..=1410 { tab.click("Trial of {year}") }
+  expect tab.count(css(".trials .reckoning")) == 6
+  expect all_that_is_kept(tab) == before
+}
+
+test "an unfinished journal ends with its last sailing, and has no reckoning" {
+  tab = open_kanjis_trials()
+  tab.click("Trial of 1406")
+  expect tab.texts(css(".trials .stays header")) == ["Kilwa April 1406", "Calicut July 1406"]
+  expect tab.texts(css(".trials summary")).last() == "Jul Sailed for Malacca. clause 5"
+  expect tab.count(css(".trials .reckoning")) == 0
+  expect tab.has_text(css(".trials .journal"), "This voyage never happened.")
+  expect tab.has_text(css(".trials .journal"), "Your news doesn’t reach far enough")
+}
+
+test "nothing tells of the storm that this year's fleet will meet" {
+  storm = "In a storm"
+  tab = open_trials(2)
+  write_wait_at_kilwa(tab)
+  tab.click("Trial of 1405")
+  tab.click("Trial of 1406")
+  expect tab.texts(css(".trials summary")).last() == "Apr Sailed for Cambay. clause 5"
+  expect not tab.has_text(css("body"), storm)
+
+  copy_letter(tab, "Gold to Cambay, cloth home")
+  sail_a_year(tab)
+  tab.click("Read Baraka’s journal")
+  expect tab.has_text(css("body"), storm)
+}
+
+fn fits_sideways(tab: BrowserTab) -> Bool {
+  not tab.overflows_horizontally(css("html"))
+    and not tab.overflows_horizontally(css(".trials .account"))
+}
+
+test "on a phone, the rows and a journal fit, and the green strip never covers them" {
+  set_time_limit(120s)
+  tab = open_trials(6)
+  tab.resize(390, 800)
+  enter(tab, "Clause 4 amount", "19")
+  tab.click("Trial of 1410")
+  tab.click(css(".trials .deed", text: "Sailed for Kilwa."))
+  expect fits_sideways(tab)
+
+  tab.scroll_by(css(".page"), 0.0, -9000.0)
+  for _ in 0..tab.bounding_box(css(".page")).height.to_int_clamped(0, 9000).ceil_div(200) {
+    expect not tab.bounding_box(css(".forecast")).overlaps(tab.bounding_box(css(".trials")))
+    tab.scroll_by(css(".page"), 0.0, 200.0)
+  }
+}
+
+test "the longest names and figures fit a small phone too" {
+  set_time_limit(120s)
+  tab = open_save(save_of(before_tenth_sailing()))
+  tab.resize(360, 700)
+  tab.click("Orders")
+  tab.click("Mithqal")
+  enter(tab, "Stake", "10,000")
+  tab.type("Clause 2 place", "Mogadishu")
+  tab.click("Add a clause")
+  tab.type("Clause 5 port", "Mogadishu")
+  tab.type("Clause 5 order", "wait")
+  enter(tab, "Clause 5 months", "12")
+  tab.click(offer)
+  tab.click("Trial of 1412")
+  expect gains(tab).has("Unfinished") and tab.has_text(css(".trials .journal"), "Mogadishu")
+  expect fits_sideways(tab)
 }

@@ -12,12 +12,15 @@ pub data Stay { passage: Passage?, entries: List<Entry> }
 
 pub fn Stay.on_landing(self) -> read Situation { @entries[0].situation }
 
-pub fn stays(voyage: Voyage) -> List<Stay> {
+pub fn stays(voyage: Voyage) -> List<Stay> { stays_in(voyage.journal, voyage.passages) }
+
+// An unfinished trial can end with a sailing, which then has no passage.
+pub fn stays_in(entries: [Entry], passages: [Passage]) -> List<Stay> {
   var calls: List<Stay> = [Stay { passage: none, entries: [] }]
-  for entry in voyage.journal {
+  for position, entry in entries {
     calls[calls.size - 1].entries.push(entry)
-    if entry.choice.step is :sail(_) {
-      calls.push(Stay { passage: voyage.passages[calls.size - 1], entries: [] })
+    if entry.choice.step is :sail(_) and position < entries.size - 1 {
+      calls.push(Stay { passage: passages[calls.size - 1], entries: [] })
     }
   }
 

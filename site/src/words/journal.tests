@@ -86,6 +86,15 @@ test "any letter gives a journal that can be told in full" (
     expect stay.entries.all(entry => entry.situation.port() == (stay.passage?.to else :kilwa))
   }
 
+  // A trial's journal can break off after any choice, with no passage beyond it.
+  for count in 1..voyage.journal.size {
+    entries = voyage.journal[..count]
+    passages = voyage.passages[..entries[..count - 1].count(it => it.choice.step is :sail(_))]
+    told = stays_in(entries, passages)
+    expect told.flat_map(stay => stay.entries) == entries and told.all(it => it.entries.size > 0)
+    expect told.filter_map(stay => stay.passage) == passages
+  }
+
   for entry in voyage.journal {
     expect passed_over(letter, entry).all(((_, why)) => why != "")
   }
