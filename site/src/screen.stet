@@ -36,6 +36,12 @@ pub fn show_captain(chosen: Captain) {
 
 pub fn toggle_trials() { @are_trials_open = not @are_trials_open }
 
+pub fn show_trials(chosen: Captain) {
+  (@tab, @captain, @are_trials_open) = (:orders, chosen, true)
+  Window.focus("trials-toggle")
+  Window.scroll_into_view("trials")
+}
+
 pub fn show_journal(number: Int) {
   (@journal, @stay) = (number, none)
   show(:journals)

@@ -45,6 +45,10 @@ view Customs() {
     <dd>
       "News comes only by ship. A captain sees the market that the ship is in, and knows the others by whatever word has reached that port. Your rehearsal knows no more than you do."
     </dd>
+    <dt>"Trials"</dt>
+    <dd>
+      "A rehearsal freezes the old prices and has fair weather. “Try it in past years” sends the same letter and stake from each earlier April instead, with the prices, weather, pirates and news that those months really had, and your other ships sailing as they did. A year in which the captain was away has no trial. If the captain would learn anything later than your latest news of a port, the trial stops there, unfinished, and counts for nothing until more news comes. These voyages never happened, and they change nothing."
+    </dd>
     <dt>"Perils"</dt>
     <dd>
       "On a passage of two months or more, one ship in ten is becalmed for a month, and one in ten loses a fifth of its cargo in a storm. Pirates take a quarter of the cargo and the purse."

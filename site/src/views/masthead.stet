@@ -61,6 +61,11 @@ view Sealing(on.close) {
     on.close()
   }
 
+  fn try_first(captain: Captain) {
+    on.close()
+    screen.show_trials(captain)
+  }
+
   <dialog.Dialog class="sealing" aria-label="Seal the letters" on.close={on.close()}>
     <hgroup>
       <Seal/>
@@ -68,7 +73,7 @@ view Sealing(on.close) {
       <p>"You can’t change a word until the captain is home."</p>
     </hgroup>
     <ul>
-      for stake in state.stakes key stake.captain { <Sending captain={stake.captain}/> }
+      for stake in state.stakes key stake.captain { <Sending captain={stake.captain} on.trial={try_first(stake.captain)}/> }
     </ul>
     if state.commissions.is_empty() { <p>"No ship will sail this year."</p> }
     <p>"That leaves {phrases.dinars(@kept)} in the strongbox."</p>
@@ -79,7 +84,7 @@ view Sealing(on.close) {
   </dialog.Dialog>
 }
 
-view Sending(captain: Captain) {
+view Sending(captain: Captain, on.trial) {
   <li>
     <Portrait captain={captain}/>
     <div>
@@ -88,6 +93,7 @@ view Sending(captain: Captain) {
         " takes {phrases.dinars(voyage.commission.stake)}."
         <p class="hint">{year_log.itinerary(voyage)}</p>
         <Warnings voyage={voyage}/>
+        <button class="link" aria-label="Try it in past years: {captain.label}’s letter" on.click={on.trial()}>"Try it in past years"</button>
       } else {
         " stays in port, with no stake."
       }

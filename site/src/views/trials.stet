@@ -17,8 +17,13 @@ import ./reckoning { Reckoning }
 import ./stays { StayList, Stays }
 
 pub view Trials(commission: Commission) {
-  <section class="trials" aria-label="Trials in past years">
-    <button class="small" aria-expanded={screen.are_trials_open} on.click={screen.toggle_trials()}>
+  <section id="trials" class="trials" aria-label="Trials in past years">
+    <button
+      id="trials-toggle"
+      class="small"
+      aria-expanded={screen.are_trials_open}
+      on.click={screen.toggle_trials()}
+    >
       <Chevron is_open={screen.are_trials_open}/>
       "Try it in past years"
     </button>

@@ -325,3 +325,26 @@ test "the longest names and figures fit a small phone too" {
   expect gains(tab).has("Unfinished") and tab.has_text(css(".trials .journal"), "Mogadishu")
   expect fits_sideways(tab)
 }
+
+test "a letter that's about to be sealed can be tried first, and nothing is sent" {
+  set_time_limit(120s)
+  tab = open_orders_after(usual_years(2))
+  tab.resize(390, 800)
+  enter(tab, "Stake", "0")
+  if each(false, true) { tab.click("Ledger") }
+  saved = tab.stored(:local, storage_key)
+  tab.click("Send the fleet")
+  expect tab.texts(css("dialog li button")) == [offer]
+
+  tab.click("{offer}: Zuhura’s letter")
+  expect tab.count(css("dialog")) == 0 and tab.stored(:local, storage_key) == saved
+  expect tab.is_visible("If Zuhura had been sent with this letter and 1,200 dinars:")
+  expect rows(tab).size == 2 and tab.is_focused(offer)
+  expect 0.0 <= tab.bounding_box("Trial of 1406").y < 780.0
+}
+
+test "the help explains the trials" {
+  tab = open_trials(0)
+  tab.click("How to play")
+  expect tab.has_text(css("dialog"), "sends the same letter and stake from each earlier April")
+}
