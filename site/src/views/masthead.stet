@@ -73,7 +73,9 @@ view Sealing(on.close) {
       <p>"You can’t change a word until the captain is home."</p>
     </hgroup>
     <ul>
-      for stake in state.stakes key stake.captain { <Sending captain={stake.captain} on.trial={try_first(stake.captain)}/> }
+      for stake in state.stakes key stake.captain {
+        <Sending captain={stake.captain} on.trial={try_first(stake.captain)}/>
+      }
     </ul>
     if state.commissions.is_empty() { <p>"No ship will sail this year."</p> }
     <p>"That leaves {phrases.dinars(@kept)} in the strongbox."</p>
@@ -93,7 +95,13 @@ view Sending(captain: Captain, on.trial) {
         " takes {phrases.dinars(voyage.commission.stake)}."
         <p class="hint">{year_log.itinerary(voyage)}</p>
         <Warnings voyage={voyage}/>
-        <button class="link" aria-label="Try it in past years: {captain.label}’s letter" on.click={on.trial()}>"Try it in past years"</button>
+        <button
+          class="link"
+          aria-label="Try it in past years: {captain.label}’s letter"
+          on.click={on.trial()}
+        >
+          "Try it in past years"
+        </button>
       } else {
         " stays in port, with no stake."
       }
