@@ -81,6 +81,12 @@ pub type Voyage {
   // Every crossing was begun on a wind that would last, and took its usual time but for a calm.
   claim every passage in @passages { keeps_to_the_wind(passage) }
   claim @situation.has_sailed == not @passages.is_empty()
+  // The journal has a line at each end of a passage, unless the captain has yet to act at the last.
+  claim every passage in @passages { has_line_at(@journal, passage.from, passage.left) }
+  claim every passage in @passages {
+    has_line_at(@journal, passage.to, passage.landed)
+      or passage.to == @situation.port() and passage.landed == @situation.month()
+  }
   // A ship at sea has the port and the month of its landfall, and meets no pirates before then.
   claim if @stage == :at_sea {
     @passages.last() is some(passage)
@@ -94,6 +100,12 @@ pub type Voyage {
 spec fn lots_loaded(entry: Entry, good: Good) -> Int {
   if entry.choice.step == :buy(good) { return entry.lots }
   if entry.choice.step == :sell(good) { -entry.lots } else { 0 }
+}
+
+spec fn has_line_at(journal: [Entry], port: Port, month: Int) -> Bool {
+  any entry in journal {
+    entry.situation.port() == port and entry.situation.month() == month
+  }
 }
 
 spec fn keeps_to_the_wind(passage: Passage) -> Bool {
