@@ -131,8 +131,6 @@ fn sail_again(april: Ocean, commission: Commission, house: House) -> Voyage {
 
     ocean.pass_month()
     for sent in sent_in(ocean.month, house) {
-      invariant is_sent(ocean, number, commission, april.month)
-
       if sent.captain != commission.captain { ocean.launch(sent) }
     }
   }
