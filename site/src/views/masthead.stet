@@ -80,7 +80,7 @@ view Sealing(on.close) {
     if state.commissions.is_empty() { <p>"No ship will sail this year."</p> }
     <p>"That leaves {phrases.dinars(@kept)} in the strongbox."</p>
     <footer>
-      <button on.click={on.close()}>"Not yet"</button>
+      <button autofocus on.click={on.close()}>"Not yet"</button>
       <button class="primary" on.click={seal()}>"Seal and sail"</button>
     </footer>
   </dialog.Dialog>

@@ -2,6 +2,7 @@
 .trials > button { justify-self: start; }
 .route-taken { white-space: normal; line-height: 1.25; }
 .trials :global(th) { white-space: normal; }
+.row-link { white-space: nowrap; }
 .no-trial { padding-inline-start: 1em; }
 i { color: var(--faded-ink); }
 
