@@ -9,12 +9,12 @@ A trading game in a web page, drawn in HTML and SVG. It's 1405, and you have two
 It's written in Stet, whose pages are experimental. It has been tried only in Chromium. Running and testing it need Node 22.15 or later, and a few tests need Chromium.
 
 ## How to play
-1. Under **Orders**, set each captain's stake, and change any underlined word of the letter. Drag the clauses into order. The margin and the green strip rehearse the letter at the last prices that you know, which will be wrong by the time that the ship gets there.
+1. Under **Orders**, set each captain's stake, and change any underlined word of the letter. Drag the clauses into order. The margin and the green strip rehearse the letter at the last prices that you know, which will be wrong by the time that the ship gets there. From the second year, **Try it in past years** shows how it would really have done.
 2. **Send the fleet**, and watch the year go by from Kilwa.
 3. Read the **Journals**. Each line opens to say why the clauses above it were passed over, and each port can show the chart as the captain knew it there.
 4. Buy more ships under **Orders**, and send them to different ports, since your own dealings move the prices. The books close when the last ship of the tenth year is home.
 
-The question mark at the top gives the rules of the winds, the markets and the shares. The game is saved in the browser as you go.
+The question mark at the top gives the rules of the winds, the markets, the trials and the shares. The game is saved in the browser as you go.
 
 ## The rules that it keeps
 "Proved" means for every input, in any call that returns. Overflow, indexes and each plain `require` are checked as the page runs, wherever they aren't proved.
@@ -29,9 +29,11 @@ The question mark at the top gives the rules of the winds, the markets and the s
 | Journals show every choice | Each line is the choice that the letter gives for what the captain knew. The lines and the passages add up to the purse, the cargo and the months away. There's a line for each sailing, and the last line ends the voyage. The house has a journal as soon as its voyage has ended, and never before. | That each line begins where the last one left off. The wording, the reasons in the margin, and that the page shows nothing of a voyage before the ship is home. |
 | Profits are divided by the agreed shares, and every coin goes to someone | A voyage ends at Kilwa with an empty hold. The crew is paid for every month away, as far as the purse goes. The wages, the stake, the three shares and the alms add up to the purse. Each share is the agreed part of the profit, rounded down, and at most two coins are alms. The house is paid once for each voyage that it sent, out of that voyage's purse, as soon as it has ended. Its strongbox is never overdrawn. The wages that are paid and those that go short add up to what was owed, and they only go short if the house gets nothing back. | Each captain's share, wages, hold and price, and the house's worth. That the rehearsal, the reckoning and the journal tell of short wages. |
 | A rehearsal knows what Kilwa knows | That it ends, and gives a finished voyage for each letter. | That it trades abroad at the old letters' prices, and is exactly right about the day of sailing. Choosing what it's given, and picking this year's voyages out of its answer. |
+| A trial shows nothing later than Kilwa's news | No line of a trial's journal is written in a port, or has news of one, later than Kilwa's latest report from it. No passage that it tells of left or landed later than that, and none left today. | That a trial stops no sooner than it must, and that the page shows nothing else of its voyage. |
+| A trial is the same letter in a year that has gone by | There's a row for each earlier April, oldest first. A finished trial is a whole voyage of this very letter and stake, begun in that April. The count, the average and the worst are those of the finished trials' gains, with the average rounded down. | Who was away, which other ships sail and in what order, and the real voyage beside a trial. That the letter and stake that were really sent give just the voyage that came home. Each trial's gain, each clause's tally, and that trying leaves the game and its save alone. |
 | A saved game opens whole or not at all, and keeps its past | A replay that succeeds has every ship, letter, stake and year of the save, and no others. A move is refused just when the books are closed, the ship can't be bought, or a sailing sends a captain out of season, twice, away or unhired, or stakes more than the strongbox. | When a ship can be bought. That the page only opens a save that replays and is of a known edition, and otherwise says so and keeps the text. That whatever it saves opens again, which is also checked before each move is saved. A saved game of ten years, with all six captains, replays to known figures, in the rules and on the page. Four seeds give the same prices, weather and sailings as they always have. |
 
-Much of the last column is tested against a plain model of the game, lot by lot, on generated letters and seeds. It's in rules/plain_ocean.tests and rules/game.tests, and takes only the seed's luck and the table of captains from the game. The saved game's figures were recorded from the game, and the model gives the same ones.
+Much of the last column is tested against a plain model of the game, lot by lot, on generated letters and seeds. It's in rules/plain_ocean.tests, rules/game.tests and rules/trials.tests, and takes only the seed's luck and the table of captains from the game. The saved game's figures were recorded from the game, and the model gives the same ones.
 
 Nothing about what the page draws is proved. Page tests read back its figures, journals, graphs and routes, and the first year's figures were worked out apart from the game.
 
@@ -54,7 +56,7 @@ Nothing about what the page draws is proved. Page tests read back its figures, j
 - A save can't be read if it's damaged, if its edition is unknown, or if the house can't make all of one of its moves, which includes a year after the books have closed. The page then says so and starts the first game, even if another tab has just written that save. The old text stays where it is until the new game is saved, and is then kept under "letters-from-kilwa.unread", which holds the latest such text.
 
 ## Trials in past years
-"Try it in past years" makes one trial of a captain's present letter and stake for each earlier April.
+"Try it in past years" makes one trial of a captain's present letter and stake for each earlier April. It's offered under the rehearsal, and beside each letter that's about to be sealed, where it goes back to Orders and sends nothing.
 - A trial starts from that April as it really was, with the prices, weather, pirates and news that those months had. The letter and stake take the place of those that the captain was sent with, or else the ship is added after that April's others. If the captain was away, there's no trial. The strongbox limits no stake, and no trial affects another.
 - Every other ship sails when it really did, with its real letter and stake, even if the trial has made it late home from its last voyage. This captain's later sailings are left out, and so is the fleet that hasn't been sent yet.
 - A trial may use each port up to the date of Kilwa's latest report from it, and Kilwa up to today. As soon as the captain would know anything later, by being there or by hearing of it, the trial is unfinished. It has no gain, and its journal ends with the last choice before then. The port that it was last sailing for isn't among those called at.
@@ -71,6 +73,6 @@ Nothing about what the page draws is proved. Page tests read back its figures, j
 | chart/ | The map, and the ships on it |
 | views/ | The rest of the page |
 | golden/ | A saved game for the tests, which shouldn't be edited |
-| state.stet, passing.stet, screen.stet | The saved game and its Undo, the year that's being watched, and the tab that's open |
+| state.stet, passing.stet, screen.stet | The saved game and its Undo, the year that's being watched, and what's open on the screen |
 
 It uses Stet's look, icons, data tables, sortable lists, undo, dialogs, menus, notices, tabs and tooltips. It leaves out extra/zoomable, because the chart has no detail to zoom in on, and its labels grow on a phone. It leaves out toasts, because a letter has its own Undo and each year's news stays in a log. A clause's words are plain selects and not comboboxes, since none has more than eight choices.
