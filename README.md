@@ -55,6 +55,16 @@ Nothing about what the page draws is proved. Page tests read back its figures, j
 - A game is saved as its seed, its moves and the edition of the rules that it was played under, and is replayed when the page opens. Today's rules are edition 1, and so is a save that names none. A change to any price, choice or payment needs a new edition, or it would change the past of a saved game. The tests of golden/ten_years.json, the captains and the seeds are there to notice such a change.
 - A save can't be read if it's damaged, if its edition is unknown, or if the house can't make all of one of its moves, which includes a year after the books have closed. The page then says so and starts the first game, even if another tab has just written that save. The old text stays where it is until the new game is saved, and is then kept under "letters-from-kilwa.unread", which holds the latest such text.
 
+## Sailing for the best market
+"Sail for where gold is dearest" is an order like the others, for any good, and for "dearest" or "cheapest".
+- The captain chooses among the ports that a plain "sail for" could set out for, from this port in this month. Kilwa is one of them, and reaching it ends the voyage.
+- Those ports are judged by the captain's own news of them, however old it is, since that's all that a captain could know. News quotes the town's price, without the house's effect on it.
+- If ports tie, the shorter passage wins, and then the port that's higher in the table of prices. That means the table's own order, from Kilwa to Malacca, however the player has sorted it.
+- The chosen port's price must be strictly better than that of the next lot here, which does include the house's dealings. If it isn't, or there's no port to choose, the captain reads on, and the journal says which it was.
+- What's aboard doesn't matter, and the order lapses after 18 months.
+- The journal names the port, what it was chosen for, and the price that the news gave.
+- A letter without this order plays as it always did, so the rules are still edition 1.
+
 ## Trials in past years
 "Try it in past years" makes one trial of a captain's present letter and stake for each earlier April. It's offered under the rehearsal, and beside each letter that's about to be sealed, where it goes back to Orders and sends nothing.
 - A trial starts from that April as it really was, with the prices, weather, pirates and news that those months had. The letter and stake take the place of those that the captain was sent with, or else the ship is added after that April's others. If the captain was away, there's no trial. The strongbox limits no stake, and no trial affects another.
