@@ -56,7 +56,8 @@ pub fn sail_a_year(tab: BrowserTab) {
 }
 
 // A whole game, as the first version of the page saved it. It has every captain, condition and
-// order, a calm, storms, pirates, losses, and a ship that's still out when the tenth year ends.
+// order of that version, a calm, storms, pirates, losses, and a ship that's still out when the
+// tenth year ends.
 pub const ten_years_json: Str = embed "golden/ten_years.json"
 
 pub fn ten_years() -> Chronicle { json.decode<Chronicle>(ten_years_json) }

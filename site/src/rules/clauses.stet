@@ -1,5 +1,6 @@
 // The clauses that a letter of instruction is made of, and when each one applies.
 import json { Json }
+import ./best_market { Extreme, best_quote, is_better }
 import ./calendar { Wind }
 import ./goods { Good }
 import ./ports { Port }
@@ -27,6 +28,7 @@ pub type Order =
   | buy(Good, at_most: Amount)
   | sell(Good, at_least: Amount)
   | sail(Port)
+  | sail_where(Good, Extreme)
   | wait(Months)
 
 // A clause with no port is for every port.
@@ -48,6 +50,8 @@ pub type Obstacle =
   | lapsed
   | already_there
   | foul_wind
+  | no_port
+  | none_better
   | waited_enough
 
 fn Side.compares(self, number: Int, bound: Int) -> Bool {
@@ -87,6 +91,11 @@ fn Order.obstacle(self, here: Situation) -> Obstacle? {
       if port == here.port() { return :already_there }
       if not ports.can_sail(here.port(), port, here.month()) { return :foul_wind }
     }
+    :sail_where(good, extreme) => {
+      if here.months_away >= term_months { return :lapsed }
+      best = best_quote(good, extreme, here.news) else return :no_port
+      if extreme.rank(best.price) >= extreme.rank(here.prices.of(good)) { return :none_better }
+    }
     :wait(months) => {
       if here.months_away >= term_months { return :lapsed }
       if here.months_here >= months { return :waited_enough }
@@ -118,6 +127,10 @@ pub spec fn applies(clause: Clause, here: Situation) -> Bool {
       and here.cargo.of(good) > 0
       and not here.bought_here.has(good)
     :sail(port) => here.months_away < 18 and ports.can_sail(here.port(), port, here.month())
+    :sail_where(good, extreme) => here.months_away < 18 and any port: Port {
+      ports.can_sail(here.port(), port, here.month())
+        and is_better(extreme, here.news.of(port).scene.prices.of(good), here.prices.of(good))
+    }
     :wait(months) => here.months_away < 18 and here.months_here < months
   }
 

@@ -1,6 +1,7 @@
 // Letters that a player might write. A generated Clause seldom names a price near a real one, so a
 // ship that's given those seldom trades.
 import random { Rng }
+import ./best_market { Extreme }
 import ./calendar
 import ./clauses { Clause, Condition, Order, Side }
 import ./goods { Good }
@@ -28,10 +29,11 @@ fn any_condition(edit dice: Rng) -> Condition {
 
 fn any_order(edit dice: Rng) -> Order {
   good = Good.all[dice.below(3)]
-  match dice.below(8) {
+  match dice.below(9) {
     0..=2 => :buy(good, price_of(edit dice, good))
     3..=5 => :sell(good, price_of(edit dice, good))
     6 => :sail(any_port(edit dice))
+    7 => :sail_where(good, Extreme.all[dice.below(2)])
     else => :wait(1 + dice.below(12))
   }
 }

@@ -1,5 +1,6 @@
 // How a captain reads a letter of instruction: from the top, following the first clause that
 // applies.
+import ./best_market { best_quote, is_best }
 import ./clauses { Clause, Order, applies }
 import ./goods { Good }
 import ./ports { Port, can_sail }
@@ -11,11 +12,13 @@ pub type Step = buy(Good) | sell(Good) | sail(Port) | wait | finish
 // `clause` is the position of the clause that was followed, or none if custom decided.
 pub data Choice { clause: Size?, step: Step }
 
-fn step_for(order: Order) -> Step {
+fn step_for(order: Order, here: Situation) -> Step {
   match order {
     :buy(good, _) => :buy(good)
     :sell(good, _) => :sell(good)
     :sail(port) => :sail(port)
+    :sail_where(good, extreme) =>
+      :sail((best_quote(good, extreme, here.news) else panic("the clause didn't apply")).port)
     :wait(_) => :wait
   }
 }
@@ -39,7 +42,7 @@ pub fn choose(letter: [Clause], here: Situation) -> Choice {
     followed < letter.size
       and applies(letter[followed], here)
       and (every earlier in 0..followed { not applies(letter[earlier], here) })
-      and is_as_ordered(result.step, letter[followed].order)
+      and is_as_ordered(result.step, letter[followed].order, here)
   } else {
     every clause in letter { not applies(clause, here) }
   }
@@ -72,18 +75,19 @@ pub fn choose(letter: [Clause], here: Situation) -> Choice {
 
   for position, clause in letter {
     if clause.obstacle(here) is none {
-      return Choice { clause: position, step: step_for(clause.order) }
+      return Choice { clause: position, step: step_for(clause.order, here) }
     }
   }
 
   Choice { clause: none, step: customary_step(here) }
 }
 
-spec fn is_as_ordered(step: Step, order: Order) -> Bool {
+spec fn is_as_ordered(step: Step, order: Order, here: Situation) -> Bool {
   match order {
     :buy(good, _) => step == :buy(good)
     :sell(good, _) => step == :sell(good)
     :sail(port) => step == :sail(port)
+    :sail_where(good, extreme) => step is :sail(port) and is_best(port, good, extreme, here.news)
     :wait(_) => step == :wait
   }
 }

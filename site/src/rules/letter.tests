@@ -79,3 +79,25 @@ test "each order that can't be carried out says why" {
   expect obstacle_to(:sail(:aden), Situation { ..here, months_away: 18 }) == :lapsed
   expect obstacle_to(:wait(2), Situation { ..here, months_here: 2 }) == :waited_enough
 }
+
+test "the best market has to beat the price of the next lot here, whatever is aboard" {
+  here = Situation { ..in_port(:cambay, 3), cargo: each(PerGood {}, PerGood { porcelain: 30 }) }
+  (dearest, cheapest) =
+    (Order.sail_where(:porcelain, :dearest), Order.sail_where(:porcelain, :cheapest))
+  expect choose([anywhere(dearest)], here).step == :sail(:hormuz)
+  expect choose([anywhere(cheapest)], here).step == :sail(:calicut)
+
+  expect obstacle_to(dearest, Situation { ..here, prices: PerGood { porcelain: 98 } }) is none
+  expect obstacle_to(dearest, Situation { ..here, prices: PerGood { porcelain: 99 } })
+    == :none_better
+  expect obstacle_to(cheapest, Situation { ..here, prices: PerGood { porcelain: 71 } }) is none
+  expect obstacle_to(cheapest, Situation { ..here, prices: PerGood { porcelain: 70 } })
+    == :none_better
+}
+
+test "an order for the best market needs a port to choose, and lapses like any other" {
+  (order, here) = (Order.sail_where(:porcelain, :dearest), in_port(:cambay, 3))
+  expect obstacle_to(order, in_port(:malacca, 5)) == :no_port
+  expect obstacle_to(order, Situation { ..here, months_away: 17 }) is none
+  expect obstacle_to(order, Situation { ..here, months_away: 18 }) == :lapsed
+}

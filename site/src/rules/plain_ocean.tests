@@ -1,6 +1,7 @@
 // A slow, plain model of the ocean, for the tests to compare the game with. It takes its luck from
 // Fortune and its captains from their table, which other tests pin. It calls none of the game's
 // rules, and mustn't be merged with them, or one slip would change both.
+import ./best_market { Extreme }
 import ./clauses { Clause, Condition, Side }
 import ./fortune { Fortune }
 import ./goods { Good }
@@ -119,6 +120,24 @@ fn Ship.did_here(self, step: Step) -> Bool {
   @deeds.any(deed => deed.month >= @landed and deed.step == step)
 }
 
+// Looks at the nearest ports first, and each distance in the table's order. A port only takes the
+// lead with a better price than any so far, starting with the one here.
+fn PlainOcean.better_market(self, good: Good, extreme: Extreme, ship: Ship) -> Port? {
+  side = if extreme == :dearest { Side.above } else { Side.below }
+  var leader: Port? = none, to_beat = @price(ship.port, good)
+  for months in 1..=6 {
+    for port in Port.all {
+      if distances[Int(ship.port)][Int(port)] != months { continue }
+      heard = @fortune.scene(port, ship.dates[Int(port)]).prices.of(good)
+      if has_wind(ship.port, port, @month) and is_beyond(heard, side, to_beat) {
+        (leader, to_beat) = (some(port), heard)
+      }
+    }
+  }
+
+  leader
+}
+
 fn PlainOcean.step_under(self, clause: Clause, ship: Ship) -> Step? {
   if ship.has_sailed and ship.port == :kilwa { return none }
   if (clause.port else ship.port) != ship.port or not @is_met(clause.condition, ship) {
@@ -145,6 +164,7 @@ fn PlainOcean.step_under(self, clause: Clause, ship: Ship) -> Step? {
         :sell(good)
       }
     :sail(port) if is_in_term and has_wind(ship.port, port, @month) => :sail(port)
+    :sail_where(good, extreme) if is_in_term => :sail(try @better_market(good, extreme, ship))
     :wait(months) if is_in_term and @month - ship.landed < months => :wait
     else => none
   }

@@ -18,6 +18,7 @@ pub table OrderKind | label: Str {
   buy               | "buy"
   sell              | "sell"
   sail              | "sail for"
+  sail_where        | "sail for where"
   wait              | "wait"
 }
 
@@ -32,10 +33,11 @@ pub table condition_kind(condition: Condition) -> ConditionKind {
 }
 
 pub table order_kind(order: Order) -> OrderKind {
-  :buy(..)  => :buy
-  :sell(..) => :sell
-  :sail(_)  => :sail
-  :wait(_)  => :wait
+  :buy(..)        => :buy
+  :sell(..)       => :sell
+  :sail(_)        => :sail
+  :sail_where(..) => :sail_where
+  :wait(_)        => :wait
 }
 
 // The last known price in a port, or the average of them all for a clause that names no port.
@@ -55,7 +57,7 @@ pub fn selling(known: News, port: Port?, good: Good) -> Order {
 
 fn good_in(order: Order) -> Good {
   match order {
-    :buy(good, _) | :sell(good, _) => good
+    :buy(good, _) | :sell(good, _) | :sail_where(good, _) => good
     else => :gold
   }
 }
@@ -65,6 +67,7 @@ pub fn order_for(kind: OrderKind, clause: Clause, known: News) -> Order {
     :buy => buying(known, clause.port, good_in(clause.order))
     :sell => selling(known, clause.port, good_in(clause.order))
     :sail => :sail(if clause.port == :calicut { :cambay } else { :calicut })
+    :sail_where => :sail_where(good_in(clause.order), :dearest)
     :wait => :wait(1)
   }
 }

@@ -1,4 +1,5 @@
 // One clause, drawn as a sentence in which each changeable word is a field.
+import ../rules/best_market { Extreme }
 import ../rules/calendar { Wind }
 import ../rules/clauses { Amount, Clause, Condition, Order, Side }
 import ../rules/goods { Good }
@@ -135,6 +136,17 @@ view OrderFields(name: Str, clause: Clause, known: News, on.change: Order) {
       "or more"
     }
     :sail(port) => <PortField name={name} port={port} on.change={on.change(:sail(value))}/>
+    :sail_where(good, extreme) => {
+      <GoodField name={name} good={good} on.change={on.change(:sail_where(value, extreme))}/>
+      "is"
+      <select
+        aria-label="{name} market"
+        value={extreme}
+        on.change={on.change(:sail_where(good, value))}
+      >
+        for choice in Extreme.all { <option value={choice.name}>{choice.name}</option> }
+      </select>
+    }
     :wait(months) => {
       "up to"
       <input

@@ -37,6 +37,9 @@ test "each field changes its own word of the clause" {
     ("months", "3", "At any port, wait up to 3 months."),
     ("order", "sail for", "At any port, sail for Calicut."),
     ("place", "Aden", "At any port, sail for Aden."),
+    ("order", "sail for where", "At any port, sail for where gold is dearest."),
+    ("market", "cheapest", "At any port, sail for where gold is cheapest."),
+    ("good", "cloth", "At any port, sail for where cloth is cheapest."),
   ]
 
   for (field, typed, clause) in edits {

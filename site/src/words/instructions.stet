@@ -21,6 +21,7 @@ fn order_text(order: Order) -> Text {
     :buy(good, limit) => "buy {good.name} at {limit} or less"
     :sell(good, limit) => "sell {good.name} at {limit} or more"
     :sail(port) => "sail for {port.label}"
+    :sail_where(good, extreme) => "sail for where {good.name} is {extreme.name}"
     :wait(months) => "wait up to {phrases.months(months)}"
   }
 }

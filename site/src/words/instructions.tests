@@ -18,6 +18,8 @@ test "a sealed letter says just what each condition and order will do" {
     at(:aden, :heard_price(:hormuz, :gold, :above, 95), :sail(:cambay)),
     at(:aden, :heard_price(:hormuz, :cloth, :below, 25), :sail(:cambay)),
     at(:aden, :heard_pirates(:calicut), :sail(:cambay)),
+    at(:kilwa, :always, :sail_where(:gold, :dearest)),
+    at(none, :wind(:kusi), :sail_where(:cloth, :cheapest)),
   ]
     == [
       "At any port, buy gold at 66 or less.",
@@ -32,5 +34,7 @@ test "a sealed letter says just what each condition and order will do" {
       "At Aden, if the news from Hormuz puts gold above 95, sail for Cambay.",
       "At Aden, if the news from Hormuz puts cloth below 25, sail for Cambay.",
       "At Aden, if you hear of pirates off Calicut, sail for Cambay.",
+      "At Kilwa, sail for where gold is dearest.",
+      "At any port, if the wind blows north, sail for where cloth is cheapest.",
     ]
 }

@@ -1,4 +1,5 @@
 // A captain's journal, in the captain's words.
+import ../rules/best_market { Extreme, best_quote }
 import ../rules/calendar
 import ../rules/clauses { Clause, Condition, Obstacle }
 import ../rules/goods { Good, PerGood }
@@ -82,6 +83,8 @@ pub fn excuse(clause: Clause, obstacle: Obstacle, here: Situation) -> Text {
       "{good.label} fetched {here.prices.of(good)}, below your {limit}."
     (:none_aboard, :sell(good, _)) => "I had no {good.name}."
     (:foul_wind, :sail(port)) => wind_fact(port, here)
+    (:no_port, _) => "There was no port to choose, as the wind allowed no passage."
+    (:none_better, :sail_where(good, extreme)) => market_fact(good, extreme, here)
     (:too_little_coin, _) => "I had only {phrases.dinars(here.purse)}."
     (:hold_full, _) => "The hold was full."
     (:sold_here, _) => "I don’t buy back what I’ve just sold."
@@ -100,6 +103,12 @@ fn wind_fact(port: Port, here: Situation) -> Text {
   } else {
     "The wind was against {port.label}."
   }
+}
+
+fn market_fact(good: Good, extreme: Extreme, here: Situation) -> Text {
+  best = best_quote(good, extreme, here.news) else panic("there was no port to choose")
+  better = if extreme == :dearest { "dearer" } else { "cheaper" }
+  "No port was {better} that I could sail for. {good.label} was {here.prices.of(good)} here, and by my news {best.price} at {best.port.label}."
 }
 
 fn fact(condition: Condition, here: Situation) -> Text {

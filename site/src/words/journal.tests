@@ -162,6 +162,21 @@ test "an order that couldn't be carried out is excused by what stood in its way"
     == "I had already waited 3 months."
 }
 
+test "an order for the best market is excused by having no port to choose, or none better" {
+  here = at_cambay(3)
+  expect why_not(at(:cambay, :sail_where(:gold, :dearest)), here)
+    == "No port was dearer that I could sail for. Gold was 90 here, and by my news 77 at Hormuz."
+  expect why_not(at(:cambay, :sail_where(:cloth, :cheapest)), here)
+    == "No port was cheaper that I could sail for. Cloth was 20 here, and by my news 33 at Hormuz."
+
+  in_malacca = Situation { ..here, news: here.news.carried_to(:malacca) }
+  too_soon = Situation { ..here, news: at_cambay(0).news.carried_to(:malacca) }
+  order = at(:malacca, :sail_where(:gold, :dearest))
+  expect why_not(order, too_soon) == "There was no port to choose, as the wind allowed no passage."
+  expect why_not(order, Situation { ..in_malacca, months_away: 18 })
+    == "Orders to sail or wait lapse after 18 months."
+}
+
 test "a line tells what the captain saw and had, and whether a wait was ordered" {
   situation = at_cambay(3)
   expect circumstances(situation)
