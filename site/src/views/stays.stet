@@ -62,7 +62,7 @@ view Line(letter: List<Clause>, entry: Entry, unpaid_wages: Int) {
       <span class="month">{calendar.month_name(entry.situation.month())[..3]}</span>
       <span class="deed">
         if entry.choice.step is :buy(good) | :sell(good) { <GoodIcon good={good}/> }
-        {journal.deed(entry, unpaid_wages)}
+        {journal.deed(letter, entry, unpaid_wages)}
       </span>
       if entry.coins != 0 { <span class="coins">{phrases.signed(entry.coins)}</span> }
       <span class="source">

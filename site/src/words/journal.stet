@@ -35,13 +35,13 @@ fn cargo_words(cargo: PerGood) -> List<Text> {
 }
 
 // `unpaid_wages` is how far the crew went short at the end of this entry's voyage.
-pub fn deed(entry: Entry, unpaid_wages: Int) -> Text {
+pub fn deed(letter: [Clause], entry: Entry, unpaid_wages: Int) -> Text {
   each = (F64(entry.coins.abs()) / F64(max(1, entry.lots))).to_fixed(0)
   is_custom = entry.choice.clause is none
   match entry.choice.step {
     :buy(good) => "Bought {lots(entry.lots, good)}, at about {each}."
     :sell(good) => "Sold {lots(entry.lots, good)}, at about {each}."
-    :sail(port) => "Sailed for {port.label}."
+    :sail(port) => "Sailed for {port.label}{why_chosen(port, letter, entry)}."
     :wait => if is_custom {
       "Waited a month for the wind home."
     } else {
@@ -51,6 +51,14 @@ pub fn deed(entry: Entry, unpaid_wages: Int) -> Text {
       "Gave the crew what there was, and left it {phrases.dinars(unpaid_wages)} short."
     :finish => "Paid off the crew, and brought you the purse."
   }
+}
+
+// This is empty unless the letter left the captain to choose the port.
+fn why_chosen(port: Port, letter: [Clause], entry: Entry) -> Text {
+  position = entry.choice.clause else return ""
+  :sail_where(good, extreme) = letter[position].order else return ""
+  price = entry.situation.news.of(port).scene.prices.of(good)
+  ", chosen as the {extreme.name} for {good.name}, at {price} by my news"
 }
 
 pub fn mishaps(passage: Passage) -> List<Text> {

@@ -181,6 +181,7 @@ test "a line tells what the captain saw and had, and whether a wait was ordered"
   situation = at_cambay(3)
   expect circumstances(situation)
     == "Cloth was 20, gold 90 and porcelain 80. I had 500 dinars and 5 lots of gold."
-  expect deed(Entry { situation, choice: Choice { clause: 0, step: :wait } }, 0)
+  letter = [at(:cambay, :wait(1))]
+  expect deed(letter, Entry { situation, choice: Choice { clause: 0, step: :wait } }, 0)
     == "Waited a month, as told."
 }

@@ -1,0 +1,133 @@
+// The order to sail for the best market, from the desk to the journal, on the first game.
+import test_tabs { BrowserTab, css }
+import ../helpers { enter, open_save, sail_a_year, save_of }
+import ../rules/game { Chronicle }
+
+with test_tabs
+
+const first_seed = 1438
+
+fn open_first_orders() -> BrowserTab {
+  tab = open_save(save_of(Chronicle { seed: first_seed }))
+  tab.click("Orders")
+  tab
+}
+
+// Sets some words of a clause, which is added if it's one past the end of the letter.
+fn write(tab: BrowserTab, number: Int, words: [(Str, Str)]) {
+  if number > tab.count(css(".letter .sentence")) { tab.click("Add a clause") }
+  for (field, typed) in words { enter(tab, "Clause {number} {field}", typed) }
+}
+
+// Turns Baraka's usual letter into the gold letter.
+fn write_gold_letter(tab: BrowserTab) {
+  write(tab, 2, [("order", "sail for where")])
+  write(tab, 3, [("port", "any port")])
+  tab.click("Strike out clause 4")
+}
+
+fn sail_and_read(tab: BrowserTab, captain: Str) -> List<Text> {
+  sail_a_year(tab)
+  tab.click("Read {captain}’s journal")
+  tab.texts(css(".stays summary"))
+}
+
+fn title(tab: BrowserTab) -> Text { tab.texts(css(".chooser option:checked"))[0] }
+
+fn calls(tab: BrowserTab) -> List<Text> {
+  tab.texts(css(".stays h4, .stays header small")).chunks(2).map(it => it.join(", "))
+}
+
+test "the gold letter is rehearsed to Aden, and the journal says why the ship went there" {
+  tab = open_first_orders()
+  write_gold_letter(tab)
+  expect tab.value("Stake") == "900"
+  expect tab.texts(css(".markets .dearest")).has("107")
+  expect tab.has_text(css(".forecast"), "Aden, and home in December 1405")
+  expect tab.attribute(css(".route path:first-child"), "data-to") == "aden"
+
+  expect sail_and_read(tab, "Baraka")[..3] == [
+    "Apr Bought 17 lots of gold, at about 52. −877 clause 1",
+    "Apr Sailed for Aden, chosen as the dearest for gold, at 107 by my news. clause 2",
+    "Jun Sold 17 lots of gold, at about 99. +1,683 clause 3",
+  ]
+  expect calls(tab) == ["Kilwa, April 1405", "Aden, June 1405", "Kilwa, December 1405"]
+  expect title(tab) == "Baraka, 1405: +568"
+}
+
+test "each trial follows its own year's best market" {
+  tab = open_first_orders()
+  for _ in 0..6 { sail_a_year(tab) }
+  tab.click("Orders")
+  write_gold_letter(tab)
+  tab.click("Try it in past years")
+  expect tab.value("Stake") == "900"
+  expect tab.texts(css(".trials .year td")).chunks(5).map(cells => cells[..3].join(" ")) == [
+    "1405 Aden +568",
+    "1406 Hormuz +855",
+    "1407 Aden +513",
+    "1408 Aden +195",
+    "1409 Mogadishu +498",
+    "1410 Hormuz +390",
+  ]
+  expect tab.texts(css(".tally dd")) == ["6", "+503", "+195"]
+  expect tab.texts(css(".tally li"))[1]
+    == "At Kilwa, sail for where gold is dearest. followed in 6 of 6"
+}
+
+// Malacca's porcelain is cheaper still, but the wind wouldn't last from Aden.
+test "abroad, the captain chooses among the ports that can be reached from there" {
+  tab = open_first_orders()
+  write_gold_letter(tab)
+  write(tab, 4, [("port", "any port"), ("order", "buy"), ("good", "porcelain"), ("amount", "70")])
+  write(tab, 5, [("port", "Aden"), ("order", "sail for where")])
+  write(tab, 5, [("good", "porcelain"), ("market", "cheapest")])
+  expect sail_and_read(tab, "Baraka")[3..7] == [
+    "Jun Sailed for Calicut, chosen as the cheapest for porcelain, at 61 by my news. clause 5",
+    "Sep Bought 18 lots of porcelain, at about 68. −1,215 clause 4",
+    "Sep Waited a month for the wind home. custom",
+    "Oct Bought 7 lots of porcelain, at about 67. −467 clause 4",
+  ]
+  expect calls(tab).last() == "Kilwa, January 1406" and title(tab) == "Baraka, 1405: +1,529"
+}
+
+test "after a long wait, the wind leaves only one port to choose" {
+  tab = open_first_orders()
+  write(tab, 2, [("order", "wait"), ("months", "5")])
+  write(tab, 3, [("port", "Kilwa"), ("order", "sail for where")])
+  write(tab, 4, [("port", "any port"), ("order", "sell"), ("good", "gold"), ("amount", "66")])
+  expect sail_and_read(tab, "Baraka")[6]
+    == "Sep Sailed for Mogadishu, chosen as the dearest for gold, at 70 by my news. clause 3"
+  expect calls(tab).last() == "Kilwa, November 1405" and title(tab) == "Baraka, 1405: +264"
+}
+
+test "with no better port, the captain gives the reason and reads on" {
+  tab = open_first_orders()
+  write(tab, 5, [
+    ("port", "Kilwa"), ("order", "sail for where"), ("good", "gold"), ("market", "cheapest"),
+  ])
+  tab.focus(css(".clauses li:last-of-type button:not(.strike)"))
+  for key in ["space", "up", "up", "up", "up", "space"] { tab.press(key) }
+  expect not sail_and_read(tab, "Baraka").any(line => line.ends_with("clause 1"))
+
+  tab.click(css(".deed", text: "Bought 17 lots of gold, at about 52."))
+  expect tab.texts(css(".stays details[open] li"))[0]
+    == "1 At Kilwa, sail for where gold is cheapest. No port was cheaper that I could sail for. Gold was 51 here, and by my news 68 at Malacca."
+  expect calls(tab)[1] == "Cambay, July 1405" and title(tab) == "Baraka, 1405: +749"
+}
+
+test "Kilwa can be the best market, and reaching it ends the voyage" {
+  tab = open_first_orders()
+  tab.click("Zuhura")
+  write(tab, 5, [("condition", "if the wind blows"), ("condition wind", "home")])
+  write(tab, 5, [("port", "Calicut"), ("order", "sail for where"), ("good", "porcelain")])
+  expect sail_and_read(tab, "Zuhura")[4..] == [
+    "Jul Waited a month for the wind home. custom",
+    "Aug Waited a month for the wind home. custom",
+    "Sep Waited a month for the wind home. custom",
+    "Oct Sailed for Kilwa, chosen as the dearest for porcelain, at 120 by my news. clause 5",
+    "Jan Sold 25 lots of porcelain, at about 119. +2,969 custom",
+    "Jan Paid off the crew, and brought you the purse. custom",
+  ]
+  expect calls(tab).last() == "Kilwa, January 1406" and title(tab) == "Zuhura, 1405: +1,214"
+}
