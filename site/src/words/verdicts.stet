@@ -1,4 +1,5 @@
 // How each clause of a letter fared over a whole voyage.
+import ../rules/best_market { best_quote }
 import ../rules/clauses { Clause, Condition }
 import ../rules/situation { Situation }
 import ../rules/voyage { Voyage }
@@ -33,6 +34,10 @@ fn remoteness(clause: Clause, here: Situation) -> (Bool, Int, Int) {
   (rank, gap) = match (clause.obstacle(here), clause.order) {
     (some(:too_dear | :too_cheap), :buy(good, limit) | :sell(good, limit)) =>
       (0, (here.prices.of(good) - limit).abs())
+    (some(:none_better), :sail_where(good, extreme)) => {
+      best = best_quote(good, extreme, here.news) else panic("there was no port to choose")
+      (0, (here.prices.of(good) - best.price).abs())
+    }
     (some(:voyage_over), _) => (if would_apply_on_setting_out { 1 } else { 4 }, 0)
     (some(:condition_unmet), _) => (3, distance_from_bound(clause.condition, here))
     else => (2, 0)

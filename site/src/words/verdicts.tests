@@ -50,6 +50,12 @@ test "a clause that missed by one says so, and doesn't quote the first figure of
     == "I carried 30 lots of cloth."
 }
 
+// Cloth was 18 when the ship came to Cambay, and the captain's own buying raised it.
+test "an order for the best market quotes the time that another port came nearest to being better" {
+  expect postscript(:cambay, :sail_where(:cloth, :cheapest))
+    == "No port was cheaper that I could sail for. Cloth was 20 here, and by my news 29 at Calicut."
+}
+
 test "no reason in the margin is contradicted by the journal" (seed: u16) {
   var dice = random.new(seed)
   voyage = voyage_of(seed, likely_letter(edit dice))
