@@ -91,6 +91,8 @@ pub fn next_clause(letter: [Clause], known: News) -> Clause {
   last = letter.last() else return Clause { port: :kilwa, order: buying(known, :kilwa, :gold) }
   match last.order {
     :sail(port) => Clause { port, order: selling(known, port, :gold) }
+    :sail_where(good, :dearest) => Clause { port: none, order: selling(known, none, good) }
+    :sail_where(good, :cheapest) => Clause { port: none, order: buying(known, none, good) }
     :sell(..) => Clause { port: last.port, order: buying(known, last.port, :cloth) }
     else => Clause { port: last.port, order: order_for(:sail, last, known) }
   }

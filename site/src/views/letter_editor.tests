@@ -25,6 +25,19 @@ test "a whole voyage can be written by adding clauses, with limits from the old 
   ]
 }
 
+test "after a sailing for the best market, a new clause deals in that good wherever the ship lands" {
+  tab = start_blank()
+  tab.click("Add a clause")
+  tab.type("Clause 1 order", "sail for where")
+
+  // Gold is 81 on average, and each limit allows 15%.
+  (market, next) =
+    each(("dearest", "sell gold at 68 or more"), ("cheapest", "buy gold at 93 or less"))
+  tab.type("Clause 1 market", market)
+  tab.click("Add a clause")
+  expect saved_letter(tab, :baraka)[1] == "At any port, {next}."
+}
+
 test "each field changes its own word of the clause" {
   tab = start_blank()
   tab.click("Add a clause")
