@@ -1,6 +1,6 @@
 // The order to sail for the best market, from the desk to the journal, on the first game.
 import test_tabs { BrowserTab, css }
-import ../helpers { enter, open_save, sail_a_year, save_of }
+import ../helpers { enter, open_save, sail_a_year, save_of, saved_letter }
 import ../rules/game { Chronicle }
 
 with test_tabs
@@ -130,4 +130,72 @@ test "Kilwa can be the best market, and reaching it ends the voyage" {
     "Jan Paid off the crew, and brought you the purse. custom",
   ]
   expect calls(tab).last() == "Kilwa, January 1406" and title(tab) == "Zuhura, 1405: +1,214"
+}
+
+const gold_letter: List<Text> = [
+  "At Kilwa, buy gold at 66 or less.",
+  "At Kilwa, sail for where gold is dearest.",
+  "At any port, sell gold at 66 or more.",
+]
+
+test "the order is undone, saved, copied and sealed like any other" {
+  tab = open_first_orders()
+  write_gold_letter(tab)
+  tab.type("Clause 2 market", "cheapest")
+  expect saved_letter(tab, :baraka)[1] == "At Kilwa, sail for where gold is cheapest."
+  tab.click("Undo")
+  expect tab.value("Clause 2 market") == "dearest"
+
+  tab.reload()
+  tab.click("Orders")
+  expect ["order", "good", "market"].map(field => tab.value("Clause 2 {field}"))
+    == ["sail_where", "gold", "dearest"]
+  for button in ["Zuhura", "Copy from…", "Baraka’s letter"] { tab.click(button) }
+  expect saved_letter(tab, :baraka) == gold_letter and saved_letter(tab, :zuhura) == gold_letter
+
+  tab.click("Send the fleet")
+  expect tab.texts(css("dialog li .hint")) == ["Aden", "Aden"]
+  tab.click("Seal and sail")
+  tab.click("Orders")
+  expect tab.texts(css(".sealed li")) == gold_letter
+
+  tab.reload()
+  for button in ["Harbor", "Read Baraka’s journal"] { tab.click(button) }
+  expect tab.texts(css(".verdicts .sentence")) == gold_letter
+}
+
+test "on a phone, the order can be written and read without scrolling sideways" {
+  set_time_limit(120s)
+  tab = open_first_orders()
+  tab.resize(390, 800)
+  write_gold_letter(tab)
+  write(tab, 4, [("port", "Mogadishu"), ("order", "sail for where")])
+  write(tab, 4, [("good", "porcelain"), ("market", "cheapest")])
+  tab.click("This rehearsal, step by step")
+  expect fits_sideways(tab, ".letter")
+
+  for button in ["Send the fleet", "Seal and sail", "Orders"] { tab.click(button) }
+  expect fits_sideways(tab, ".sealed")
+
+  // The last clause takes two lines, and stays beside its number.
+  numeral = tab.bounding_box(css(".sealed li:last-child .numeral"))
+  expect tab.bounding_box(css(".sealed li:last-child .sentence")).x >= numeral.x + numeral.width
+
+  tab.reload()
+  for button in ["Harbor", "Read Baraka’s journal"] { tab.click(button) }
+  tab.click(css(".deed", text: "Sailed for Kilwa."))
+  expect fits_sideways(tab, ".stays")
+}
+
+fn fits_sideways(tab: BrowserTab, part: Str) -> Bool {
+  not tab.overflows_horizontally(css("html")) and not tab.overflows_horizontally(css(part))
+}
+
+test "the help explains the order" {
+  tab = open_first_orders()
+  tab.click("How to play")
+  expect tab.has_text(
+    css("dialog"),
+    "“Sail for where gold is dearest” leaves the port to the captain",
+  )
 }

@@ -41,6 +41,10 @@ view Customs() {
     <dd>
       "Each lot that you buy raises the price, and each that you sell lowers it, for a few months. So a large fleet does best when it spreads out. The table of prices leaves out your own dealings, but a rehearsal allows for what you’ve sold in Kilwa. No clause undoes a trade during one call at a port. Whatever is brought home is sold at once, as is the cargo of a ship that never leaves."
     </dd>
+    <dt>"Best market"</dt>
+    <dd>
+      "“Sail for where gold is dearest” leaves the port to the captain, who goes by the news at hand and chooses among the ports that the wind allows, Kilwa included. A tie goes to the shorter passage, and then to the port that’s higher in the table of prices. If there’s no port to choose, or none beats the price of the next lot here, the captain reads on. It’s the same for any good, and for “cheapest”. What’s aboard doesn’t matter, so add a condition if you care."
+    </dd>
     <dt>"News"</dt>
     <dd>
       "News comes only by ship. A captain sees the market that the ship is in, and knows the others by whatever word has reached that port. Your rehearsal knows no more than you do."

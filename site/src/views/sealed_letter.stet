@@ -18,7 +18,10 @@ pub view SealedLetter(venture: Venture) {
     <Salutation captain={@commission.captain}/>
     <ol class="clauses">
       for position, clause in @commission.letter key position {
-        <li><span class="numeral"></span>{instructions.clause_text(clause)}</li>
+        <li>
+          <span class="numeral"></span>
+          <span class="sentence">{instructions.clause_text(clause)}</span>
+        </li>
       }
     </ol>
     <Postscript/>
