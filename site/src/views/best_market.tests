@@ -112,7 +112,7 @@ test "with no better port, the captain gives the reason and reads on" {
 
   tab.click(css(".deed", text: "Bought 17 lots of gold, at about 52."))
   expect tab.texts(css(".stays details[open] li"))[0]
-    == "1 At Kilwa, sail for where gold is cheapest. No port was cheaper that I could sail for. Gold was 51 here, and by my news 68 at Malacca."
+    == "1 At Kilwa, sail for where gold is cheapest. No port was cheaper, of those that the wind allowed. Gold was 51 here, and by my news 68 at Malacca."
   expect calls(tab)[1] == "Cambay, July 1405" and title(tab) == "Baraka, 1405: +749"
 }
 

@@ -116,7 +116,7 @@ fn wind_fact(port: Port, here: Situation) -> Text {
 fn market_fact(good: Good, extreme: Extreme, here: Situation) -> Text {
   best = best_quote(good, extreme, here.news) else panic("there was no port to choose")
   better = if extreme == :dearest { "dearer" } else { "cheaper" }
-  "No port was {better} that I could sail for. {good.label} was {here.prices.of(good)} here, and by my news {best.price} at {best.port.label}."
+  "No port was {better}, of those that the wind allowed. {good.label} was {here.prices.of(good)} here, and by my news {best.price} at {best.port.label}."
 }
 
 fn fact(condition: Condition, here: Situation) -> Text {

@@ -165,9 +165,9 @@ test "an order that couldn't be carried out is excused by what stood in its way"
 test "an order for the best market is excused by having no port to choose, or none better" {
   here = at_cambay(3)
   expect why_not(at(:cambay, :sail_where(:gold, :dearest)), here)
-    == "No port was dearer that I could sail for. Gold was 90 here, and by my news 77 at Hormuz."
+    == "No port was dearer, of those that the wind allowed. Gold was 90 here, and by my news 77 at Hormuz."
   expect why_not(at(:cambay, :sail_where(:cloth, :cheapest)), here)
-    == "No port was cheaper that I could sail for. Cloth was 20 here, and by my news 33 at Hormuz."
+    == "No port was cheaper, of those that the wind allowed. Cloth was 20 here, and by my news 33 at Hormuz."
 
   in_malacca = Situation { ..here, news: here.news.carried_to(:malacca) }
   too_soon = Situation { ..here, news: at_cambay(0).news.carried_to(:malacca) }

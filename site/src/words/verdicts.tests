@@ -53,7 +53,7 @@ test "a clause that missed by one says so, and doesn't quote the first figure of
 // Cloth was 18 when the ship came to Cambay, and the captain's own buying raised it.
 test "an order for the best market quotes the time that another port came nearest to being better" {
   expect postscript(:cambay, :sail_where(:cloth, :cheapest))
-    == "No port was cheaper that I could sail for. Cloth was 20 here, and by my news 29 at Calicut."
+    == "No port was cheaper, of those that the wind allowed. Cloth was 20 here, and by my news 29 at Calicut."
 }
 
 test "no reason in the margin is contradicted by the journal" (seed: u16) {
