@@ -16,6 +16,12 @@ pub fn Extreme.rank(self, price: Int) -> Int {
 
 // This is none if the wind allows no passage at all.
 pub fn best_quote(good: Good, extreme: Extreme, news: News) -> Quote? {
+  claim (result is none) == every port: Port { not can_sail(news.place, port, news.month) }
+  claim if result is some(best) {
+    is_best(best.port, good, extreme, news)
+      and best.price == news.of(best.port).scene.prices.of(good)
+  }
+
   Port.all
     .filter(port => can_sail(news.place, port, news.month))
     .map(port => Quote { port, price: news.of(port).scene.prices.of(good) })

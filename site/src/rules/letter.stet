@@ -1,6 +1,6 @@
 // How a captain reads a letter of instruction: from the top, following the first clause that
 // applies.
-import ./best_market { best_quote, is_best }
+import ./best_market { best_quote, is_best, is_better }
 import ./clauses { Clause, Order, applies }
 import ./goods { Good }
 import ./ports { Port, can_sail }
@@ -66,6 +66,18 @@ pub fn choose(letter: [Clause], here: Situation) -> Choice {
     :sail(port) => can_sail(here.port(), port, here.month())
     :wait => true
     :finish => here.port() == :kilwa and (every good: Good { here.cargo.of(good) <= 0 })
+  }
+
+  // No order sends a ship where a plain order to sail couldn't, under the same port and condition.
+  claim if result.clause is some(followed) and result.step is :sail(port) {
+    applies(Clause { ..letter[followed], order: :sail(port) }, here)
+  }
+
+  // Nobody leaves for the best market unless the news puts it strictly ahead of this one.
+  claim if result.clause is some(followed)
+      and letter[followed].order is :sail_where(good, extreme) {
+    result.step is :sail(port)
+      and is_better(extreme, here.news.of(port).scene.prices.of(good), here.prices.of(good))
   }
 
   // Once the ship is back at Kilwa, no clause applies, and all that's left is to sell the cargo.
