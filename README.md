@@ -23,6 +23,7 @@ The question mark at the top gives the rules of the winds, the markets, the tria
 |-|-|-|
 | A letter can't be changed until its captain returns | Nothing in a game changes a letter or a stake that has been sent, and a captain who is away can't be sent another. Any letter that the desk sends is the draft that it finds for that captain. Recording a move only adds to the save, and a move from a tab that's behind is dropped. | Finding that draft, who is sent and with what stake, and that the house accepts all that the desk sends. That the page saves the year before it shows it, so that a reload can't take a letter back unless the save failed. |
 | Captains follow the first instruction that applies | The choice is the first clause that applies, with each condition and order meaning what it says. None applies once the ship is back at Kilwa, none undoes a trade during one call, and orders to sail or wait lapse after 18 months. Custom decides only if none does, and then heads home and sells there. Every single lot keeps to its clause's price limit. No captain gets into debt, overloads the ship or sells what isn't aboard. | That a run of lots ends just when the letter would give another choice. Keeping count of what has been bought and sold in a port, and of the months spent there. |
+| A captain sails for the best market | The port is the best in the captain's news of those that the wind allows, with ties settled as below. The clause applies just when one of them strictly beats the price here, within 18 months, and under its own port and condition. It never sends a ship where a plain order to sail couldn't. | The port, price and reasons that the journal and the margin give. That the table of prices lists the ports in the order that settles a tie. That a letter without this order plays as it did before. |
 | They use only what they could know | A choice is made from the letter and one `Situation`. Its prices are those of the market where the ship lies, and the captain hears only that port's news, in that month. | That a port's prices, happenings and weather are the ones that the seed gives for that port and month, and how far a lot moves a price. |
 | News travels no faster than ships | Every report that a port, a ship or the house holds is dated at least the fastest passage ago, and has no sighting that's later than its date. A port notes a ship down only in a month when it's there. Reports are passed on whole, and the house's news is just Kilwa's. | That a report was true on its date, that the winds could have brought it, and that it comes as soon as a ship does. The lengths of the passages, the letter book, and that "last heard of" gives the latest sighting. |
 | The winds carry ships north in one season and home in the other | A crossing is open just when its wind lasts for its usual length, and every crossing that's made keeps to that. A calm can add a month. Whatever its letter says, every ship is home within 25 months, and no year or rehearsal runs forever. | Which ports share a coast, and what calms, storms and pirates do to whom. |
