@@ -17,26 +17,28 @@ It's written in Stet, whose pages are experimental. It has been tried only in Ch
 The question mark at the top gives the rules of the winds, the markets, the trials and the shares. The game is saved in the browser as you go.
 
 ## The rules that it keeps
-"Proved" means for every input, in any call that returns. Overflow, indexes and each plain `require` are checked as the page runs, wherever they aren't proved.
+"Proved" means that it holds for every letter, stake and seed. It doesn't promise that the page never stops with an error, since some sums and limits are only checked as it runs.
+
+The proofs cover the game's rules, and not the page around them. What the page draws and says, what it hands to the rules, and how it writes and reads a save are only tested. REVIEWS.md lists the bugs that are known there.
 
 | Rule | Proved | Only tested |
 |-|-|-|
-| A letter can't be changed until its captain returns | Nothing in a game changes a letter or a stake that has been sent, and a captain who is away can't be sent another. Any letter that the desk sends is the draft that it finds for that captain. Recording a move only adds to the save, and a move from a tab that's behind is dropped. | Finding that draft, who is sent and with what stake, and that the house accepts all that the desk sends. That the page saves the year before it shows it, so that a reload can't take a letter back unless the save failed. |
-| Captains follow the first instruction that applies | The choice is the first clause that applies, with each condition and order meaning what it says. None applies once the ship is back at Kilwa, none undoes a trade during one call, and orders to sail or wait lapse after 18 months. Custom decides only if none does, and then heads home and sells there. Every single lot keeps to its clause's price limit. No captain gets into debt, overloads the ship or sells what isn't aboard. | That a run of lots ends just when the letter would give another choice. Keeping count of what has been bought and sold in a port, and of the months spent there. |
-| A captain sails for the best market | The port is the best in the captain's news of those that the wind allows, with ties settled as below. The clause applies just when one of them strictly beats the price here, within 18 months, and under its own port and condition. It never sends a ship where a plain order to sail couldn't. | The port, price and reasons that the journal and the margin give. That the table of prices lists the ports in the order that settles a tie. That a letter without this order plays as it did before. |
-| They use only what they could know | A choice is made from the letter and one `Situation`. Its prices are those of the market where the ship lies, and the captain hears only that port's news, in that month. | That a port's prices, happenings and weather are the ones that the seed gives for that port and month, and how far a lot moves a price. |
-| News travels no faster than ships | Every report that a port, a ship or the house holds is dated at least the fastest passage ago, and has no sighting that's later than its date. A port notes a ship down only in a month when it's there. Reports are passed on whole, and the house's news is just Kilwa's. | That a report was true on its date, that the winds could have brought it, and that it comes as soon as a ship does. The lengths of the passages, the letter book, and that "last heard of" gives the latest sighting. |
-| The winds carry ships north in one season and home in the other | A crossing is open just when its wind lasts for its usual length, and every crossing that's made keeps to that. A calm can add a month. Whatever its letter says, every ship is home within 25 months, and no year or rehearsal runs forever. | Which ports share a coast, and what calms, storms and pirates do to whom. |
-| Journals show every choice | Each line is the choice that the letter gives for what the captain knew. The lines and the passages add up to the purse, the cargo and the months away. There's a line for each sailing, and the last line ends the voyage. The house has a journal as soon as its voyage has ended, and never before. | That each line begins where the last one left off. The wording, the reasons in the margin, and that the page shows nothing of a voyage before the ship is home. |
-| Profits are divided by the agreed shares, and every coin goes to someone | A voyage ends at Kilwa with an empty hold. The crew is paid for every month away, as far as the purse goes. The wages, the stake, the three shares and the alms add up to the purse. Each share is the agreed part of the profit, rounded down, and at most two coins are alms. The house is paid once for each voyage that it sent, out of that voyage's purse, as soon as it has ended. Its strongbox is never overdrawn. The wages that are paid and those that go short add up to what was owed, and they only go short if the house gets nothing back. | Each captain's share, wages, hold and price, and the house's worth. That the rehearsal, the reckoning and the journal tell of short wages. |
-| A rehearsal knows what Kilwa knows | That it ends, and gives a finished voyage for each letter. | That it trades abroad at the old letters' prices, and is exactly right about the day of sailing. Choosing what it's given, and picking this year's voyages out of its answer. |
-| A trial shows nothing later than Kilwa's news | No line of a trial's journal is written in a port, or has news of one, later than Kilwa's latest report from it. No passage that it tells of left or landed later than that, and none left today. | That a trial stops no sooner than it must, and that the page shows nothing else of its voyage. |
-| A trial is the same letter in a year that has gone by | There's a row for each earlier April, oldest first. A finished trial is a whole voyage of this very letter and stake, begun in that April. The count, the average and the worst are those of the finished trials' gains, with the average rounded down. | Who was away, which other ships sail and in what order, and the real voyage beside a trial. That the letter and stake that were really sent give just the voyage that came home. Each trial's gain, each clause's tally, and that trying leaves the game and its save alone. |
-| A saved game opens whole or not at all, and keeps its past | A replay that succeeds has every ship, letter, stake and year of the save, and no others. A move is refused just when the books are closed, the ship can't be bought, or a sailing sends a captain out of season, twice, away or unhired, or stakes more than the strongbox. | When a ship can be bought. That the page only opens a save that replays and is of a known edition, and otherwise says so and keeps the text. That whatever it saves opens again, which is also checked before each move is saved. A saved game of ten years, with all six captains, replays to known figures, in the rules and on the page. Four seeds give the same prices, weather and sailings as they always have. |
+| A letter can't be changed until its captain returns | A letter or stake that has been sent never changes, and a captain who is away can't be sent another. Sailing or buying a ship only adds to the game's record, and is dropped if it was chosen from an out-of-date record, as in a second tab. | That the right captains are sent, each with the draft and stake that you set. That a year is saved before it's shown, so that a reload can't take a letter back unless the save failed. |
+| Captains follow the first instruction that applies | The captain follows the first clause that applies, and each condition and order means what it says. If none applies, the captain heads home and sells there. None applies once the ship is back at Kilwa, and orders to sail or wait lapse after 18 months. Every lot keeps to its clause's price limit. No captain gets into debt, overloads the ship or sells what isn't aboard. | That the letter is read again after every lot. Keeping count of a call at a port, so that no clause undoes a trade there and a wait ends on time. |
+| A captain sails for the best market | Of the ports that the wind allows, the captain picks the best by the news at hand, with ties settled as below. The order is only possible when that port strictly beats the price here. It never sends a ship where a plain order to sail couldn't. | That the table of prices lists the ports in the order that settles a tie. That a letter without this order plays as it did before. |
+| Captains use only what they could know | A choice depends only on the letter, the ship's own state, the prices where it lies and the captain's news. A captain only hears the news of the port where the ship is, in that month. | That a port's prices, happenings and weather are the ones that the seed gives for that month, and how far a lot moves a price. |
+| News travels no faster than ships | Every report that a port, a ship or the house holds is dated at least as long ago as the fastest passage from its port. It's passed on unchanged, and tells of no ship later than its date. A port only notes a ship in a month when it's there. The house has Kilwa's news and no other. | That a report was true on its date, that the winds could have brought it, and that it comes as soon as a ship does. The lengths of the passages, the record of old letters, and that "last heard of" gives the latest word. |
+| The winds carry ships north in one season and home in the other | A ship can start a crossing just when the wind will last for its usual length, though a calm can then add a month. Whatever its letter says, every ship is home within 25 months, and no year runs forever. | Which ports lie downwind of which, and which share a coast. What calms, storms and pirates do, and to whom. |
+| Journals show every choice | Each line is the choice that the letter gives for what the captain knew. The lines and the passages add up to the purse, the cargo and the months away. There's a line for each sailing, and the last line ends the voyage. The house gets a journal as soon as its voyage has ended, and never before. | That each line begins where the last one left off. The reasons that are given for passing over a clause. |
+| Profits are divided by the agreed shares, and every coin goes to someone | A voyage ends at Kilwa with an empty hold. The wages, the repaid stake, the three shares and the alms add up to the purse. The crew is paid first, for every month away, and only goes short if it has had the whole purse. Each share is the agreed part of the profit, rounded down, and at most two coins are alms. The house is paid once for each voyage, as soon as it ends, and its strongbox is never overdrawn. | Each captain's share, wages, hold and price, and the house's worth. |
+| A rehearsal knows what Kilwa knows | Just that it ends, with a finished voyage for each letter. | That it knows no more than Kilwa does, trades abroad at the old letters' prices, and is exactly right about the day of sailing. |
+| A trial shows nothing later than Kilwa's news | Nothing in a trial's journal, whether a call, a report or either end of a passage, is later than Kilwa's latest news of that port. It tells nothing of the weather of a ship that leaves today. | That a trial stops no sooner than it must. |
+| A trial is the same letter in a year that has gone by | There's a row for each earlier April, oldest first. A finished trial is a whole voyage of this very letter and stake, begun in that April. The count, the average and the worst are those of the finished trials, with the average rounded down. | That it meets the prices, weather, pirates, news and other ships that those months really had, so that the real letter and stake give the real voyage. Who was away, each trial's gain, and each clause's tally. That trying leaves the game and its save alone. |
+| A saved game opens whole or not at all, and keeps its past | Given the moves that were read from a save, the game makes them all or refuses to open. It then has just their ships, letters, stakes and years. A move is refused just when the books are closed, the ship can't be bought, the stakes are more than the strongbox, or a captain is sent out of season, twice, while away or before being hired. | That reading a save finds all of its moves, and that a damaged one is noticed. When a ship can be bought, and when the books close. That whatever is saved opens again, which is also checked before each move is saved. That old saves give the same prices, voyages and payments as they did. |
 
-Much of the last column is tested against a plain model of the game, lot by lot, on generated letters and seeds. It's in rules/plain_ocean.tests, rules/game.tests and rules/trials.tests, and takes only the seed's luck and the table of captains from the game. The saved game's figures were recorded from the game, and the model gives the same ones.
+Much of the last column is tested against a plain model of the game, lot by lot, on generated letters and seeds. It's in rules/plain_ocean.tests, rules/game.tests and rules/trials.tests, and takes only the seed's luck and the table of captains from the game. A saved game of ten years, with all six captains, replays to figures that were recorded from the game, and the model gives the same ones. Four seeds are checked to give the prices, weather and sailings that they always have.
 
-Nothing about what the page draws is proved. Page tests read back its figures, journals, graphs and routes, and the first year's figures were worked out apart from the game.
+Page tests read back the figures, journals, graphs and routes, and the first year's figures were worked out apart from the game.
 
 ## What the brief left open
 - The captain's and the crew's shares are fixed when a captain joins. The house bears any loss, but risks only its stake.
@@ -54,7 +56,7 @@ Nothing about what the page draws is proved. Page tests read back its figures, j
 - A typed number is saved on Enter, or on leaving its field, so a reload before then loses it. A stake is a whole number of dinars, 0 or more, a clause's amount is a whole number from 0 to 99,999, and a wait is 1 to 12 months. Anything else keeps the old value, and unless it's blank, the page says what the field allows.
 - If a save fails, the page says so and the game goes on. A browser that's killed can lose the last minute's saves.
 - A game is saved as its seed, its moves and the edition of the rules that it was played under, and is replayed when the page opens. Today's rules are edition 1, and so is a save that names none. A change to any price, choice or payment needs a new edition, or it would change the past of a saved game. The tests of golden/ten_years.json, the captains and the seeds are there to notice such a change.
-- A save can't be read if it's damaged, if its edition is unknown, or if the house can't make all of one of its moves, which includes a year after the books have closed. The page then says so and starts the first game, even if another tab has just written that save. The old text stays where it is until the new game is saved, and is then kept under "letters-from-kilwa.unread", which holds the latest such text.
+- A save can't be read if it's damaged, if its edition is unknown, or if the house can't make all of one of its moves, which includes a year after the books have closed. The page then says so and starts the first game, even if another tab has just written that save. The old text stays where it is until the new game is saved, and is then kept under "letters-from-kilwa.unread". If that's taken, it goes under "letters-from-kilwa.unread.2", and so on.
 
 ## Sailing for the best market
 "Sail for where gold is dearest" is an order like the others, for any good, and for "dearest" or "cheapest".
