@@ -3,7 +3,7 @@
 ## 2027-01-09, at 434d12a
 Five bugs were seen. Three are about saving, and two about what the page shows. None was found in the captains' choices, the news, the trials or the money.
 
-**What was tried.** 400 generated games of ten years, on 400 seeds, checking that purses add up, that ships are home in time, that a rehearsal uses only Kilwa's news and is right about the day of sailing, that a trial of the real letter gives the real voyage, and that every line and margin can be worded. In Chromium: six of those games at 390 by 800 with random clicks and reloads, the ticket's cases, 22 odd numbers in a stake and a limit, double clicks, six letters of 104 clauses with the trials open (no delay to speak of), two tabs, full storage, and damaged saves.
+**What was tried.** 400 generated games of ten years, on 400 seeds, checking that purses add up, that ships are home in time, that a rehearsal uses only Kilwa's news and is right about the day of sailing, that a trial of the real letter gives the real voyage, and that every line and margin can be worded. In Chromium: six more such games at 390 by 800 with random clicks and reloads, the ticket's cases, 22 odd numbers in a stake and a limit, double clicks, six letters of 104 clauses with the trials open (no delay to speak of), two tabs, full storage, and damaged saves.
 
 ### Bugs, worst first
 All start from the first game, seed 1438. "Sail" means Send the fleet, Seal and sail, and Skip to April. Storage was filled and freed with `tab.set_storage_full`.
