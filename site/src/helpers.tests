@@ -2,7 +2,7 @@ import json { Json }
 import test_tabs { BrowserTab, open_blank_tab }
 import ./rules/captains { Captain }
 import ./rules/desk { Desk }
-import ./rules/game { Chronicle }
+import ./rules/game { Chronicle, Move }
 import ./words/instructions
 
 pub const storage_key = "letters-from-kilwa"
@@ -14,6 +14,14 @@ SavedDesk is Json
 pub fn saved_letter(tab: BrowserTab, captain: Captain) -> List<Text> {
   text = tab.stored(:local, storage_key) else panic("nothing is saved")
   json.decode<SavedDesk>(text).desk.letter(captain).map(instructions.clause_text)
+}
+
+data SavedChronicle { chronicle: Chronicle }
+SavedChronicle is Json
+
+pub fn saved_moves(tab: BrowserTab) -> List<Move> {
+  text = tab.stored(:local, storage_key) else panic("nothing is saved")
+  json.decode<SavedChronicle>(text).chronicle.moves
 }
 
 // Types in a field, and then leaves it.
