@@ -54,7 +54,8 @@ Page tests read back the figures, journals, graphs and routes, and the first yea
 - The green strip stays in sight beside a long letter, and never covers the captains' buttons or the stake.
 - Each letter's Undo lasts until a reload, a new game or a change in another tab.
 - A typed number is saved on Enter, or on leaving its field, so a reload before then loses it. A stake is a whole number of dinars, 0 or more, a clause's amount is a whole number from 0 to 99,999, and a wait is 1 to 12 months. Anything else keeps the old value, and unless it's blank, the page says what the field allows.
-- If a save fails, the page says so and the game goes on. A browser that's killed can lose the last minute's saves.
+- If a save fails, the page says so and the game goes on, and the next save that works has all of it. The notice can be dismissed, but comes back with each sailing or purchase that isn't saved. A browser that's killed can lose the last minute's saves.
+- If two tabs disagree after a failed save, the saved game wins. The tab that failed plays on without saving over it, and says so every year. A reload gives the saved game, and only starting again replaces it.
 - A game is saved as its seed, its moves and the edition of the rules that it was played under, and is replayed when the page opens. Today's rules are edition 1, and so is a save that names none. A change to any price, choice or payment needs a new edition, or it would change the past of a saved game. The tests of golden/ten_years.json, the captains and the seeds are there to notice such a change.
 - A save can't be read if it's damaged, if its edition is unknown, or if the house can't make all of one of its moves, which includes a year after the books have closed. The page then says so and starts the first game, even if another tab has just written that save. The old text stays where it is until the new game is saved, and is then kept under "letters-from-kilwa.unread". If that's taken, it goes under "letters-from-kilwa.unread.2", and so on.
 

@@ -124,6 +124,35 @@ body { background: var(--night); }
 .tool:hover { background: #27505c; }
 dialog { color: var(--ink); background: var(--paper); text-align: start; }
 
+/* These lie over the page, so that nothing moves under the click that leaves a field. */
+.notices {
+  position: fixed;
+  inset: auto 0 1rem;
+  z-index: 10;
+  display: grid;
+  gap: 0.4rem;
+  width: fit-content;
+  max-width: calc(100vw - 1.5rem);
+  margin-inline: auto;
+}
+.notices > div {
+  padding: 0.3rem 0.9rem;
+  border: 2px solid var(--wax);
+  border-radius: 6px;
+  background: var(--paper);
+  color: var(--wax);
+  box-shadow: 0 2px 12px #0006;
+}
+.notices [role="alert"] {
+  display: flex;
+  align-items: center;
+  justify-content: space-between;
+  gap: 0.8rem;
+  padding-block: 0.2rem;
+}
+.notices small { display: block; font-size: 0.85rem; line-height: 1.25; color: var(--faded-ink); }
+.notices button { flex: none; }
+
 /* The chart gives the passages, so a narrow table can do without them. */
 @media (max-width: 560px), (min-width: 960px) and (max-width: 1220px) {
   .markets :is(th, td):nth-child(2) { display: none; }

@@ -11,6 +11,7 @@ import ./views/masthead { Masthead }
 import ./views/orders { Orders }
 import ./views/outlook { Outlook }
 import ./views/refusals { Refusals }
+import ./views/unsaved { Unsaved }
 
 view Page() {
   <div class="page light">
@@ -20,7 +21,7 @@ view Page() {
       <Outlook/>
       <Desk/>
     </main>
-    <Refusals/>
+    <div class="notices"><Unsaved/><Refusals/></div>
     <tooltips.Tooltips/>
   </div>
 }

@@ -45,16 +45,21 @@ live store = storage.slot(
   "letters-from-kilwa",
   first_game,
   from_text: read_save,
+  shows_notice: false,
   on.outside_change: start_afresh(),
 )
 
 pub live is_save_unreadable = @store.is_unreadable
+
+// If another tab saves while this is true, the slot goes on failing, so as not to erase that save.
+pub live has_save_failed = @store.has_failed
 
 // When another tab writes a save that can't be read, the slot goes on holding the game that it had.
 // That's set aside for a new one. After a failed save, the slot already holds the new one.
 live is_set_aside = @store.is_unreadable and not @store.has_failed
 live save = if @is_set_aside { first_game } else { @store.value }
 live chronicle = @save.chronicle
+pub live moves_made = @chronicle.moves.size
 live current = replay(@chronicle) catch _ { panic("the save has a move that was refused") }
 
 // While a year is being watched, the whole page shows the month that it has reached.

@@ -12,7 +12,7 @@ fn rule_for(label: Str) -> Str? {
 
 // Stet draws the notices that this leaves out.
 pub view Refusals() {
-  <Notices class="refusals">
+  <Notices>
     view show(notice) {
       // Outside a form, a notice names its field only at the start of its text.
       (label, _) = notice.text.cut(':')
