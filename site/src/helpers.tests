@@ -1,5 +1,5 @@
 import json { Json }
-import test_tabs { BrowserTab, open_blank_tab }
+import test_tabs { BrowserTab, css, open_blank_tab }
 import ./rules/captains { Captain }
 import ./rules/desk { Desk }
 import ./rules/game { Chronicle, Move }
@@ -55,6 +55,18 @@ pub fn open_orders() -> BrowserTab {
   tab = open_game()
   tab.click("Orders")
   tab
+}
+
+pub fn open_first_orders() -> BrowserTab {
+  tab = open_save(save_of(Chronicle { seed: 1438 }))
+  tab.click("Orders")
+  tab
+}
+
+// Sets some words of a clause, which is added if it's one past the end of the letter.
+pub fn write(tab: BrowserTab, number: Int, words: [(Str, Str)]) {
+  if number > tab.count(css(".letter .sentence")) { tab.click("Add a clause") }
+  for (field, typed) in words { enter(tab, "Clause {number} {field}", typed) }
 }
 
 pub fn sail_a_year(tab: BrowserTab) {

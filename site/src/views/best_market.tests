@@ -1,23 +1,8 @@
 // The order to sail for the best market, from the desk to the journal, on the first game.
 import test_tabs { BrowserTab, css }
-import ../helpers { enter, open_save, sail_a_year, save_of, saved_letter }
-import ../rules/game { Chronicle }
+import ../helpers { enter, open_first_orders, sail_a_year, saved_letter, write }
 
 with test_tabs
-
-const first_seed = 1438
-
-fn open_first_orders() -> BrowserTab {
-  tab = open_save(save_of(Chronicle { seed: first_seed }))
-  tab.click("Orders")
-  tab
-}
-
-// Sets some words of a clause, which is added if it's one past the end of the letter.
-fn write(tab: BrowserTab, number: Int, words: [(Str, Str)]) {
-  if number > tab.count(css(".letter .sentence")) { tab.click("Add a clause") }
-  for (field, typed) in words { enter(tab, "Clause {number} {field}", typed) }
-}
 
 // Turns Baraka's usual letter into the gold letter.
 fn write_gold_letter(tab: BrowserTab) {

@@ -1,6 +1,6 @@
 import test_tabs { BrowserTab, css, wait }
 import ../chart/courses
-import ../helpers { enter, open_game, open_orders, sail_a_year }
+import ../helpers { enter, open_first_orders, open_game, open_orders, sail_a_year, write }
 
 with test_tabs
 
@@ -110,4 +110,38 @@ test "a clause that would sell the cargo at home says why it didn't, before and 
   expect tab.texts(css(".verdicts .sentence"))[4] == "At Kilwa, sell cloth at 60 or more."
   expect tab.texts(css(".deed")).has("Sold 30 lots of cloth, at about 44.")
   expect tab.texts(css(".verdict"))[4] == too_late
+}
+
+// Ends Baraka's usual letter with "At Cambay, if you carry…".
+fn open_postscript(carrying: (Str, Str, Str), order: (Str, Str, Str)) -> BrowserTab {
+  tab = open_first_orders()
+  write(tab, 5, [("port", "Cambay"), ("order", order.0), ("good", order.1), ("amount", order.2)])
+  write(tab, 5, [
+    ("condition", "if you carry"),
+    ("condition good", carrying.2),
+    ("condition side", carrying.0),
+    ("condition amount", carrying.1),
+  ])
+  tab
+}
+
+test "a clause that only applied between two lots is told which clause came first" {
+  tab = open_postscript(("below", "5", "gold"), ("sell", "gold", "50"))
+  expect tab.texts(css(".verdict"))[4] == "Clause 3 came first."
+  sail_a_year(tab)
+  tab.click("Read Baraka’s journal")
+  expect tab.texts(css(".verdicts .sentence"))[4]
+    == "At Cambay, if you carry below 5 lots of gold, sell gold at 50 or more."
+  expect tab.texts(css(".verdict"))[4] == "Clause 3 came first."
+}
+
+test "a condition that was true at no reading is still blamed" {
+  tab = open_postscript(("above", "20", "gold"), ("sell", "gold", "50"))
+  expect tab.texts(css(".verdict"))[4] == "I carried 17 lots of gold."
+}
+
+test "a full hold isn't blamed for a clause that applied while it was being filled" {
+  tab = open_postscript(("above", "14", "cloth"), ("buy", "porcelain", "100"))
+  expect tab.texts(css(".verdict"))[4] == "Clause 4 came first."
+  expect tab.texts(css(".forecast .gain")) == ["+739"]
 }
