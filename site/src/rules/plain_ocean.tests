@@ -43,6 +43,11 @@ fn has_wind(from: Port, to: Port, month: Int) -> Bool {
 // One lot, one month's wait, one sailing or the end. `dates` are those of the captain's news.
 pub data Deed { port: Port, month: Int, clause: Int?, step: Step, coins: Int, dates: List<Int> }
 
+// The reading of the letter that led to a deed. `met` has the positions of the clauses for this
+// port whose conditions were true, and `applying` those that applied. No clause is read once
+// the ship is home.
+pub data Reading { followed: Int?, cargo: List<Int>, met: List<Int>, applying: List<Int> }
+
 pub data Ship {
   commission: Commission,
   began: Int,
@@ -54,6 +59,7 @@ pub data Ship {
   cargo: List<Int> = [0, 0, 0],
   dates: List<Int>,
   deeds: List<Deed> = [],
+  readings: List<Reading> = [],
   has_sailed: Bool = false,
   is_finished: Bool = false,
 }
@@ -181,11 +187,24 @@ fn PlainOcean.next_step(self, ship: Ship) -> (Int?, Step) {
   (none, :sell(unsold))
 }
 
+fn PlainOcean.reading(self, followed: Int?, ship: Ship) -> Reading {
+  var reading = Reading { followed, cargo: ship.cargo, met: [], applying: [] }
+  if ship.has_sailed and ship.port == :kilwa { return reading }
+  for position, clause in ship.commission.letter {
+    if (clause.port else ship.port) != ship.port { continue }
+    if @is_met(clause.condition, ship) { reading.met.push(position) }
+    if @step_under(clause, ship) is not none { reading.applying.push(position) }
+  }
+
+  reading
+}
+
 fn PlainOcean.act(edit self, number: Int) {
   var ship = @ships[number]
   captain = ship.commission.captain
   while ship.due == @month and not ship.is_finished {
     (clause, step) = @next_step(ship)
+    ship.readings.push(@reading(clause, ship))
     var deed = Deed { port: ship.port, month: @month, clause, step, coins: 0, dates: ship.dates }
     match step {
       :buy(good) | :sell(good) => {

@@ -3,6 +3,7 @@ import ../rules/clauses { Clause, Condition, Order, Side }
 import ../rules/game { Chronicle, Move, replay }
 import ../rules/helpers { likely_letter }
 import ../rules/models { Model }
+import ../rules/plain_ocean { PlainOcean, Reading }
 import ../rules/ports { Port }
 import ../rules/voyage { Commission }
 
@@ -122,6 +123,56 @@ test "the margin points to the word that needs changing, and by how little" (see
       easier = eased(clause, slack)
       if easier.obstacle(quoted) != blamed { break }
       expect misses.count(here => easier.obstacle(here) != blamed) == 0
+    }
+  }
+}
+
+// A voyage that trades in long runs of lots, and each reading of its letter by the plain model.
+fn voyage_with_readings(seed: Int) -> (Voyage, List<Reading>) {
+  var dice = random.new(seed), model = PlainOcean(seed)
+  letter = likely_letter(edit dice).filter(clause => clause.condition != :always)
+    + Model.coasting.letter()
+    + likely_letter(edit dice)
+
+  voyage = voyage_of(seed, letter)
+  model.launch(voyage.commission)
+  while not model.ships[0].is_finished { model.pass_month() }
+  (voyage, model.ships[0].readings)
+}
+
+fn only_blames_condition(text: Str) -> Bool {
+  openings = ["Cloth was", "Gold was", "Porcelain was", "I carried", "My purse", "My news"]
+  openings.any(opening => text.starts_with(opening)) and not text.contains(". ")
+}
+
+test "the margin is true of every reading of the letter, lot by lot" (seed: u16) {
+  (voyage, readings) = voyage_with_readings(seed)
+  for position, clause in voyage.commission.letter {
+    Verdict { was_followed, text } = verdict(voyage, position)
+    expect was_followed == readings.any(it => it.followed == position)
+    if was_followed { continue }
+
+    if readings.last_where(it => it.applying.has(position))?.followed is some(first) {
+      expect text == "Clause {first + 1} came first."
+    } else {
+      expect not text.contains("came first")
+    }
+
+    // An order to sell is judged where its good was aboard.
+    loaded = readings.filter(it => clause.order is :sell(good, _) and it.cargo[Int(good)] > 0)
+    chances = if clause.order is :sell(..) { loaded } else { readings }
+    if only_blames_condition(text) { expect not chances.any(it => it.met.has(position)) }
+  }
+}
+
+test "a journal's line doesn't only blame a condition that came true during its lots" (seed: u16) {
+  (voyage, readings) = voyage_with_readings(seed)
+  var start = 0
+  for entry in voyage.journal {
+    run = readings[start..start + max(1, entry.lots)]
+    start += run.size
+    for (position, text) in journal.passed_over(voyage.commission.letter, entry) {
+      if only_blames_condition(text) { expect not run.any(it => it.met.has(position)) }
     }
   }
 }
