@@ -44,6 +44,8 @@ Page tests read back the figures, journals, graphs and routes, and the first yea
 - The captain's and the crew's shares are fixed when a captain joins. The house bears any loss, but risks only its stake.
 - If a purse can't cover the wages, the crew takes what there is. The reckoning then says what the house lost and how far the crew went short, and the journal doesn't say that it was paid off. A rehearsal that ends so warns of the amount, under Orders and before sealing.
 - No clause applies once a ship is back at Kilwa, not even one that names Kilwa. The captain sells the whole cargo at once, whatever it fetches, and the voyage ends.
+- The note beside an unused clause goes by every reading of the letter, including those between two lots. If the clause applied at any of them, the note names the clause that came first at the last of those. Otherwise it gives the nearest miss.
+- A journal's line for a run of lots says why each clause above was passed over at the first lot, and again wherever the reason changed.
 - A ship that never leaves sells its cargo straight back, and may make a few dinars by it.
 - "Wait up to 2 months" counts every month of that call, including any spent waiting for the wind.
 - A captain with no stake stays in port. If the stakes come to more than the strongbox, the one that was set last is met first.

@@ -28,6 +28,25 @@ pub data Entry {
   coins_by_lot: List<Int> = [],
 }
 
+// What the captain knew at each reading of the letter that gave this choice, which for a run is
+// before each of its lots. Within a run, only the price of the good that's traded moves.
+pub fn Entry.readings(self) -> List<Situation> {
+  var here = copy @situation, readings: List<Situation> = [@situation]
+  (good, lots) = match @choice.step {
+    :buy(good) => (good, 1)
+    :sell(good) => (good, -1)
+    else => return readings
+  }
+
+  for coins in @coins_by_lot[1..] {
+    _ = trade(edit here, good, lots)
+    here.prices.add(good, coins.abs() - here.prices.of(good))
+    readings.push(here)
+  }
+
+  readings
+}
+
 // One crossing, with whatever storms and pirates took on the way.
 pub data Passage {
   from: Port,
@@ -257,11 +276,15 @@ fn decide_and_trade(edit here: Situation, edit market: Market, commission: Commi
   entry
 }
 
-// Takes lots aboard, or sells them if the number is negative. Returns what the purse gained.
 fn deal(edit here: Situation, market: Market, good: Good, lots: Int) -> Int {
   // The price that the captain judged by is this port's, as it stands after the last lot.
   proved require market.port == here.port() and here.prices == market.prices()
 
+  trade(edit here, good, lots)
+}
+
+// Takes lots aboard, or sells them if the number is negative. Returns what the purse gained.
+fn trade(edit here: Situation, good: Good, lots: Int) -> Int {
   coins = -lots * here.prices.of(good)
   here.purse += coins
   here.cargo.add(good, lots)

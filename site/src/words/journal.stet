@@ -138,8 +138,23 @@ fn fact(condition: Condition, here: Situation) -> Text {
 // The clauses that were read and passed over before a choice, by position, with the reason for
 // each.
 pub fn passed_over(letter: [Clause], entry: Entry) -> List<(Int, Text)> {
-  List.filled_by(entry.choice.clause else letter.size, position => {
-    obstacle = letter[position].obstacle(entry.situation) else panic("the captain skipped a clause")
-    (position, excuse(letter[position], obstacle, entry.situation))
-  })
+  readings = entry.readings()
+  List.filled_by(
+    entry.choice.clause else letter.size,
+    position => (position, excuses(letter[position], readings)),
+  )
+}
+
+// What stands in a clause's way can change during a run of lots, and each change is told.
+fn excuses(clause: Clause, readings: [Situation]) -> Text {
+  var text = "", told: Obstacle? = none
+  for traded, here in readings {
+    obstacle = clause.obstacle(here) else panic("the captain skipped a clause")
+    if obstacle == told { continue }
+    if traded > 0 { text.add(" After {traded.with_noun("lot", "lots")}: ") }
+    text.add(excuse(clause, obstacle, here))
+    told = obstacle
+  }
+
+  text
 }

@@ -1,6 +1,7 @@
 // How each clause of a letter fared over a whole voyage.
 import ../rules/best_market { best_quote }
 import ../rules/clauses { Clause, Condition }
+import ../rules/letter { choose }
 import ../rules/situation { Situation }
 import ../rules/voyage { Voyage }
 import ./journal
@@ -30,7 +31,6 @@ pub fn verdict(voyage: Voyage, position: Size) -> Verdict {
 // condition is only blamed if it never came true.
 fn remoteness(clause: Clause, here: Situation) -> (Bool, Int, Int) {
   has_nothing_to_sell = clause.order is :sell(good, _) and here.cargo.of(good) <= 0
-  would_apply_on_setting_out = clause.obstacle(Situation { ..here, has_sailed: false }) is none
   (rank, gap) = match (clause.obstacle(here), clause.order) {
     (some(:too_dear | :too_cheap), :buy(good, limit) | :sell(good, limit)) =>
       (0, (here.prices.of(good) - limit).abs())
@@ -38,7 +38,10 @@ fn remoteness(clause: Clause, here: Situation) -> (Bool, Int, Int) {
       best = best_quote(good, extreme, here.news) else panic("there was no port to choose")
       (0, (here.prices.of(good) - best.price).abs())
     }
-    (some(:voyage_over), _) => (if would_apply_on_setting_out { 1 } else { 4 }, 0)
+    (some(:voyage_over), _) => {
+      would_apply_on_setting_out = clause.obstacle(Situation { ..here, has_sailed: false }) is none
+      (if would_apply_on_setting_out { 1 } else { 4 }, 0)
+    }
     (some(:condition_unmet), _) => (3, distance_from_bound(clause.condition, here))
     else => (2, 0)
   }
@@ -58,14 +61,16 @@ fn distance_from_bound(condition: Condition, here: Situation) -> Int {
 
 fn why_unused(voyage: Voyage, position: Size) -> Text {
   clause = voyage.commission.letter[position]
-  if voyage.journal.last_where(entry => clause.obstacle(entry.situation) is none) is some(entry) {
-    return "Clause {(entry.choice.clause else panic("custom overruled a clause")) + 1} came first."
+  readings = voyage.journal
+    .filter(entry => clause.port is none or clause.port == entry.situation.port())
+    .flat_map(entry => entry.readings())
+
+  if readings.last_where(here => clause.obstacle(here) is none) is some(here) {
+    first = choose(voyage.commission.letter, here).clause else panic("custom overruled a clause")
+    return "Clause {first + 1} came first."
   }
 
-  nearest = voyage.journal
-      .map(entry => entry.situation)
-      .filter(here => clause.port is none or clause.port == here.port())
-      .min_by(here => remoteness(clause, here))
+  nearest = readings.min_by(here => remoteness(clause, here))
     else return "I never called at {clause.port?.label else "a port"}."
 
   journal.excuse(clause, clause.obstacle(nearest) else panic("the clause applied"), nearest)

@@ -39,10 +39,28 @@ test "a captain who bought cloth in a port doesn't say that there was none to se
 }
 
 test "a condition that came true isn't blamed for a clause that something else stopped" {
-  expect postscript(:cambay, :buy(:porcelain, 200), condition: :cargo(:cloth, :above, 0))
+  expect postscript(:cambay, :buy(:porcelain, 200), condition: :cargo(:cloth, :above, 29))
     == "The hold was full."
   expect postscript(:cambay, :wait(2), condition: :wind(:kaskazi))
     == "I had already waited 3 months."
+}
+
+// Baraka's 15 lots of gold fetch from 71 down to 67, and 68 when there are 4 left.
+test "the readings between two lots count as much as any others" {
+  expect postscript(:cambay, :buy(:porcelain, 200), condition: :cargo(:cloth, :above, 28))
+    == "Clause 4 came first."
+  expect postscript(:cambay, :sell(:gold, 90), condition: :cargo(:gold, :below, 5))
+    == "Gold fetched 68, below your 90."
+}
+
+test "a line says when the reason for passing over a clause changed during its lots" {
+  first = Clause { port: :cambay, condition: :cargo(:gold, :below, 5), order: :sell(:gold, 90) }
+  letter = [first] + Model.cambay_cloth.letter()
+  expect journal.passed_over(letter, voyage_of(1402, letter).journal[2]) == [
+    (0, "I carried 15 lots of gold. After 11 lots: Gold fetched 68, below your 90."),
+    (1, "It was for another port."),
+    (2, "It was for another port."),
+  ]
 }
 
 test "a clause that missed by one says so, and doesn't quote the first figure of the voyage" {
@@ -63,7 +81,7 @@ test "no reason in the margin is contradicted by the journal" (seed: u16) {
   for position, clause in voyage.commission.letter {
     text = verdict(voyage, position).text
     calls = voyage.journal
-      .map(entry => entry.situation)
+      .flat_map(entry => entry.readings())
       .filter(here => clause.port is none or clause.port == here.port())
 
     expect text.starts_with("I never called") == calls.is_empty()
@@ -105,7 +123,7 @@ test "the margin points to the word that needs changing, and by how little" (see
   for position, clause in voyage.commission.letter {
     text = verdict(voyage, position).text
     chances = voyage.journal
-      .map(entry => entry.situation)
+      .flat_map(entry => entry.readings())
       .filter(here => clause.obstacle(here) is not some(:voyage_over | :other_port))
       .filter(here => not (clause.order is :sell(good, _) and here.cargo.of(good) == 0))
 
