@@ -1,0 +1,34 @@
+// The dialogs that open from the bar along the top.
+import test_tabs { BrowserTab, css }
+import ../helpers { before_tenth_sailing, enter, open_save, save_of, saved_moves }
+
+with test_tabs
+
+// All six captains are in port, and Baraka's stake won't cover his crew's wages.
+fn open_whole_fleet() -> BrowserTab {
+  tab = open_save(save_of(before_tenth_sailing()))
+  tab.click("Orders")
+  enter(tab, "Stake", "1")
+  tab
+}
+
+// Whether all of it is within the part of the dialog that shows.
+fn is_in_sight(tab: BrowserTab, target: Str) -> Bool {
+  (frame, box) = (tab.bounding_box(css("dialog")), tab.bounding_box(target))
+  box.y >= max(0.0, frame.y) and box.y + box.height <= frame.y + frame.height
+}
+
+test "the sealing dialog opens at its question and first warning, and Enter seals nothing" {
+  set_time_limit(120s)
+  tab = open_whole_fleet()
+  (width, height) = each((375, 667), (390, 800), (1366, 650))
+  tab.resize(width, height)
+  tab.click("Send the fleet")
+  expect tab.count(css("dialog li")) == 6
+  expect is_in_sight(tab, css("h2", text: "Seal the letters?"))
+  expect is_in_sight(tab, css("dialog b", text: "Baraka"))
+  expect is_in_sight(tab, css("dialog p", text: "The crew would go 53 dinars short of its wages."))
+
+  tab.press("enter")
+  expect saved_moves(tab) == before_tenth_sailing().moves and not tab.is_visible("Skip to April")
+}
