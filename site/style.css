@@ -123,6 +123,8 @@ body { background: var(--night); }
 .tool { color: #cfe2df; }
 .tool:hover { background: #27505c; }
 dialog { color: var(--ink); background: var(--paper); text-align: start; }
+/* A question takes the first focus, but isn't a control. */
+dialog h2:focus { outline: none; box-shadow: none; }
 
 /* These lie over the page, so that nothing moves under the click that leaves a field. */
 .notices {

@@ -69,7 +69,8 @@ view Sealing(on.close) {
   <dialog.Dialog class="sealing" aria-label="Seal the letters" on.close={on.close()}>
     <hgroup>
       <Seal/>
-      <h2>"Seal the letters?"</h2>
+      // A dialog opens scrolled to its first focus, and the warnings come after this.
+      <h2 tabindex="-1" autofocus>"Seal the letters?"</h2>
       <p>"You can’t change a word until the captain is home."</p>
     </hgroup>
     <ul>
@@ -80,7 +81,7 @@ view Sealing(on.close) {
     if state.commissions.is_empty() { <p>"No ship will sail this year."</p> }
     <p>"That leaves {phrases.dinars(@kept)} in the strongbox."</p>
     <footer>
-      <button autofocus on.click={on.close()}>"Not yet"</button>
+      <button on.click={on.close()}>"Not yet"</button>
       <button class="primary" on.click={seal()}>"Seal and sail"</button>
     </footer>
   </dialog.Dialog>

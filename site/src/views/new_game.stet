@@ -34,10 +34,10 @@ view StartAgain(on.close) {
 
   <dialog.Dialog aria-label="Start again" on.close={on.close()}>
     <div class="stack">
-      <h2>"Start again?"</h2>
+      <h2 tabindex="-1" autofocus>"Start again?"</h2>
       <p>"Your house, its letters and its journals will be lost."</p>
       <div class="row">
-        <button autofocus on.click={on.close()}>"Keep playing"</button>
+        <button on.click={on.close()}>"Keep playing"</button>
         <button on.click={start(true)}>"Replay the same years"</button>
         <button class="primary" on.click={start(false)}>"Start with new winds"</button>
       </div>

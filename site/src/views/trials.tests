@@ -334,7 +334,7 @@ test "a letter that's about to be sealed can be tried first, and nothing is sent
   if each(false, true) { tab.click("Ledger") }
   saved = tab.stored(:local, storage_key)
   tab.click("Send the fleet")
-  expect tab.texts(css("dialog li button")) == [offer] and tab.is_focused("Not yet")
+  expect tab.texts(css("dialog li button")) == [offer] and tab.is_focused(css("dialog h2"))
 
   tab.click("{offer}: Zuhura’s letter")
   expect tab.count(css("dialog")) == 0 and tab.stored(:local, storage_key) == saved
