@@ -1,5 +1,5 @@
 import test_tabs { BrowserTab, css }
-import ../helpers { enter, open_orders, sail_a_year }
+import ../helpers { enter, open_first_orders, open_orders, sail_a_year, write }
 
 with test_tabs
 
@@ -147,4 +147,40 @@ test "a rehearsal knows that the house's own cargo has just lowered a price in K
   sail_a_year(tab)
   tab.click("Read Baraka’s journal")
   expect rehearsed == tab.texts(css(".verdict"))[0]
+}
+
+// Ends Baraka's letter with "At Cambay, if the news from Malacca puts porcelain below 40, sail for
+// Calicut".
+fn ask_after_malacca(tab: BrowserTab) {
+  write(tab, 5, [("port", "Cambay"), ("order", "sail for"), ("place", "Calicut")])
+  write(tab, 5, [
+    ("condition", "if the news from"),
+    ("condition place", "Malacca"),
+    ("condition good", "porcelain"),
+    ("condition side", "below"),
+    ("condition amount", "40"),
+  ])
+}
+
+test "a rehearsal dates its news by Kilwa's letter, and a journal by what was really heard" {
+  tab = open_first_orders()
+  ask_after_malacca(tab)
+  expect tab.texts(css(".verdict"))[4]
+    == "My news of Malacca, from January 1404, put porcelain at 48."
+  sail_a_year(tab)
+  tab.click("Read Baraka’s journal")
+  expect tab.texts(css(".verdict"))[4]
+    == "My news of Malacca, from January 1405, put porcelain at 55."
+}
+
+test "in a later year too, a rehearsal's news of prices and pirates is as old as Kilwa's" {
+  tab = open_first_orders()
+  for _ in 0..2 { sail_a_year(tab) }
+  tab.click("Orders")
+  ask_after_malacca(tab)
+  expect tab.texts(css(".verdict"))[4]
+    == "My news of Malacca, from December 1405, put porcelain at 53."
+  write(tab, 5, [("condition", "if you hear of pirates off"), ("condition place", "Malacca")])
+  expect tab.texts(css(".verdict"))[4]
+    == "My news of Malacca, from December 1405, told of no pirates."
 }
