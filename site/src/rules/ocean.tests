@@ -178,6 +178,26 @@ test "in any year, a rehearsal is right about all that's done on the day of sail
   }
 }
 
+test "a rehearsal has Kilwa's own letter from each port, until the captain has called there" (
+  seed: u16,
+) {
+  var dice = random.new(seed)
+  ocean = sail(seed, 12 * dice.below(3), [])
+  known = ocean.news_at(:kilwa)
+  commissions =
+    Captain.all.map(captain => Commission { captain, stake: 900, letter: likely_letter(edit dice) })
+  for voyage in ocean.rehearse(commissions) {
+    var dates = known.reports.map(report => report.month)
+    for entry in voyage.journal {
+      here = entry.situation
+      dates[Int(here.port())] = here.month()
+      expect here.news.reports.map(report => report.month) == dates
+      expect here.news.reports.map(report => (report.scene.prices, report.scene.happening))
+        == known.reports.map(report => (report.scene.prices, report.scene.happening))
+    }
+  }
+}
+
 // Follows a journal as a suspicious owner would, and checks that nothing is missing from it.
 fn audit(voyage: Voyage) {
   var cargo = PerGood {}, purse = voyage.commission.stake
