@@ -50,6 +50,7 @@ Page tests read back the figures, journals, graphs and routes, and the first yea
 - "Wait up to 2 months" counts every month of that call, including any spent waiting for the wind.
 - A captain with no stake stays in port. If the stakes come to more than the strongbox, the one that was set last is met first.
 - Ships that are in one market in one month deal in the order that they were sent. A letter from a port quotes the town's price, without the house's own effect on it, and so does the table of prices. "What I knew here" shows the captain's news on landing.
+- In a rehearsal, a captain's news of a port has the date of Kilwa's latest letter from there, until the captain calls there. It then has the date of that call. No word passes between the ships of a rehearsal.
 - No ship is ever lost, so every journal comes home.
 - Everyone's first game has the same winds, those of seed 1438, which bring pirates. A saved game keeps its own seed, also for "Replay the same years", and a new game can have new winds. Starting one always asks first.
 - A dialog that asks a question opens at that question, on any screen. The focus starts there too, so Enter answers nothing, and Tab goes past each captain's warnings on its way to "Seal and sail".

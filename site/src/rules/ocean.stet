@@ -191,7 +191,8 @@ fn go_ashore(edit voyages: List<Voyage>, edit harbors: List<Harbor>, world: Worl
     invariant are_kept(harbors, month)
 
     if not voyage.is_due(month) { continue }
-    voyage.go_ashore(harbors[Int(voyage.situation.port())].news)
+    ashore = harbors[Int(voyage.situation.port())].news
+    voyage.go_ashore(world.news_heard(ashore, voyage.situation.news))
     if voyage.situation.has_returned() { deal_in_port(edit voyage, edit harbors, world) }
   }
 }

@@ -20,3 +20,16 @@ pub fn World.weather(self, port: Port, month: Int) -> Weather {
 pub fn World.has_sailing(self, from: Port, to: Port, month: Int) -> Bool {
   self is :real(fortune) and fortune.has_sailing(from, to, month)
 }
+
+// What a captain who carries `aboard` hears in a port that knows `ashore`. A remembered port only
+// shows itself, since any word that it had of the others would be Kilwa's letters with new dates.
+pub fn World.news_heard(self, ashore: News, aboard: News) -> News {
+  proved require aboard.place == ashore.place and aboard.month == ashore.month
+  claim result.place == ashore.place and result.month == ashore.month
+  claim if self is :real(_) { result == ashore }
+
+  if self is :real(_) { return ashore }
+  var heard = copy aboard
+  heard.witness(ashore.of(ashore.place).scene)
+  heard
+}
