@@ -40,3 +40,25 @@ test "the passage between Aden and Calicut is drawn along the coast, either way"
 
   expect drawn == [[:kilwa, :mogadishu, first], way, [last, :mogadishu, :kilwa]]
 }
+
+test "a ship could sail each leg of any passage as it's drawn, and would land in the same month" {
+  var foul = List<(Port, Port)>()
+  for from in Port.all {
+    for to in Port.all {
+      passed = ports_passed(course(from, to))
+      for left in 0..12 {
+        if not ports.can_sail(from, to, left) { continue }
+        var month = left, is_fair = passed.first() == from and passed.last() == to
+        for end in 1..passed.size {
+          is_fair = is_fair and ports.can_sail(passed[end - 1], passed[end], month)
+          month += months_between(passed[end - 1], passed[end])
+        }
+
+        is_on_time = month == left + months_between(from, to)
+        if not (is_fair and is_on_time) and not foul.has((from, to)) { foul.push((from, to)) }
+      }
+    }
+  }
+
+  expect foul == []
+}
