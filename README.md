@@ -54,6 +54,7 @@ Page tests read back the figures, journals, graphs and routes, and the first yea
 - No ship is ever lost, so every journal comes home.
 - Everyone's first game has the same winds, those of seed 1438, which bring pirates. A saved game keeps its own seed, also for "Replay the same years", and a new game can have new winds. Starting one always asks first.
 - A dialog that asks a question opens at that question, on any screen. The focus starts there too, so Enter answers nothing, and Tab goes past each captain's warnings on its way to "Seal and sail".
+- A passage is drawn along the quickest lanes that its own wind allows, so between Aden and Calicut or Malacca it follows the coast.
 - The next rank is named until the books are closed.
 - The green strip stays in sight beside a long letter, and never covers the captains' buttons or the stake.
 - Each letter's Undo lasts until a reload, a new game or a change in another tab.

@@ -1,5 +1,5 @@
 // Where the ports are on the chart, and the course that a ship steers between any two of them.
-import ../rules/ports { Port, lanes, months_between }
+import ../rules/ports { Port, lanes, months_between, wind_needed }
 import ./geometry { Point, project, rounded }
 
 // A ship that's passing a port keeps out to its offing.
@@ -40,11 +40,15 @@ pub table roadstead(port: Port) -> Point {
   :malacca   => project((91.0, 0.5))
 }
 
-// The neighbor of `from` that lies on the quickest way to `to`.
+// The neighbor of `from` that lies on the quickest way to `to`, and needs no other wind.
 fn next_port(from: Port, to: Port) -> Port {
-  neighbors = Port.all.filter(port => lanes.has((from, port)) or lanes.has((port, from)))
+  wind = wind_needed(from, to)
+  neighbors = Port.all
+    .filter(port => lanes.has((from, port)) or lanes.has((port, from)))
+    .filter(port => wind_needed(from, port) is none or wind_needed(from, port) == wind)
+
   neighbors.min_by(port => (months_between(from, port) + months_between(port, to), port != to))
-    else panic("every port is on a lane")
+    else panic("no lane leads that way")
 }
 
 pub fn course(from: Port, to: Port) -> List<Point> {
