@@ -23,20 +23,20 @@ The proofs cover the game's rules, and not the page around them. What the page d
 
 | Rule | Proved | Only tested |
 |-|-|-|
-| A letter can't be changed until its captain returns | A letter or stake that has been sent never changes, and a captain who is away can't be sent another. Sailing or buying a ship only adds to the game's record, and is dropped if it was chosen from an out-of-date record, as in a second tab. | That the right captains are sent, each with the draft and stake that you set. That a year is saved before it's shown, so that a reload can't take a letter back unless the save failed. |
+| A letter can't be changed until its captain returns | A letter or stake that has been sent never changes, and a captain who is away can't be sent another. Sailing or buying a ship only adds to the game's record, and is dropped if it was chosen from an out-of-date record, as in a second tab. | That the right captains are sent, each with the draft and stake that you set. That a year is saved before it's shown, so that a reload can't take a letter back unless the save failed. That the player is told of each sailing that isn't saved, whatever two tabs have done. |
 | Captains follow the first instruction that applies | The captain follows the first clause that applies, and each condition and order means what it says. If none applies, the captain heads home and sells there. None applies once the ship is back at Kilwa, and orders to sail or wait lapse after 18 months. Every lot keeps to its clause's price limit. No captain gets into debt, overloads the ship or sells what isn't aboard. | That the letter is read again after every lot. Keeping count of a call at a port, so that no clause undoes a trade there and a wait ends on time. |
 | A captain sails for the best market | Of the ports that the wind allows, the captain picks the best by the news at hand, with ties settled as below. The order is only possible when that port strictly beats the price here. It never sends a ship where a plain order to sail couldn't. | That the table of prices lists the ports in the order that settles a tie. That a letter without this order plays as it did before. |
 | Captains use only what they could know | A choice depends only on the letter, the ship's own state, the prices where it lies and the captain's news. A captain only hears the news of the port where the ship is, in that month. | That a port's prices, happenings and weather are the ones that the seed gives for that month, and how far a lot moves a price. |
 | News travels no faster than ships | Every report that a port, a ship or the house holds is dated at least as long ago as the fastest passage from its port. It's passed on unchanged, and tells of no ship later than its date. A port only notes a ship in a month when it's there. The house has Kilwa's news and no other. | That a report was true on its date, that the winds could have brought it, and that it comes as soon as a ship does. The lengths of the passages, the record of old letters, and that "last heard of" gives the latest word. |
-| The winds carry ships north in one season and home in the other | A ship can start a crossing just when the wind will last for its usual length, though a calm can then add a month. Whatever its letter says, every ship is home within 25 months, and no year runs forever. | Which ports lie downwind of which, and which share a coast. What calms, storms and pirates do, and to whom. |
-| Journals show every choice | Each line is the choice that the letter gives for what the captain knew. The lines and the passages add up to the purse, the cargo and the months away. There's a line for each sailing, and the last line ends the voyage. The house gets a journal as soon as its voyage has ended, and never before. | That each line begins where the last one left off. The reasons that are given for passing over a clause. |
+| The winds carry ships north in one season and home in the other | A ship can start a crossing just when the wind will last for its usual length, though a calm can then add a month. Whatever its letter says, every ship is home within 25 months, and no year runs forever. | Which ports lie downwind of which, and which share a coast. What calms, storms and pirates do, and to whom. That a ship could sail each leg of a passage as the chart draws it. |
+| Journals show every choice | Each line is the choice that the letter gives for what the captain knew. The lines and the passages add up to the purse, the cargo and the months away. There's a line for each sailing, and the last line ends the voyage. The house gets a journal as soon as its voyage has ended, and never before. | That each line begins where the last one left off. The reasons that are given for passing over a clause, or for never using it, and that they allow for every reading between two lots. |
 | Profits are divided by the agreed shares, and every coin goes to someone | A voyage ends at Kilwa with an empty hold. The wages, the repaid stake, the three shares and the alms add up to the purse. The crew is paid first, for every month away, and only goes short if it has had the whole purse. Each share is the agreed part of the profit, rounded down, and at most two coins are alms. The house is paid once for each voyage, as soon as it ends, and its strongbox is never overdrawn. | Each captain's share, wages, hold and price, and the house's worth. |
-| A rehearsal knows what Kilwa knows | Just that it ends, with a finished voyage for each letter. | That it knows no more than Kilwa does, trades abroad at the old letters' prices, and is exactly right about the day of sailing. |
+| A rehearsal knows what Kilwa knows | Just that it ends, with a finished voyage for each letter. | That it knows no more than Kilwa does, trades abroad at the old letters' prices, gives those letters their true dates, and is exactly right about the day of sailing. |
 | A trial shows nothing later than Kilwa's news | Nothing in a trial's journal, whether a call, a report or either end of a passage, is later than Kilwa's latest news of that port. It tells nothing of the weather of a ship that leaves today. | That a trial stops no sooner than it must. |
 | A trial is the same letter in a year that has gone by | There's a row for each earlier April, oldest first. A finished trial is a whole voyage of this very letter and stake, begun in that April. The count, the average and the worst are those of the finished trials, with the average rounded down. | That it meets the prices, weather, pirates, news and other ships that those months really had, so that the real letter and stake give the real voyage. Who was away, each trial's gain, and each clause's tally. That trying leaves the game and its save alone. |
 | A saved game opens whole or not at all, and keeps its past | Given the moves that were read from a save, the game makes them all or refuses to open. It then has just their ships, letters, stakes and years. A move is refused just when the books are closed, the ship can't be bought, the stakes are more than the strongbox, or a captain is sent out of season, twice, while away or before being hired. | That reading a save finds all of its moves, and that a damaged one is noticed. When a ship can be bought, and when the books close. That whatever is saved opens again, which is also checked before each move is saved. That old saves give the same prices, voyages and payments as they did. |
 
-Much of the last column is tested against a plain model of the game, lot by lot, on generated letters and seeds. It's in rules/plain_ocean.tests, rules/game.tests and rules/trials.tests, and takes only the seed's luck and the table of captains from the game. A saved game of ten years, with all six captains, replays to figures that were recorded from the game, and the model gives the same ones. Four seeds are checked to give the prices, weather and sailings that they always have.
+Much of the last column is tested against a plain model of the game, lot by lot, on generated letters and seeds. It's in rules/plain_ocean.tests, rules/game.tests, rules/trials.tests and words/verdicts.tests, and takes only the seed's luck and the table of captains from the game. A saved game of ten years, with all six captains, replays to figures that were recorded from the game, and the model gives the same ones. Four seeds are checked to give the prices, weather and sailings that they always have.
 
 Page tests read back the figures, journals, graphs and routes, and the first year's figures were worked out apart from the game.
 

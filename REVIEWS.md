@@ -1,4 +1,5 @@
 # Reviews
+Three of the bugs below still stand: 3 and 4 of the first review, and 4 of the second. The other six have been fixed.
 
 ## 2027-01-09, at 434d12a
 Five bugs were seen. Three are about saving, and two about what the page shows. None was found in the captains' choices, the news, the trials or the money.
