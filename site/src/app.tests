@@ -1,5 +1,7 @@
 import test_tabs { BrowserTab, css, role }
-import ./helpers { enter, open_game, open_orders, sail_a_year, saved_letter, storage_key }
+import ./helpers/player {
+  enter, house_figures, open_game, open_orders, sail_a_year, saved_letter, storage_key,
+}
 
 test "the chart shows the date, the wind and the news of each port" with test_tabs {
   tab = open_game()
@@ -47,7 +49,7 @@ test "the game goes on if the browser can't save it" with test_tabs {
   tab = open_game()
   tab.set_storage_full(true)
   sail_a_year(tab)
-  expect tab.texts(css(".masthead dd")) == ["2 of 10", "3,518", "0", "3,518"]
+  expect house_figures(tab) == ["2 of 10", "3,518", "0", "3,518"]
 }
 
 test "random clicks never break the page" with test_tabs {

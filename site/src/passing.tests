@@ -1,5 +1,5 @@
 import test_tabs { BrowserTab, becomes_true, css, wait }
-import ./helpers { open_game }
+import ./helpers/player { house_figures, open_game }
 
 with test_tabs
 
@@ -17,8 +17,7 @@ fn wait_until(tab: BrowserTab, date: Str) {
 
 test "the page shows each month's knowledge, and nothing of a ship before it's home" {
   tab = start_year()
-  expect tab.count(css(".vessel")) == 2
-    and tab.texts(css(".masthead dd"))[1..] == ["0", "2,000", "2,000"]
+  expect tab.count(css(".vessel")) == 2 and house_figures(tab)[1..] == ["0", "2,000", "2,000"]
 
   wait_until(tab, "August 1405")
   expect tab.count(css(".vessel")) == 0 and tab.count(css(".ship.home")) == 0
@@ -31,7 +30,7 @@ test "the page shows each month's knowledge, and nothing of a ship before it's h
 
   wait_until(tab, "January 1406")
   expect tab.is_visible("The kaskazi blows home") and tab.count(css(".ship.home")) == 2
-  expect tab.texts(css(".masthead dd"))[1..] == ["3,518", "0", "3,518"]
+  expect house_figures(tab)[1..] == ["3,518", "0", "3,518"]
 
   wait_until(tab, "April 1406")
   expect tab.is_visible("Send the fleet")
@@ -41,7 +40,7 @@ test "a reload in the middle of the year doesn't take it back" {
   tab = start_year()
   wait(1s)
   tab.reload()
-  expect tab.texts(css(".masthead dd")) == ["2 of 10", "3,518", "0", "3,518"]
+  expect house_figures(tab) == ["2 of 10", "3,518", "0", "3,518"]
 }
 
 test "no orders can be written while the year goes by" {

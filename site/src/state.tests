@@ -1,5 +1,8 @@
 import test_tabs { BrowserTab, css, open_tab, wait }
-import ./helpers { enter, open_save, sail_a_year, save_of, storage_key, ten_years, ten_years_json }
+import ./helpers/games { ten_years, ten_years_json }
+import ./helpers/player {
+  enter, house_figures, open_save, sail_a_year, save_of, storage_key, write,
+}
 import ./rules/fortune { Fortune, Weather }
 import ./rules/ports { Port }
 import ./rules/voyage { Commission }
@@ -7,8 +10,6 @@ import ./rules/voyage { Commission }
 with test_tabs
 
 const unreadable_notice = "Your saved game couldn’t be read, so this is a new one. The browser will keep a copy of the old save."
-
-fn figures(tab: BrowserTab) -> List<Text> { tab.texts(css(".masthead dd")) }
 
 fn prices(tab: BrowserTab) -> List<Text> { tab.texts(css(".markets .price")) }
 
@@ -27,7 +28,8 @@ fn save_of_one(move: Move) -> Text { save_of(Chronicle { seed: 1402, moves: [mov
 fn expect_set_aside(tab: BrowserTab, text: Str) {
   newcomer = open_tab("/", browser: "newcomer")
   expect tab.texts(css(".alert")) == [unreadable_notice]
-  expect figures(tab) == ["1 of 10", "2,000", "0", "2,000"] and prices(tab) == prices(newcomer)
+  expect house_figures(tab) == ["1 of 10", "2,000", "0", "2,000"]
+    and prices(tab) == prices(newcomer)
   expect tab.stored(:local, storage_key) == text
 
   for each_tab in [tab, newcomer] { sail_a_year(each_tab) }
@@ -51,12 +53,12 @@ test "a save with a move that the house can't make is set aside" {
 
 test "a save that stakes the last coin opens" {
   tab = open_save(save_of_one(sailing([(:baraka, 900), (:zuhura, 1100)])))
-  expect figures(tab) == ["2 of 10", "3,518", "0", "3,518"] and tab.count(css(".alert")) == 0
+  expect house_figures(tab) == ["2 of 10", "3,518", "0", "3,518"] and tab.count(css(".alert")) == 0
 }
 
 test "the saved game of ten years opens whole, with no notice" {
   tab = open_save(save_of(ten_years()))
-  expect figures(tab)[3] == "37,579" and tab.count(css(".alert")) == 0
+  expect house_figures(tab)[3] == "37,579" and tab.count(css(".alert")) == 0
   tab.click("Journals")
   expect tab.count(css(".chooser option")) == 36
 }
@@ -89,7 +91,7 @@ test "a save that names no edition is of the first, and says so after its next m
   text = tab.stored(:local, storage_key) else panic("nothing is saved")
   expect text.starts_with(`{"edition":1,"chronicle":{"seed":1402,`)
   tab.reload()
-  expect figures(tab)[0] == "3 of 10" and tab.count(css(".alert")) == 0
+  expect house_figures(tab)[0] == "3 of 10" and tab.count(css(".alert")) == 0
 }
 
 fn open_second_year() -> BrowserTab {
@@ -133,11 +135,11 @@ test "the new game goes on if it can't be saved, and the old text is still kept"
   tab.store(:local, storage_key, text)
   tab.set_storage_full(true)
   for _ in 0..2 { sail_a_year(tab) }
-  expect figures(tab)[0] == "3 of 10" and tab.stored(:local, storage_key) == text
+  expect house_figures(tab)[0] == "3 of 10" and tab.stored(:local, storage_key) == text
 
   tab.set_storage_full(false)
   sail_a_year(tab)
-  expect figures(tab)[0] == "4 of 10" and tab.stored(:local, "{storage_key}.unread") == text
+  expect house_figures(tab)[0] == "4 of 10" and tab.stored(:local, "{storage_key}.unread") == text
 }
 
 test "the notice is in sight on a phone, however far the page had been scrolled" {

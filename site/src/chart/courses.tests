@@ -1,5 +1,5 @@
 import test_tabs { css }
-import ../helpers { open_first_orders, write }
+import ../helpers/player { open_first_orders, write }
 
 // The ports that a line on the chart comes near, in the order that it does so.
 fn ports_passed(line: [Point]) -> List<Port> {

@@ -1,7 +1,7 @@
 import random
-import ../helpers
+import ../helpers/games { ten_years }
+import ../helpers/letters { likely_letter }
 import ./game { Chronicle, Game, Move, replay }
-import ./helpers as players
 
 fn coins(desk: Desk) -> List<Int> { desk.stakes(Game(1).house).map(stake => stake.coins) }
 
@@ -28,7 +28,7 @@ test "the house accepts all that the desk sends, each with its own letter and st
   letters: List<(Captain, List<Clause>)>,
 ) {
   // The saved game has all six ships at home for its last sailing.
-  saved = helpers.ten_years()
+  saved = ten_years()
   var game = replay(Chronicle { ..saved, moves: saved.moves[..saved.moves.size - 2] })
   expect game.house.month() == 108 and game.house.in_harbor().size == 6
 
@@ -54,9 +54,7 @@ test "any game that's played from the desk opens again as it was, up to its last
   while not game.house.is_closed() {
     captain = Captain.all[dice.below(Captain.all.size)]
     desk.wish(captain, dice.below(3000))
-    if dice.chance(0.5) {
-      desk.drafts[captain] = lines_of(players.likely_letter(edit dice))
-    }
+    if dice.chance(0.5) { desk.drafts[captain] = lines_of(likely_letter(edit dice)) }
 
     move: Move = if game.house.can_hire(captain) {
       :hire(captain)

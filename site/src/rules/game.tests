@@ -1,7 +1,7 @@
 import random
-import ../helpers
+import ../helpers/games { ten_years }
+import ../helpers/letters { likely_letter }
 import ./clauses { Clause }
-import ./helpers as letters
 import ./house { closing_month }
 import ./plain_ocean { PlainOcean, Ship, deeds_of }
 import ./ports { Port, months_between }
@@ -103,7 +103,7 @@ test "each purse goes to someone, and the strongbox gets just the house's part" 
 
 // If this fails, the change has rewritten the past of the games that people have saved.
 test "a saved game of ten years replays to the same figures as ever" {
-  books = replay(helpers.ten_years()).house
+  books = replay(ten_years()).house
   expect books.is_closed() and books.month() == 132 and books.coin == 23_879
 
   // For each voyage, this has the month that it ended, its purse, and what the house made on it.
@@ -200,15 +200,15 @@ fn compare_with_model(chronicle: Chronicle) {
       .map(ship => (ship.deeds, paid_to_house(ship) - ship.commission.stake))
 }
 
-test "a plain model gives the saved game's figures too" { compare_with_model(helpers.ten_years()) }
+test "a plain model gives the saved game's figures too" { compare_with_model(ten_years()) }
 
 // On other winds and with some other letters, many of the saved game's moves have to be refused.
 test "a whole game keeps the same books as a plain model" (seed: u32) {
-  var dice = random.new(seed), moves = helpers.ten_years().moves
+  var dice = random.new(seed), moves = ten_years().moves
   for edit move in moves {
     if edit move is :sail(commissions) {
       for edit commission in commissions {
-        if dice.chance(0.25) { commission.letter = letters.likely_letter(edit dice) }
+        if dice.chance(0.25) { commission.letter = likely_letter(edit dice) }
       }
     }
   }
@@ -236,7 +236,7 @@ test "a ship is last heard of at its latest port, and never by another ship's or
 }
 
 test "the letter book has each report once, and none before a ship could have brought it" {
-  book = replay(helpers.ten_years()).house.letter_book
+  book = replay(ten_years()).house.letter_book
   expect book.size == 398
   expect Set.of(book.map(it => (it.report.port, it.report.month))).size == book.size
   expect book.all(it => it.report.month + months_between(it.report.port, :kilwa) <= it.received)

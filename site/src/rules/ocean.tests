@@ -1,8 +1,8 @@
 import random
+import ../helpers/letters { likely_letter }
 import ./captains { Captain }
 import ./clauses { Clause }
 import ./goods { PerGood }
-import ./helpers { likely_letter }
 import ./news { Sighting }
 import ./plain_ocean { PlainOcean, deeds_of }
 

@@ -1,26 +1,16 @@
+// The figures are those of the first game, unless a test names another seed.
 import random { Rng }
-import ../helpers
+import ../helpers/games { before_tenth_sailing, first_seed, usual_sailing, usual_years }
+import ../helpers/letters { likely_letter, lingering_letter }
 import ./clauses { Clause, Months }
-import ./desk { Desk }
 import ./game { Game, replay }
-import ./helpers as letters
 import ./models { Model }
 import ./plain_ocean { Deed, PlainOcean, deeds_in }
 import ./ports { Port }
 
-// The ticket's cases are all on the first game.
-const first_seed = 1438
-
 const usual = Commission { captain: :baraka, stake: 900, letter: Model.cambay_cloth.letter() }
+const lingering = Commission { ..usual, letter: lingering_letter() }
 const kanji = Commission { captain: :kanji, stake: 1200, letter: Model.malacca.letter() }
-
-fn send_as_usual(edit game: Game) { game.play(:sail(Desk {}.commissions(game.house))) }
-
-fn after_usual_years(years: Int) -> Game {
-  var game = Game(first_seed)
-  for _ in 0..years { send_as_usual(edit game) }
-  game
-}
 
 fn trials_in(game: Game, commission: Commission, seed: Int = first_seed) -> List<Trial> {
   Past(seed, game.house).trials(commission)
@@ -37,16 +27,10 @@ fn thrifty() -> Commission {
   Commission { ..usual, letter }
 }
 
-fn lingering() -> Commission {
-  var letter = usual.letter
-  letter.insert(1, Clause { port: :kilwa, order: :wait(12) })
-  Commission { ..usual, letter }
-}
-
 test "there are no trials in the first year" { expect trials_in(Game(first_seed), usual) == [] }
 
 test "the letter that was really sent gives the voyages that came home" {
-  trials = trials_in(after_usual_years(6), usual)
+  trials = trials_in(replay(usual_years(6)), usual)
   expect trials.map(it => it.april) == [0, 12, 24, 36, 48, 60]
   expect gains(trials) == [749, 634, 473, 432, 597, 504]
   for trial in trials {
@@ -55,18 +39,18 @@ test "the letter that was really sent gives the voyages that came home" {
 }
 
 test "a tight limit meets the prices that each year really had" {
-  trials = trials_in(after_usual_years(6), thrifty())
+  trials = trials_in(replay(usual_years(6)), thrifty())
   expect gains(trials) == [776, 601, 473, -33, 226, 420]
   expect real_gains(trials) == [749, 634, 473, 432, 597, 504]
 }
 
 test "a captain keeps the same place in the order of dealing, whatever the strongbox held" {
   commission = Commission { ..usual, stake: 2000, letter: Model.calicut_porcelain.letter() }
-  expect gains(trials_in(after_usual_years(6), commission)) == [1721, 1981, 1543, 1236, 1609, 305]
+  expect gains(trials_in(replay(usual_years(6)), commission)) == [1721, 1981, 1543, 1236, 1609, 305]
 }
 
 test "a trial stops short of a port whose news is too old, and finishes once more has come" {
-  var game = after_usual_years(2)
+  var game = replay(usual_years(2))
   game.play(:hire(:kanji))
   trials = trials_in(game, kanji)
   expect gains(trials) == [1231, none] and real_gains(trials) == [none, none]
@@ -78,13 +62,13 @@ test "a trial stops short of a port whose news is too old, and finishes once mor
   expect calendar.date(last.situation.month()) == "July 1406"
   expect passages.map(it => it.to) == [Port.calicut]
 
-  send_as_usual(edit game)
+  game.play(usual_sailing(game))
   expect gains(trials_in(game, kanji)) == [1231, 1251, 114]
   expect real_gains(trials_in(game, kanji)) == [none, none, 114]
 }
 
 test "a ship that would leave today makes its choice, but its passage isn't told" {
-  trials = trials_in(after_usual_years(2), lingering())
+  trials = trials_in(replay(usual_years(2)), lingering)
   expect gains(trials) == [696, none]
   expect trials[0].outcome is :finished(voyage)
     and voyage.passages[0].left == 12
@@ -99,9 +83,9 @@ test "a ship that would leave today makes its choice, but its passage isn't told
 test "a captain who was really away has no trial, whatever the trial of the year before" {
   zuhura = Commission { captain: :zuhura, stake: 1100, letter: Model.calicut_porcelain.letter() }
   var game = Game(first_seed)
-  game.play(:sail([lingering(), zuhura]))
+  game.play(:sail([lingering, zuhura]))
   game.play(:sail([Commission { ..zuhura, stake: 1200 }]))
-  for (commission, gain) in [(lingering(), 696), (usual, 749)] {
+  for (commission, gain) in [(lingering, 696), (usual, 749)] {
     trials = trials_in(game, commission)
     expect gains(trials) == [gain, none] and real_gains(trials) == [696, none]
     expect trials[1].outcome == :away
@@ -109,7 +93,7 @@ test "a captain who was really away has no trial, whatever the trial of the year
 }
 
 test "the tally gives the average, the worst and how often each clause was followed" {
-  game = after_usual_years(6)
+  game = replay(usual_years(6))
   expect tally(trials_in(game, usual), 4)
     == Tally { finished: 6, average: 564, worst: 432, followed: [6, 6, 6, 6] }
   expect tally(trials_in(game, thrifty()), 4)
@@ -117,7 +101,7 @@ test "the tally gives the average, the worst and how often each clause was follo
 }
 
 test "an unfinished trial counts for nothing, not even for the clauses that it followed" {
-  trials = trials_in(after_usual_years(2), lingering())
+  trials = trials_in(replay(usual_years(2)), lingering)
   expect tally(trials, 5)
     == Tally { finished: 1, average: 696, worst: 696, followed: [1, 1, 1, 1, 1] }
   expect tally(trials[1..], 5) is none and tally([], 5) is none
@@ -125,7 +109,7 @@ test "an unfinished trial counts for nothing, not even for the clauses that it f
 
 test "an average loss is rounded down, and not toward zero" {
   idle = Commission { ..usual, letter: [usual.letter[1]] }
-  trials = trials_in(after_usual_years(6), idle)
+  trials = trials_in(replay(usual_years(6)), idle)
 
   // The ship goes empty to Cambay and back. Its losses come to 561, or 93.5 a year.
   expect gains(trials) == [-60, -54, -54, -54, -54, -285]
@@ -156,12 +140,12 @@ fn any_letter(edit dice: Rng) -> List<Clause> {
   match dice.below(6) {
     0 => [wait] + Model.all[dice.below(Model.all.size)].letter()
     1 | 2 => Model.all[dice.below(Model.all.size)].letter()
-    else => letters.likely_letter(edit dice)
+    else => likely_letter(edit dice)
   }
 }
 
 // What a trial tells, lot by lot, and whether it finished. It's none if the captain was away. This
-// goes by the ticket's words, plays the whole game again, and calls none of the game's rules.
+// goes by README.md's rules, plays the whole game again, and calls none of the game's rules.
 fn plain_trial(seed: Int, house: House, april: Int, tried: Commission) -> (List<Deed>, Bool)? {
   var real = PlainOcean(seed), ocean = PlainOcean(seed)
   for month in 0..max(april + 26, house.month()) {
@@ -240,7 +224,7 @@ test "trials go, and stop, just as a plain model's do" (seed: u32) {
 
 test "a plain model gives the same trials in the tenth year of a game with six ships" {
   set_time_limit(120s)
-  chronicle = helpers.before_tenth_sailing()
+  chronicle = before_tenth_sailing()
   house = replay(chronicle).house
   expect house.month() == 108
   compare_with_model(chronicle.seed, house, Commission {

@@ -1,6 +1,6 @@
 // The order to sail for the best market, from the desk to the journal, on the first game.
 import test_tabs { BrowserTab, css }
-import ../helpers { enter, open_first_orders, sail_a_year, saved_letter, write }
+import ../helpers/player { fits_sideways, open_first_orders, sail_a_year, saved_letter, write }
 
 with test_tabs
 
@@ -170,10 +170,6 @@ test "on a phone, the order can be written and read without scrolling sideways" 
   for button in ["Harbor", "Read Baraka’s journal"] { tab.click(button) }
   tab.click(css(".deed", text: "Sailed for Kilwa."))
   expect fits_sideways(tab, ".stays")
-}
-
-fn fits_sideways(tab: BrowserTab, part: Str) -> Bool {
-  not tab.overflows_horizontally(css("html")) and not tab.overflows_horizontally(css(part))
 }
 
 test "the help explains the order" {

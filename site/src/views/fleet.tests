@@ -1,5 +1,5 @@
 import test_tabs { css }
-import ../helpers { open_orders }
+import ../helpers/player { enter, open_orders }
 
 with test_tabs
 

@@ -1,10 +1,11 @@
 import test_tabs { BrowserTab, css }
-import ../helpers { enter, open_game, open_orders, open_save, sail_a_year, save_of, ten_years }
+import ../helpers/games { ten_years }
+import ../helpers/player {
+  enter, house_figures, open_game, open_orders, open_save, sail_a_year, save_of,
+}
 import ../rules/game { Chronicle }
 
 with test_tabs
-
-fn figures(tab: BrowserTab) -> List<Text> { tab.texts(css(".masthead dd")) }
 
 // Baraka is told to wait at Cambay until the wind for home has gone.
 fn strand_baraka() -> BrowserTab {
@@ -18,13 +19,13 @@ fn strand_baraka() -> BrowserTab {
 
 test "the first year can be sailed as it stands, and the strongbox gains what the log says" {
   tab = open_game()
-  expect figures(tab) == ["1 of 10", "2,000", "0", "2,000"]
+  expect house_figures(tab) == ["1 of 10", "2,000", "0", "2,000"]
   sail_a_year(tab)
   expect tab.texts(css(".ship p")) == ["Baraka is home Cambay", "Zuhura is home Calicut"]
 
   // These were worked out apart from the game, lot by lot from each month's town prices.
   expect tab.texts(css(".ship .gain")) == ["+636", "+882"]
-  expect figures(tab) == ["2 of 10", "3,518", "0", "3,518"]
+  expect house_figures(tab) == ["2 of 10", "3,518", "0", "3,518"]
   expect tab.texts(css(".word"))
     .has("From Aden: A new coin is being struck, and the mint is hungry for gold.")
 }
@@ -37,13 +38,13 @@ test "nothing is sent until the letters are sealed" {
   expect tab.has_text(css("dialog"), "Zuhura takes 1,200 dinars.")
   expect tab.is_visible("That leaves 800 dinars in the strongbox.")
   tab.click("Not yet")
-  expect figures(tab) == ["1 of 10", "2,000", "0", "2,000"]
+  expect house_figures(tab) == ["1 of 10", "2,000", "0", "2,000"]
 }
 
 test "the letter of a captain who is away can be read but not changed, even after a reload" {
   tab = strand_baraka()
   tab.reload()
-  expect figures(tab)[2] == "900" and tab.is_visible("Baraka is away")
+  expect house_figures(tab)[2] == "900" and tab.is_visible("Baraka is away")
   expect tab.attribute(css(".rumor"), "data-port") == "cambay"
   tab.click("Orders")
   expect tab.texts(css(".sealed li")).last() == "At Cambay, wait up to 8 months."
@@ -71,7 +72,7 @@ test "sailing in one tab takes away the question in another, so that a year isn'
   second.click("Send the fleet")
   expect second.is_visible("Seal and sail")
   sail_a_year(first)
-  expect not second.is_visible("Seal and sail") and figures(second) == figures(first)
+  expect not second.is_visible("Seal and sail") and house_figures(second) == house_figures(first)
 }
 
 test "a ship that's told to wait at Kilwa is known to be there" {

@@ -1,6 +1,6 @@
 import test_tabs { BrowserTab, css, wait }
 import ../chart/courses
-import ../helpers { enter, open_first_orders, open_game, open_orders, sail_a_year, write }
+import ../helpers/player { enter, open_first_orders, open_game, open_orders, sail_a_year, write }
 
 with test_tabs
 

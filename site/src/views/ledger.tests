@@ -1,5 +1,6 @@
 import test_tabs { css }
-import ../helpers { open_game, sail_a_year, storage_key, ten_years_json }
+import ../helpers/games { ten_years_json }
+import ../helpers/player { open_game, sail_a_year, storage_key }
 
 with test_tabs
 

@@ -1,5 +1,5 @@
 import test_tabs { css, role }
-import ../helpers { open_game, sail_a_year }
+import ../helpers/player { open_game, sail_a_year }
 import ../rules/fortune { Fortune }
 
 test "Kilwa's graph of gold follows the town's price, month by month" with test_tabs {

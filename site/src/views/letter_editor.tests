@@ -1,5 +1,5 @@
 import test_tabs { BrowserTab, css, role }
-import ../helpers { enter, open_orders, sail_a_year, saved_letter }
+import ../helpers/player { enter, open_orders, sail_a_year, saved_letter }
 import ../words/phrases
 
 with test_tabs

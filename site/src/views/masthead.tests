@@ -1,6 +1,7 @@
 // The dialogs that open from the bar along the top.
 import test_tabs { BoundingBox, BrowserTab, css }
-import ../helpers { before_tenth_sailing, enter, open_save, save_of, saved_moves }
+import ../helpers/games { before_tenth_sailing }
+import ../helpers/player { enter, open_save, save_of, saved_moves }
 
 with test_tabs
 

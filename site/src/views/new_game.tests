@@ -1,11 +1,10 @@
 import test_tabs { BrowserTab, css, open_tab, role }
-import ../helpers {
-  enter, open_game, open_orders, open_save, sail_a_year, storage_key, ten_years_json,
+import ../helpers/games { ten_years_json }
+import ../helpers/player {
+  enter, house_figures, open_game, open_orders, open_save, sail_a_year, storage_key,
 }
 
 with test_tabs
-
-fn figures(tab: BrowserTab) -> List<Text> { tab.texts(css(".masthead dd")) }
 
 // These years go by with no ship sent.
 fn open_after(years: Size) -> BrowserTab {
@@ -33,17 +32,17 @@ test "the game ends when the last ship of the tenth year is home" {
   tab.type("Clause 5 order", "wait")
   enter(tab, "Clause 5 months", "9")
   sail_a_year(tab)
-  expect figures(tab)[0] == "10 of 10" and not tab.is_visible("The books are closed")
+  expect house_figures(tab)[0] == "10 of 10" and not tab.is_visible("The books are closed")
 
   tab.click("Wait for the last ships")
   tab.click("Skip to April")
   expect tab.is_visible("The books are closed") and tab.count(css(".next")) == 0
-  expect tab.texts(css(".final")) == ["Peddler, worth {figures(tab)[3]} dinars"]
+  expect tab.texts(css(".final")) == ["Peddler, worth {house_figures(tab)[3]} dinars"]
 
   tab.click("Play again")
   tab.click("Replay the same years")
   sail_a_year(tab)
-  expect figures(tab) == ["2 of 10", "3,518", "0", "3,518"]
+  expect house_figures(tab) == ["2 of 10", "3,518", "0", "3,518"]
 }
 
 test "starting again asks first, and works even while a year is going by" {
@@ -52,13 +51,14 @@ test "starting again asks first, and works even while a year is going by" {
   sail_a_year(tab)
   tab.click("Start again")
   tab.click("Keep playing")
-  expect figures(tab)[0] == "2 of 10"
+  expect house_figures(tab)[0] == "2 of 10"
 
   tab.click("Send the fleet")
   tab.click("Seal and sail")
   tab.click("Start again")
   tab.click("Start with new winds")
-  expect figures(tab) == ["1 of 10", "2,000", "0", "2,000"] and tab.is_visible("Send the fleet")
+  expect house_figures(tab) == ["1 of 10", "2,000", "0", "2,000"]
+    and tab.is_visible("Send the fleet")
   expect tab.texts(css(".markets .price")) != prices
 }
 
@@ -67,7 +67,7 @@ test "a save that can't be read gives a new game" {
   sail_a_year(tab)
   tab.store(:local, storage_key, `{"chronicle": {"seed": 1, "moves": [{"hire": "sinbad"}]}}`)
   tab.reload()
-  expect figures(tab) == ["1 of 10", "2,000", "0", "2,000"]
+  expect house_figures(tab) == ["1 of 10", "2,000", "0", "2,000"]
 }
 
 test "the player is told of a save that can't be read, and a copy of it is kept" {
@@ -88,7 +88,7 @@ test "the main button of a finished game asks before it erases the house" {
   tab = open_game()
   tab.store(:local, storage_key, "\{\"chronicle\": {ten_years_json}}")
   tab.click(css(".ending .primary"))
-  expect figures(tab)[3] == "37,579"
+  expect house_figures(tab)[3] == "37,579"
   expect tab.is_visible("Your house, its letters and its journals will be lost.")
 }
 
@@ -103,7 +103,7 @@ test "no button that's worded on the page erases a game in one click, even after
     if tab.count(button) != 1 { continue }
     tab.click(button)
     tab.press("escape")
-    expect (words, figures(tab)[0]) == (words, "10 of 10")
+    expect (words, house_figures(tab)[0]) == (words, "10 of 10")
   }
 }
 
@@ -118,10 +118,10 @@ test "the first game opens well, and has pirates even for a player who changes n
   sail_a_year(tab)
   expect tab.texts(css(".log > li:has(.ship) :is(.month, b, .gain)"))
     == ["Jan", "Zuhura is home", "+1,214", "Feb", "Baraka is home", "+749"]
-  expect figures(tab)[1] == "3,963"
+  expect house_figures(tab)[1] == "3,963"
 
   for _ in 0..5 { sail_a_year(tab) }
-  expect figures(tab)[1] == "12,589"
+  expect house_figures(tab)[1] == "12,589"
   tab.click("Ledger")
   tab.click("Baraka’s journal of 1410")
   expect tab.texts(css(".mishap")).has("Pirates took 3 lots of gold and 6 dinars.")

@@ -1,5 +1,5 @@
 import test_tabs { BrowserTab, css }
-import ../helpers { enter, open_orders, open_save, sail_a_year, save_of }
+import ../helpers/player { enter, open_orders, open_save, sail_a_year, save_of }
 import ../rules/clauses { Clause, Order }
 import ../rules/game { Chronicle, Move, replay }
 import ../rules/voyage { Commission }

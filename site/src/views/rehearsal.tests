@@ -1,5 +1,5 @@
 import test_tabs { BrowserTab, css }
-import ../helpers { enter, open_first_orders, open_orders, sail_a_year, write }
+import ../helpers/player { enter, open_first_orders, open_orders, sail_a_year, write }
 
 with test_tabs
 

@@ -1,14 +1,15 @@
+// The trials on the page. The figures are those of the first game, unless a test opens another.
 import test_tabs { BrowserTab, css, role }
-import ../helpers { before_tenth_sailing, enter, open_save, sail_a_year, save_of, storage_key }
-import ../rules/clauses { Clause }
-import ../rules/desk { Desk }
-import ../rules/game { Chronicle, Game, Move }
+import ../helpers/games { before_tenth_sailing, first_seed, usual_years }
+import ../helpers/letters { lingering_letter }
+import ../helpers/player {
+  enter, fits_sideways, house_figures, open_save, sail_a_year, save_of, storage_key,
+}
+import ../rules/game { Chronicle, Move }
 import ../rules/models { Model }
 
 with test_tabs
 
-// The ticket's cases are all on the first game.
-const first_seed = 1438
 const offer = "Try it in past years"
 
 fn open_orders_after(moves: List<Move>) -> BrowserTab {
@@ -17,19 +18,8 @@ fn open_orders_after(moves: List<Move>) -> BrowserTab {
   tab
 }
 
-fn usual_years(years: Int) -> List<Move> {
-  var game = Game(first_seed), moves = List<Move>()
-  for _ in 0..years {
-    move = Move.sail(Desk {}.commissions(game.house))
-    game.play(move)
-    moves.push(move)
-  }
-
-  moves
-}
-
 fn open_trials(years: Int) -> BrowserTab {
-  tab = open_orders_after(usual_years(years))
+  tab = open_orders_after(usual_years(years).moves)
   tab.click(offer)
   tab
 }
@@ -43,12 +33,6 @@ fn gains(tab: BrowserTab) -> List<Text> { tab.texts(css(".trials .year td:nth-ch
 fn copy_letter(tab: BrowserTab, name: Str) {
   tab.click("Copy from…")
   tab.click(name)
-}
-
-fn lingering_letter() -> List<Clause> {
-  var letter = Model.cambay_cloth.letter()
-  letter.insert(1, Clause { port: :kilwa, order: :wait(12) })
-  letter
 }
 
 // Makes the usual letter do as `lingering_letter` does, with its sailing as clause 5.
@@ -164,7 +148,7 @@ test "only a captain who is about to sail has trials, and they stay open past on
 }
 
 // The number that finished, the average and the worst.
-fn figures(tab: BrowserTab) -> List<Text> { tab.texts(css(".tally dd")) }
+fn tally_figures(tab: BrowserTab) -> List<Text> { tab.texts(css(".tally dd")) }
 
 fn followed(tab: BrowserTab) -> List<Text> {
   tab.texts(css(".tally .verdict")).map(text => text.replace("followed in ", ""))
@@ -177,29 +161,29 @@ test "the tally follows the letter and the stake" {
   expect followed(tab) == ["6 of 6", "6 of 6", "6 of 6", "6 of 6"]
 
   enter(tab, "Clause 4 amount", "19")
-  expect figures(tab) == ["6", "+410", "−33"]
+  expect tally_figures(tab) == ["6", "+410", "−33"]
   expect followed(tab) == ["6 of 6", "6 of 6", "6 of 6", "4 of 6"]
   expect tab.texts(css(".tally li"))[3] == "At Cambay, buy cloth at 19 or less. followed in 4 of 6"
 
   copy_letter(tab, "Zuhura’s letter")
   enter(tab, "Stake", "2000")
-  expect figures(tab) == ["6", "+1,399", "+305"]
+  expect tally_figures(tab) == ["6", "+1,399", "+305"]
 
   copy_letter(tab, "A blank sheet")
-  expect figures(tab) == ["6", "+0", "+0"] and followed(tab) == []
+  expect tally_figures(tab) == ["6", "+0", "+0"] and followed(tab) == []
 }
 
 test "the tally leaves out a trial until it has finished" {
   tab = open_kanjis_trials()
-  expect figures(tab) == ["1", "+1,231", "+1,231"]
+  expect tally_figures(tab) == ["1", "+1,231", "+1,231"]
   sail_a_year(tab)
   tab.click("Orders")
-  expect figures(tab) == ["3", "+865", "+114"] and followed(tab)[2] == "2 of 3"
+  expect tally_figures(tab) == ["3", "+865", "+114"] and followed(tab)[2] == "2 of 3"
 }
 
 test "if no trial finished, that's said in place of the tally" {
   tab = open_trials(1)
-  expect not tab.is_visible("No trial finished.") and figures(tab).size == 3
+  expect not tab.is_visible("No trial finished.") and tally_figures(tab).size == 3
   write_wait_at_kilwa(tab)
   expect gains(tab) == ["Unfinished"]
   expect tab.is_visible("No trial finished.") and tab.count(css(".tally")) == 0
@@ -235,7 +219,7 @@ test "a trial of the real letter has the real journal, but says that it never ha
 }
 
 fn all_that_is_kept(tab: BrowserTab) -> List<Text> {
-  var kept = tab.texts(css(".masthead dd")) + [tab.stored(:local, storage_key) else ""]
+  var kept = house_figures(tab) + [tab.stored(:local, storage_key) else ""]
   for name in ["Journals", "News", "Ledger", "Orders"] {
     tab.click(role(:tab, name))
     if name != "Orders" { kept.push(tab.screen()) }
@@ -287,11 +271,6 @@ test "nothing tells of the storm that this year's fleet will meet" {
   expect tab.has_text(css("body"), storm)
 }
 
-fn fits_sideways(tab: BrowserTab) -> Bool {
-  not tab.overflows_horizontally(css("html"))
-    and not tab.overflows_horizontally(css(".trials .account"))
-}
-
 test "on a phone, the rows and a journal fit, and the green strip never covers them" {
   set_time_limit(120s)
   tab = open_trials(6)
@@ -299,7 +278,7 @@ test "on a phone, the rows and a journal fit, and the green strip never covers t
   enter(tab, "Clause 4 amount", "19")
   tab.click("Trial of 1410")
   tab.click(css(".trials .deed", text: "Sailed for Kilwa."))
-  expect fits_sideways(tab)
+  expect fits_sideways(tab, ".trials .account")
 
   tab.scroll_by(css(".page"), 0.0, -9000.0)
   for _ in 0..tab.bounding_box(css(".page")).height.to_int_clamped(0, 9000).ceil_div(200) {
@@ -323,12 +302,12 @@ test "the longest names and figures fit a small phone too" {
   tab.click(offer)
   tab.click("Trial of 1412")
   expect gains(tab).has("Unfinished") and tab.has_text(css(".trials .journal"), "Mogadishu")
-  expect fits_sideways(tab)
+  expect fits_sideways(tab, ".trials .account")
 }
 
 test "a letter that's about to be sealed can be tried first, and nothing is sent" {
   set_time_limit(120s)
-  tab = open_orders_after(usual_years(2))
+  tab = open_orders_after(usual_years(2).moves)
   tab.resize(390, 800)
   enter(tab, "Stake", "0")
   if each(false, true) { tab.click("Ledger") }

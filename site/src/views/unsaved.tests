@@ -1,11 +1,11 @@
 // What the player is told when the game can't be saved.
 import test_tabs { BrowserTab, css, open_tab, role }
-import ../helpers { enter, sail_a_year, saved_moves }
+import ../helpers/player { enter, house_figures, sail_a_year, saved_moves }
 
 with test_tabs
 
 fn year_and_worth(tab: BrowserTab) -> (Text, Text) {
-  figures = tab.texts(css(".masthead dd"))
+  figures = house_figures(tab)
   (figures[0], figures[3])
 }
 

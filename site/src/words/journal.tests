@@ -1,24 +1,14 @@
+import ../helpers/games { old_seed, voyage_of }
 import ../rules/clauses { Order }
-import ../rules/game { Chronicle, replay }
 import ../rules/letter { Choice }
 import ../rules/news { News, Scene }
-import ../rules/voyage { Commission }
 import ./verdicts
-
-// In this game gold is 59 at Kilwa in April, and 71 at Cambay in July, where cloth is 18.
-fn voyage_of(letter: List<Clause>) -> Voyage {
-  moves: List<game.Move> = [
-    :sail([Commission { captain: :baraka, stake: 900, letter }]),
-    :sail([]),
-    :sail([]),
-  ]
-  replay(Chronicle { seed: 1402, moves }).house.homecomings()[0].voyage
-}
 
 fn at(port: Port, order: Order, condition: Condition = :always) -> Clause {
   Clause { port, condition, order }
 }
 
+// Gold is 59 at Kilwa in April, and 71 at Cambay in July, where cloth is 18.
 test "each clause that was never followed is given its nearest miss" {
   letter = [
     at(:kilwa, :buy(:gold, 66)),
@@ -34,7 +24,7 @@ test "each clause that was never followed is given its nearest miss" {
     at(:cambay, :wait(2)),
   ]
 
-  voyage = voyage_of(letter)
+  voyage = voyage_of(old_seed, letter)
   expect List.filled_by(letter.size, position => verdicts.verdict(voyage, position).text) == [
     "bought 15 lots",
     "sailed",
@@ -52,7 +42,7 @@ test "each clause that was never followed is given its nearest miss" {
 
 test "a clause about distant news is excused by the old report that the captain had" {
   letter = [at(:kilwa, :sail(:calicut), condition: :heard_price(:calicut, :porcelain, :below, 60))]
-  expect passed_over(letter, voyage_of(letter).journal[0])
+  expect passed_over(letter, voyage_of(old_seed, letter).journal[0])
     == [(0, "My news of Calicut, from January 1405, put porcelain at 60.")]
 }
 
@@ -80,7 +70,7 @@ test "any letter gives a journal that can be told in full" (
   clauses: List<Clause>,
 ) {
   letter = clauses + [at(:kilwa, :sail(first_port))]
-  voyage = voyage_of(letter)
+  voyage = voyage_of(old_seed, letter)
   expect stays(voyage).flat_map(stay => stay.entries) == voyage.journal
   for stay in stays(voyage) {
     expect stay.entries.all(entry => entry.situation.port() == (stay.passage?.to else :kilwa))

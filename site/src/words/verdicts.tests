@@ -1,21 +1,15 @@
 import random
+import ../helpers/games { old_seed, voyage_of }
+import ../helpers/letters { likely_letter }
 import ../rules/clauses { Clause, Condition, Order, Side }
-import ../rules/game { Chronicle, Move, replay }
-import ../rules/helpers { likely_letter }
 import ../rules/models { Model }
 import ../rules/plain_ocean { PlainOcean, Reading }
 import ../rules/ports { Port }
-import ../rules/voyage { Commission }
-
-fn voyage_of(seed: Int, letter: List<Clause>) -> Voyage {
-  sent = Move.sail([Commission { captain: :baraka, stake: 900, letter }])
-  replay(Chronicle { seed, moves: [sent, :sail([]), :sail([])] }).house.homecomings()[0].voyage
-}
 
 // Baraka's first letter takes gold to Cambay, and brings home 30 lots of cloth in January.
 fn postscript(port: Port?, order: Order, condition: Condition = :always) -> Text {
   letter = Model.cambay_cloth.letter() + [Clause { port, condition, order }]
-  verdict(voyage_of(1402, letter), 4).text
+  verdict(voyage_of(old_seed, letter), 4).text
 }
 
 test "a clause that's meant for the homecoming is told that the letter has no force there" {
@@ -56,7 +50,7 @@ test "the readings between two lots count as much as any others" {
 test "a line says when the reason for passing over a clause changed during its lots" {
   first = Clause { port: :cambay, condition: :cargo(:gold, :below, 5), order: :sell(:gold, 90) }
   letter = [first] + Model.cambay_cloth.letter()
-  expect journal.passed_over(letter, voyage_of(1402, letter).journal[2]) == [
+  expect journal.passed_over(letter, voyage_of(old_seed, letter).journal[2]) == [
     (0, "I carried 15 lots of gold. After 11 lots: Gold fetched 68, below your 90."),
     (1, "It was for another port."),
     (2, "It was for another port."),

@@ -1,8 +1,8 @@
 import random
+import ../helpers/letters { likely_letter }
 import ../rules/captains { Captain }
 import ../rules/clauses { Clause }
 import ../rules/game { Game }
-import ../rules/helpers
 import ../rules/goods { PerGood }
 import ../rules/market { Market }
 import ../rules/news { News, Scene }
@@ -34,7 +34,7 @@ test "a rehearsal warns of just the wages that its purse won't cover" (
   stake: u8,
 ) {
   var dice = random.new(seed)
-  letter = each(helpers.likely_letter(edit dice), [Clause { port: :kilwa, order: :wait(9) }])
+  letter = each(likely_letter(edit dice), [Clause { port: :kilwa, order: :wait(9) }])
   voyage = Game(seed).rehearse([Commission { captain, stake, letter }])[0]
   unpaid = captain.wages * voyage.situation.month() - voyage.situation.purse
   expect warnings(voyage).filter(warning => warning.contains("crew"))

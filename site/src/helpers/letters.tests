@@ -1,11 +1,11 @@
-// Letters that a player might write. A generated Clause seldom names a price near a real one, so a
-// ship that's given those seldom trades.
+// Letters that a player might write.
 import random { Rng }
-import ./best_market { Extreme }
-import ./calendar
-import ./clauses { Clause, Condition, Order, Side }
-import ./goods { Good }
-import ./ports { Port }
+import ../rules/best_market { Extreme }
+import ../rules/calendar
+import ../rules/clauses { Clause, Condition, Order, Side }
+import ../rules/goods { Good }
+import ../rules/models { Model }
+import ../rules/ports { Port }
 
 fn any_port(edit dice: Rng) -> Port { Port.all[dice.below(Port.all.size)] }
 
@@ -38,6 +38,8 @@ fn any_order(edit dice: Rng) -> Order {
   }
 }
 
+// A generated Clause seldom names a price near a real one, so a ship that's given those seldom
+// trades. These clauses do.
 pub fn likely_letter(edit dice: Rng) -> List<Clause> {
   var letter = List<Clause>()
   for _ in 0..dice.between(3, 10) {
@@ -46,4 +48,11 @@ pub fn likely_letter(edit dice: Rng) -> List<Clause> {
   }
 
   letter + [Clause { port: :kilwa, order: :sail(any_port(edit dice)) }]
+}
+
+// Baraka's usual letter, but he loads his gold and then waits at Kilwa until the next April.
+pub fn lingering_letter() -> List<Clause> {
+  var letter = Model.cambay_cloth.letter()
+  letter.insert(1, Clause { port: :kilwa, order: :wait(12) })
+  letter
 }

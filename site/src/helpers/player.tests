@@ -1,9 +1,10 @@
+// Opens the page in a tab, plays it, and reads it back.
 import json { Json }
 import test_tabs { BrowserTab, css, open_blank_tab }
-import ./rules/captains { Captain }
-import ./rules/desk { Desk }
-import ./rules/game { Chronicle, Move }
-import ./words/instructions
+import ../rules/captains { Captain }
+import ../rules/desk { Desk }
+import ../rules/game { Chronicle, Move }
+import ../words/instructions
 
 pub const storage_key = "letters-from-kilwa"
 
@@ -75,16 +76,10 @@ pub fn sail_a_year(tab: BrowserTab) {
   tab.click("Skip to April")
 }
 
-// A whole game, as the first version of the page saved it. It has every captain, condition and
-// order of that version, a calm, storms, pirates, losses, and a ship that's still out when the
-// tenth year ends.
-pub const ten_years_json: Str = embed "golden/ten_years.json"
+// The year, the strongbox, the coin at sea and the house's worth.
+pub fn house_figures(tab: BrowserTab) -> List<Text> { tab.texts(css(".masthead dd")) }
 
-pub fn ten_years() -> Chronicle { json.decode<Chronicle>(ten_years_json) }
-
-// That game in its tenth April, when it has the most years to try a letter in.
-pub fn before_tenth_sailing() -> Chronicle {
-  var chronicle = ten_years()
-  while chronicle.moves.count(move => move is :sail(_)) > 9 { _ = chronicle.moves.pop() }
-  chronicle
+// Neither the page nor this part of it has to be scrolled sideways.
+pub fn fits_sideways(tab: BrowserTab, part: Str) -> Bool {
+  not tab.overflows_horizontally(css("html")) and not tab.overflows_horizontally(css(part))
 }
