@@ -1,10 +1,10 @@
 import test_tabs { BrowserTab, css, role }
-import ./helpers/player {
-  enter, house_figures, open_game, open_orders, sail_a_year, saved_letter, storage_key,
-}
+import ./helpers/games { old_seed }
+import ./helpers/player { enter, house_figures, open_game, open_orders, sail_a_year }
+import ./helpers/saves { saved_letter, saved_text }
 
 test "the chart shows the date, the wind and the news of each port" with test_tabs {
-  tab = open_game()
+  tab = open_game(old_seed)
   expect tab.texts(css(".chart .date, .chart .wind")) == ["April 1405", "The kusi blows north"]
   expect tab.texts(css(".chart .name"))[..3] == ["Kilwa", "Mogadishu", "Aden"]
   expect tab.texts(css(".chart .happening")) == ["New coinage", "Treasure fleet", "Pilgrims"]
@@ -12,7 +12,7 @@ test "the chart shows the date, the wind and the news of each port" with test_ta
 }
 
 test "the table and the letters give the same old prices" with test_tabs {
-  tab = open_game()
+  tab = open_game(old_seed)
   expect tab.texts(css(".markets td"))[12..18]
     == ["Aden", "2 months", "3 months old", "32", "81", "53"]
   expect tab.texts(css(".markets .cheapest")) == ["59", "53", "18"]
@@ -23,7 +23,7 @@ test "the table and the letters give the same old prices" with test_tabs {
 }
 
 test "the rules can be opened and closed" with test_tabs {
-  tab = open_game()
+  tab = open_game(old_seed)
   tab.click("How to play")
   expect tab.has_text(css("dialog"), "A captain follows the first clause that applies")
   tab.click("Close")
@@ -31,7 +31,7 @@ test "the rules can be opened and closed" with test_tabs {
 }
 
 test "every tab fits a phone, and the table of prices fits any window" with test_tabs {
-  tab = open_game()
+  tab = open_game(old_seed)
   tab.resize(375, 760)
   sail_a_year(tab)
   for name in ["Harbor", "Orders", "Journals", "News", "Ledger"] {
@@ -46,7 +46,7 @@ test "every tab fits a phone, and the table of prices fits any window" with test
 }
 
 test "the game goes on if the browser can't save it" with test_tabs {
-  tab = open_game()
+  tab = open_game(old_seed)
   tab.set_storage_full(true)
   sail_a_year(tab)
   expect house_figures(tab) == ["2 of 10", "3,518", "0", "3,518"]
@@ -54,7 +54,7 @@ test "the game goes on if the browser can't save it" with test_tabs {
 
 test "random clicks never break the page" with test_tabs {
   set_time_limit(120s)
-  tab = open_game()
+  tab = open_game(old_seed)
   tab.set_frame_rate(4)
   sail_a_year(tab)
   tab.run_random_steps(80)
@@ -66,7 +66,7 @@ const wait_rule = "Enter from 1 to 12 months."
 
 // Clause 5 is a wait.
 fn open_letter_with_wait() -> BrowserTab {
-  tab = open_orders()
+  tab = open_orders(old_seed)
   tab.click("Add a clause")
   tab.type("Clause 5 order", "wait")
   tab
@@ -80,13 +80,13 @@ test "a refused number is told what its field allows, and nothing is saved" with
   ]
 
   tab = open_letter_with_wait()
-  saved = tab.stored(:local, storage_key)
+  saved = saved_text(tab)
   for (field, entries, rule) in refusals {
     before = tab.value(field)
     for typed in entries {
       enter(tab, field, typed)
       expect tab.texts(role(:alert)) == ["{field}: {rule} Dismiss"]
-      expect tab.value(field) == before and tab.stored(:local, storage_key) == saved
+      expect tab.value(field) == before and saved_text(tab) == saved
       tab.click("Dismiss")
     }
   }
@@ -127,7 +127,7 @@ test "every field that takes typing can say what it allows" with test_tabs {
 }
 
 test "a refusal keeps its words wherever the player goes next, even in a dialog" with test_tabs {
-  tab = open_orders()
+  tab = open_orders(old_seed)
   tab.type("Stake", "abc")
   if each(false, true) { tab.press("enter") }
   tab.click(each("Zuhura", "Ledger", "Send the fleet", "How to play", "Start again"))

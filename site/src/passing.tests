@@ -1,10 +1,11 @@
 import test_tabs { BrowserTab, becomes_true, css, wait }
+import ./helpers/games { old_seed }
 import ./helpers/player { house_figures, open_game }
 
 with test_tabs
 
 fn start_year() -> BrowserTab {
-  tab = open_game()
+  tab = open_game(old_seed)
   tab.set_frame_rate(10)
   tab.click("Send the fleet")
   tab.click("Seal and sail")

@@ -1,8 +1,7 @@
-import test_tabs { BrowserTab, css, open_tab, wait }
-import ./helpers/games { ten_years, ten_years_json }
-import ./helpers/player {
-  enter, house_figures, open_save, sail_a_year, save_of, storage_key, write,
-}
+import test_tabs { BrowserTab, css, wait }
+import ./helpers/games { old_seed, ten_years, ten_years_json }
+import ./helpers/player { enter, house_figures, open_first_game, open_save, sail_a_year, write }
+import ./helpers/saves { put_save, save_of, saved_text, storage_key }
 import ./rules/fortune { Fortune, Weather }
 import ./rules/ports { Port }
 import ./rules/voyage { Commission }
@@ -22,19 +21,19 @@ fn sailing(stakes: List<(Captain, Coins)>) -> Move {
   }))
 }
 
-fn save_of_one(move: Move) -> Text { save_of(Chronicle { seed: 1402, moves: [move] }) }
+fn save_of_one(move: Move) -> Text { save_of(Chronicle { seed: old_seed, moves: [move] }) }
 
 // The page says that it can't read `text`, and plays the first game without losing that text.
 fn expect_set_aside(tab: BrowserTab, text: Str) {
-  newcomer = open_tab("/", browser: "newcomer")
+  newcomer = open_first_game(browser: "newcomer")
   expect tab.texts(css(".alert")) == [unreadable_notice]
   expect house_figures(tab) == ["1 of 10", "2,000", "0", "2,000"]
     and prices(tab) == prices(newcomer)
-  expect tab.stored(:local, storage_key) == text
+  expect saved_text(tab) == text
 
   for each_tab in [tab, newcomer] { sail_a_year(each_tab) }
   expect tab.stored(:local, "{storage_key}.unread") == text and tab.count(css(".alert")) == 0
-  expect tab.stored(:local, storage_key) == newcomer.stored(:local, storage_key)
+  expect saved_text(tab) == saved_text(newcomer)
 }
 
 test "a save with a move that the house can't make is set aside" {
@@ -57,7 +56,8 @@ test "a save that stakes the last coin opens" {
 }
 
 test "the saved game of ten years opens whole, with no notice" {
-  tab = open_save(save_of(ten_years()))
+  // The second is the very text that the first version wrote.
+  tab = open_save(each(save_of(ten_years()), "\{\"chronicle\": {ten_years_json}}"))
   expect house_figures(tab)[3] == "37,579" and tab.count(css(".alert")) == 0
   tab.click("Journals")
   expect tab.count(css(".chooser option")) == 36
@@ -66,21 +66,21 @@ test "the saved game of ten years opens whole, with no notice" {
 test "a save that another tab writes is set aside too, and the game that it replaced isn't shown" {
   tab = open_save(save_of_one(sailing([(:baraka, 900)])))
   text = save_of_one(sailing([(:baraka, 2001)]))
-  tab.store(:local, storage_key, text)
+  put_save(tab, text)
   expect_set_aside(tab, text)
 }
 
 test "a save names the first edition, and one of any other is set aside" {
-  tab = open_tab("/")
+  tab = open_first_game()
   sail_a_year(tab)
   shown = tab.screen()
   tab.reload()
   expect tab.screen() == shown
 
-  text = tab.stored(:local, storage_key) else panic("nothing is saved")
+  text = saved_text(tab)
   expect text.starts_with(`{"edition":1,`)
   unknown = text.replace(`"edition":1,`, `"edition":` + each("2", "0", `"next"`) + ",")
-  tab.store(:local, storage_key, unknown, is_heard: false)
+  put_save(tab, unknown, is_heard: false)
   tab.reload()
   expect_set_aside(tab, unknown)
 }
@@ -88,7 +88,7 @@ test "a save names the first edition, and one of any other is set aside" {
 test "a save that names no edition is of the first, and says so after its next move" {
   tab = open_save(save_of_one(sailing([(:baraka, 900)])))
   sail_a_year(tab)
-  text = tab.stored(:local, storage_key) else panic("nothing is saved")
+  text = saved_text(tab)
   expect text.starts_with(`{"edition":1,"chronicle":{"seed":1402,`)
   tab.reload()
   expect house_figures(tab)[0] == "3 of 10" and tab.count(css(".alert")) == 0
@@ -107,7 +107,7 @@ test "whatever a tab is doing when its save turns unreadable, it keeps nothing o
   for button in steps[..each(0..=2)] { tab.click(button) }
 
   text = each(ten_years_json[..500], save_of_one(:hire(:nadim)))
-  tab.store(:local, storage_key, text)
+  put_save(tab, text)
   expect tab.count(css("dialog")) == 0
   tab.click("Orders")
   expect tab.is_disabled("Undo")
@@ -117,7 +117,7 @@ test "whatever a tab is doing when its save turns unreadable, it keeps nothing o
 test "a tab that missed the other's write tells the player before it saves over it" {
   tab = open_second_year()
   text = save_of_one(:hire(:nadim))
-  tab.store(:local, storage_key, text, is_heard: false)
+  put_save(tab, text, is_heard: false)
   changes: List<List<Str>> = [
     ["Add a clause"],
     ["Undo"],
@@ -132,10 +132,10 @@ test "a tab that missed the other's write tells the player before it saves over 
 test "the new game goes on if it can't be saved, and the old text is still kept" {
   tab = open_second_year()
   text = save_of_one(:hire(:nadim))
-  tab.store(:local, storage_key, text)
+  put_save(tab, text)
   tab.set_storage_full(true)
   for _ in 0..2 { sail_a_year(tab) }
-  expect house_figures(tab)[0] == "3 of 10" and tab.stored(:local, storage_key) == text
+  expect house_figures(tab)[0] == "3 of 10" and saved_text(tab) == text
 
   tab.set_storage_full(false)
   sail_a_year(tab)
@@ -146,7 +146,7 @@ test "the notice is in sight on a phone, however far the page had been scrolled"
   tab = open_second_year()
   tab.resize(375, 667)
   tab.focus("Add a clause")
-  tab.store(:local, storage_key, save_of_one(:hire(:nadim)))
+  put_save(tab, save_of_one(:hire(:nadim)))
   wait(1s)
   notice = tab.bounding_box(css(".alert"))
   expect notice.y > -1.0 and notice.y + notice.height <= 667.0

@@ -1,5 +1,6 @@
 import test_tabs { css }
-import ../helpers/player { open_first_orders, write }
+import ../helpers/games { first_seed }
+import ../helpers/player { open_orders, write }
 
 // The ports that a line on the chart comes near, in the order that it does so.
 fn ports_passed(line: [Point]) -> List<Port> {
@@ -26,7 +27,7 @@ test "the passage between Aden and Calicut is drawn along the coast, either way"
   (way, gain, home) =
     each((coast, "−54", "January 1406"), (coast.reversed(), "−48", "December 1405"))
   (first, last) = (way[0], way[3])
-  tab = open_first_orders()
+  tab = open_orders(first_seed)
   for button in ["Copy from…", "A blank sheet"] { tab.click(button) }
   write(tab, 1, [("port", "Kilwa"), ("order", "sail for"), ("place", first.label)])
   write(tab, 2, [("port", first.label), ("order", "sail for"), ("place", last.label)])

@@ -1,67 +1,38 @@
 // Opens the page in a tab, plays it, and reads it back.
-import json { Json }
-import test_tabs { BrowserTab, css, open_blank_tab }
-import ../rules/captains { Captain }
-import ../rules/desk { Desk }
-import ../rules/game { Chronicle, Move }
-import ../words/instructions
+import test_tabs { BrowserTab, css, open_blank_tab, open_tab }
+import ../rules/game { Chronicle }
+import ./saves { put_save, save_of, storage_key }
 
-pub const storage_key = "letters-from-kilwa"
-
-data SavedDesk { desk: Desk }
-SavedDesk is Json
-
-// The letter that the browser has saved for a captain.
-pub fn saved_letter(tab: BrowserTab, captain: Captain) -> List<Text> {
-  text = tab.stored(:local, storage_key) else panic("nothing is saved")
-  json.decode<SavedDesk>(text).desk.letter(captain).map(instructions.clause_text)
+pub fn open_save(text: Str) -> BrowserTab {
+  tab = open_blank_tab()
+  put_save(tab, text)
+  tab.visit("/")
+  tab
 }
 
-data SavedChronicle { chronicle: Chronicle }
-SavedChronicle is Json
+// Opens a saved game that has no moves yet.
+pub fn open_game(seed: Int) -> BrowserTab { open_save(save_of(Chronicle { seed })) }
 
-pub fn saved_moves(tab: BrowserTab) -> List<Move> {
-  text = tab.stored(:local, storage_key) else panic("nothing is saved")
-  json.decode<SavedChronicle>(text).chronicle.moves
+pub fn open_orders(seed: Int) -> BrowserTab {
+  tab = open_game(seed)
+  tab.click("Orders")
+  tab
 }
+
+// Opens the page with nothing saved, so that it starts the game of `first_seed` by itself.
+pub fn open_first_game(browser: Str = "tab") -> BrowserTab {
+  tab = open_tab("/", browser: browser)
+  expect tab.stored(:local, storage_key) is none
+  tab
+}
+
+// Joins the game that the test's other tabs have saved.
+pub fn open_another_tab() -> BrowserTab { open_tab("/") }
 
 // Types in a field, and then leaves it.
 pub fn enter(tab: BrowserTab, field: Str, text: Str) {
   tab.type(field, text)
   tab.press("tab")
-}
-
-// A save as the first version of the page wrote it, with the usual letters on the desk.
-pub fn save_of(chronicle: Chronicle) -> Text { "\{\"chronicle\": {json.encode(chronicle)}}" }
-
-pub fn open_save(text: Str) -> BrowserTab {
-  tab = open_blank_tab()
-  tab.store(:local, storage_key, text)
-  tab.visit("/")
-  tab
-}
-
-// Most of the tests' figures were worked out on seed 1402. A second tab joins the first one's game.
-pub fn open_game() -> BrowserTab {
-  tab = open_blank_tab()
-  if tab.stored(:local, storage_key) is none {
-    tab.store(:local, storage_key, save_of(Chronicle { seed: 1402 }))
-  }
-
-  tab.visit("/")
-  tab
-}
-
-pub fn open_orders() -> BrowserTab {
-  tab = open_game()
-  tab.click("Orders")
-  tab
-}
-
-pub fn open_first_orders() -> BrowserTab {
-  tab = open_save(save_of(Chronicle { seed: 1438 }))
-  tab.click("Orders")
-  tab
 }
 
 // Sets some words of a clause, which is added if it's one past the end of the letter.

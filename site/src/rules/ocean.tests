@@ -1,4 +1,5 @@
 import random
+import ../helpers/games { old_seed }
 import ../helpers/letters { likely_letter }
 import ./captains { Captain }
 import ./clauses { Clause }
@@ -58,7 +59,7 @@ test "all news was true when it was written, and a ship could have brought it" (
 test "Kilwa doesn't see a ship that's on its way there until it lands" {
   commission = Commission { captain: :baraka, stake: 900, letter: [to_cambay] }
   for month in 0..=10 {
-    seen = sail(1402, month, [commission]).news_at(:kilwa).of(:kilwa).scene.sightings
+    seen = sail(old_seed, month, [commission]).news_at(:kilwa).of(:kilwa).scene.sightings
     expect seen == if month < 9 { [] } else { [Sighting { captain: :baraka, month: 9 }] }
   }
 }
@@ -135,7 +136,7 @@ test "two ships in one market push up each other's price" {
 }
 
 test "a rehearsal trades at the prices in the old letters, and not at the true ones" {
-  ocean = Ocean(Fortune { seed: 1402 })
+  ocean = Ocean(Fortune { seed: old_seed })
   known = ocean.news_at(:kilwa)
   letter = [
     Clause { port: :kilwa, order: :buy(:gold, 66) },
@@ -145,13 +146,13 @@ test "a rehearsal trades at the prices in the old letters, and not at the true o
   commission = Commission { captain: :baraka, stake: 900, letter }
   expect known.of(:cambay).scene.prices.gold == 89
   expect ocean.rehearse([commission])[0].journal[2].situation.prices.gold == 89
-  expect sail(1402, 12, [commission]).voyages[0].journal[2].situation.prices.gold == 71
+  expect sail(old_seed, 12, [commission]).voyages[0].journal[2].situation.prices.gold == 71
 }
 
 test "a rehearsal allows for last year's ship, if that's only now loading at Kilwa" {
   letter = [Clause { port: :kilwa, order: :buy(:gold, 999) }, to_cambay]
   lingering: List<Clause> = [Clause { port: :kilwa, order: :wait(12) }] + letter
-  ocean = sail(1402, 12, [Commission { captain: :zuhura, stake: 5000, letter: lingering }])
+  ocean = sail(old_seed, 12, [Commission { captain: :zuhura, stake: 5000, letter: lingering }])
 
   // Gold is 61 in town, and Zuhura's 40 lots add 40/640 to that.
   rehearsed = ocean.rehearse([Commission { captain: :baraka, stake: 900, letter }])

@@ -1,6 +1,8 @@
 // The order to sail for the best market, from the desk to the journal, on the first game.
 import test_tabs { BrowserTab, css }
-import ../helpers/player { fits_sideways, open_first_orders, sail_a_year, saved_letter, write }
+import ../helpers/games { first_seed }
+import ../helpers/player { fits_sideways, open_orders, sail_a_year, write }
+import ../helpers/saves { saved_letter }
 
 with test_tabs
 
@@ -24,7 +26,7 @@ fn calls(tab: BrowserTab) -> List<Text> {
 }
 
 test "the gold letter is rehearsed to Aden, and the journal says why the ship went there" {
-  tab = open_first_orders()
+  tab = open_orders(first_seed)
   write_gold_letter(tab)
   expect tab.value("Stake") == "900"
   expect tab.texts(css(".markets .dearest")).has("107")
@@ -41,7 +43,7 @@ test "the gold letter is rehearsed to Aden, and the journal says why the ship we
 }
 
 test "each trial follows its own year's best market" {
-  tab = open_first_orders()
+  tab = open_orders(first_seed)
   for _ in 0..6 { sail_a_year(tab) }
   tab.click("Orders")
   write_gold_letter(tab)
@@ -62,7 +64,7 @@ test "each trial follows its own year's best market" {
 
 // Malacca's porcelain is cheaper still, but the wind wouldn't last from Aden.
 test "abroad, the captain chooses among the ports that can be reached from there" {
-  tab = open_first_orders()
+  tab = open_orders(first_seed)
   write_gold_letter(tab)
   write(tab, 4, [("port", "any port"), ("order", "buy"), ("good", "porcelain"), ("amount", "70")])
   write(tab, 5, [("port", "Aden"), ("order", "sail for where")])
@@ -77,7 +79,7 @@ test "abroad, the captain chooses among the ports that can be reached from there
 }
 
 test "after a long wait, the wind leaves only one port to choose" {
-  tab = open_first_orders()
+  tab = open_orders(first_seed)
   write(tab, 2, [("order", "wait"), ("months", "5")])
   write(tab, 3, [("port", "Kilwa"), ("order", "sail for where")])
   write(tab, 4, [("port", "any port"), ("order", "sell"), ("good", "gold"), ("amount", "66")])
@@ -87,7 +89,7 @@ test "after a long wait, the wind leaves only one port to choose" {
 }
 
 test "with no better port, the captain gives the reason and reads on" {
-  tab = open_first_orders()
+  tab = open_orders(first_seed)
   write(tab, 5, [
     ("port", "Kilwa"), ("order", "sail for where"), ("good", "gold"), ("market", "cheapest"),
   ])
@@ -102,7 +104,7 @@ test "with no better port, the captain gives the reason and reads on" {
 }
 
 test "Kilwa can be the best market, and reaching it ends the voyage" {
-  tab = open_first_orders()
+  tab = open_orders(first_seed)
   tab.click("Zuhura")
   write(tab, 5, [("condition", "if the wind blows"), ("condition wind", "home")])
   write(tab, 5, [("port", "Calicut"), ("order", "sail for where"), ("good", "porcelain")])
@@ -124,7 +126,7 @@ const gold_letter: List<Text> = [
 ]
 
 test "the order is undone, saved, copied and sealed like any other" {
-  tab = open_first_orders()
+  tab = open_orders(first_seed)
   write_gold_letter(tab)
   tab.type("Clause 2 market", "cheapest")
   expect saved_letter(tab, :baraka)[1] == "At Kilwa, sail for where gold is cheapest."
@@ -151,7 +153,7 @@ test "the order is undone, saved, copied and sealed like any other" {
 
 test "on a phone, the order can be written and read without scrolling sideways" {
   set_time_limit(120s)
-  tab = open_first_orders()
+  tab = open_orders(first_seed)
   tab.resize(390, 800)
   write_gold_letter(tab)
   write(tab, 4, [("port", "Mogadishu"), ("order", "sail for where")])
@@ -173,7 +175,7 @@ test "on a phone, the order can be written and read without scrolling sideways" 
 }
 
 test "the help explains the order" {
-  tab = open_first_orders()
+  tab = open_orders(first_seed)
   tab.click("How to play")
   expect tab.has_text(
     css("dialog"),

@@ -1,10 +1,11 @@
 import test_tabs { css }
+import ../helpers/games { old_seed }
 import ../helpers/player { enter, open_orders }
 
 with test_tabs
 
 test "raising one stake takes from the other, and stakes last through a reload" {
-  tab = open_orders()
+  tab = open_orders(old_seed)
   expect tab.texts(css(".fleet small"))[..3] == ["900 dinars", "1,100 dinars", "ship for 1,200"]
   tab.type("Stake slider", "1500")
   expect tab.texts(css(".fleet small"))[..2] == ["1,500 dinars", "500 dinars"]
@@ -22,7 +23,7 @@ test "raising one stake takes from the other, and stakes last through a reload" 
 }
 
 test "a stake is cut down to what the strongbox has, and a negative one is refused" {
-  tab = open_orders()
+  tab = open_orders(old_seed)
   tab.type("Stake", "50000")
   tab.press("enter")
   expect tab.value("Stake") == "2000"
@@ -33,7 +34,7 @@ test "a stake is cut down to what the strongbox has, and a negative one is refus
 }
 
 test "buying a ship leaves less to stake, and a dear one can't be bought" {
-  tab = open_orders()
+  tab = open_orders(old_seed)
   tab.click("Kanji")
   tab.click("Buy the ship for 1,200 dinars")
   tab.click("Stake it all")
@@ -45,7 +46,7 @@ test "buying a ship leaves less to stake, and a dear one can't be bought" {
 }
 
 test "the terms on the page are those that the profit is divided by" {
-  tab = open_orders()
+  tab = open_orders(old_seed)
   tab.click("Ramisht")
   expect tab.texts(css(".agreement")) == [
     "Holds 60 lots. Wages are 12 a month. Of 24 shares of profit, you take 15, Ramisht 7 and the crew 2.",

@@ -1,15 +1,16 @@
 import test_tabs { BrowserTab, css }
-import ../helpers/games { ten_years }
+import ../helpers/games { old_seed, ten_years }
 import ../helpers/player {
-  enter, house_figures, open_game, open_orders, open_save, sail_a_year, save_of,
+  enter, house_figures, open_another_tab, open_game, open_orders, open_save, sail_a_year,
 }
+import ../helpers/saves { save_of }
 import ../rules/game { Chronicle }
 
 with test_tabs
 
 // Baraka is told to wait at Cambay until the wind for home has gone.
 fn strand_baraka() -> BrowserTab {
-  tab = open_orders()
+  tab = open_orders(old_seed)
   tab.click("Add a clause")
   tab.type("Clause 5 order", "wait")
   enter(tab, "Clause 5 months", "8")
@@ -18,7 +19,7 @@ fn strand_baraka() -> BrowserTab {
 }
 
 test "the first year can be sailed as it stands, and the strongbox gains what the log says" {
-  tab = open_game()
+  tab = open_game(old_seed)
   expect house_figures(tab) == ["1 of 10", "2,000", "0", "2,000"]
   sail_a_year(tab)
   expect tab.texts(css(".ship p")) == ["Baraka is home Cambay", "Zuhura is home Calicut"]
@@ -31,7 +32,7 @@ test "the first year can be sailed as it stands, and the strongbox gains what th
 }
 
 test "nothing is sent until the letters are sealed" {
-  tab = open_orders()
+  tab = open_orders(old_seed)
   enter(tab, "Stake", "0")
   tab.click("Send the fleet")
   expect tab.has_text(css("dialog"), "Baraka stays in port, with no stake.")
@@ -68,7 +69,7 @@ test "a year's log has a ship that was sent the year before, and none of that ye
 }
 
 test "sailing in one tab takes away the question in another, so that a year isn't sent twice" {
-  (first, second) = (open_game(), open_game())
+  (first, second) = (open_game(old_seed), open_another_tab())
   second.click("Send the fleet")
   expect second.is_visible("Seal and sail")
   sail_a_year(first)
@@ -76,7 +77,7 @@ test "sailing in one tab takes away the question in another, so that a year isn'
 }
 
 test "a ship that's told to wait at Kilwa is known to be there" {
-  tab = open_orders()
+  tab = open_orders(old_seed)
   tab.type("Clause 1 order", "wait")
   enter(tab, "Clause 1 months", "12")
   sail_a_year(tab)

@@ -1,11 +1,12 @@
 import test_tabs { BrowserTab, css, wait }
 import ../chart/courses
-import ../helpers/player { enter, open_first_orders, open_game, open_orders, sail_a_year, write }
+import ../helpers/games { first_seed, old_seed }
+import ../helpers/player { enter, open_game, open_orders, sail_a_year, write }
 
 with test_tabs
 
 fn read_zuhuras_journal() -> BrowserTab {
-  tab = open_game()
+  tab = open_game(old_seed)
   tab.set_frame_rate(10)
   sail_a_year(tab)
   tab.click("Read Zuhura’s journal")
@@ -13,7 +14,7 @@ fn read_zuhuras_journal() -> BrowserTab {
 }
 
 test "there's no journal before a ship is home" {
-  tab = open_game()
+  tab = open_game(old_seed)
   tab.click("Journals")
   expect tab.has_text(css(".desk"), "No ship has come home yet.")
 }
@@ -80,7 +81,7 @@ test "the chart follows the journal, and can show what the captain knew in a por
 }
 
 test "a journal keeps the letter that was sent, and explains a loss" {
-  tab = open_orders()
+  tab = open_orders(old_seed)
   enter(tab, "Clause 1 amount", "10")
   enter(tab, "Clause 4 amount", "10")
   sail_a_year(tab)
@@ -97,7 +98,7 @@ test "a journal keeps the letter that was sent, and explains a loss" {
 
 test "a clause that would sell the cargo at home says why it didn't, before and after the voyage" {
   too_late = "We were home by then, where the letter has no more force."
-  tab = open_orders()
+  tab = open_orders(old_seed)
   tab.click("Add a clause")
   tab.type("Clause 5 port", "Kilwa")
   tab.type("Clause 5 order", "sell")
@@ -114,7 +115,7 @@ test "a clause that would sell the cargo at home says why it didn't, before and 
 
 // Ends Baraka's usual letter with "At Cambay, if you carry…".
 fn open_postscript(carrying: (Str, Str, Str), order: (Str, Str, Str)) -> BrowserTab {
-  tab = open_first_orders()
+  tab = open_orders(first_seed)
   write(tab, 5, [("port", "Cambay"), ("order", order.0), ("good", order.1), ("amount", order.2)])
   write(tab, 5, [
     ("condition", "if you carry"),

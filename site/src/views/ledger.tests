@@ -1,18 +1,19 @@
 import test_tabs { css }
-import ../helpers/games { ten_years_json }
-import ../helpers/player { open_game, sail_a_year, storage_key }
+import ../helpers/games { old_seed, ten_years }
+import ../helpers/player { open_game, sail_a_year }
+import ../helpers/saves { put_save, save_of }
 
 with test_tabs
 
 test "the ledger starts with only the inheritance" {
-  tab = open_game()
+  tab = open_game(old_seed)
   tab.click("Ledger")
   expect tab.texts(css(".worth")) == ["2,000"]
   expect tab.is_visible("Each voyage will be entered here when it ends.")
 }
 
 test "the ledger adds up both voyages, and leads to their journals" {
-  tab = open_game()
+  tab = open_game(old_seed)
   sail_a_year(tab)
   tab.click("Ledger")
 
@@ -31,8 +32,8 @@ test "the ledger adds up both voyages, and leads to their journals" {
 }
 
 test "a saved game of ten years opens to the same worths as ever" {
-  tab = open_game()
-  tab.store(:local, storage_key, "\{\"chronicle\": {ten_years_json}}")
+  tab = open_game(old_seed)
+  put_save(tab, save_of(ten_years()))
   expect tab.texts(css(".final")) == ["Great Shipowner, worth 37,579 dinars"]
   tab.click("Ledger")
   expect tab.texts(css(".worth")) == [

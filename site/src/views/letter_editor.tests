@@ -1,11 +1,13 @@
 import test_tabs { BrowserTab, css, role }
-import ../helpers/player { enter, open_orders, sail_a_year, saved_letter }
+import ../helpers/games { old_seed }
+import ../helpers/player { enter, open_another_tab, open_orders, sail_a_year }
+import ../helpers/saves { saved_letter }
 import ../words/phrases
 
 with test_tabs
 
 fn start_blank() -> BrowserTab {
-  tab = open_orders()
+  tab = open_orders(old_seed)
   tab.click("Copy from…")
   tab.click("A blank sheet")
   tab
@@ -62,7 +64,7 @@ test "each field changes its own word of the clause" {
 }
 
 test "every kind of condition can be written" {
-  tab = open_orders()
+  tab = open_orders(old_seed)
   conditions: List<(Str, List<(Str, Str)>, Str)> = [
     (
       "if the price of",
@@ -92,7 +94,7 @@ test "every kind of condition can be written" {
 }
 
 test "a limit that isn't a whole number is refused" {
-  tab = open_orders()
+  tab = open_orders(old_seed)
   enter(tab, "Clause 1 amount", "61")
   for typed in ["", "lots", "-3", "100000"] {
     enter(tab, "Clause 1 amount", typed)
@@ -101,7 +103,7 @@ test "a limit that isn't a whole number is refused" {
 }
 
 test "clauses can be moved and struck out, and each change undone" {
-  tab = open_orders()
+  tab = open_orders(old_seed)
   expect tab.is_disabled("Undo")
   tab.focus(css(".clauses li:first-of-type button:not(.strike)"))
   for key in ["space", "down", "space"] { tab.press(key) }
@@ -118,7 +120,7 @@ test "clauses can be moved and struck out, and each change undone" {
 }
 
 test "a letter can be copied from another captain, and Undo doesn't cross between them" {
-  tab = open_orders()
+  tab = open_orders(old_seed)
   enter(tab, "Clause 1 amount", "61")
   tab.click("Zuhura")
   expect tab.is_disabled("Undo") and tab.value("Clause 1 amount") == "66"
@@ -128,7 +130,8 @@ test "a letter can be copied from another captain, and Undo doesn't cross betwee
 }
 
 test "Undo can't erase what was written in another tab" {
-  (first, second) = (open_orders(), open_orders())
+  (first, second) = (open_orders(old_seed), open_another_tab())
+  second.click("Orders")
   enter(first, "Clause 1 amount", "61")
   enter(second, "Clause 4 amount", "21")
   expect first.is_disabled("Undo")
@@ -136,7 +139,7 @@ test "Undo can't erase what was written in another tab" {
 }
 
 test "a letter that was copied over can still be had back after a look at the news" {
-  tab = open_orders()
+  tab = open_orders(old_seed)
   enter(tab, "Clause 1 amount", "61")
   written = saved_letter(tab, :baraka)
   tab.click("Copy from…")
@@ -163,7 +166,7 @@ fn run_errand(tab: BrowserTab, errand: Errand) {
 }
 
 test "every version of a letter can be had back, wherever the player has been since" {
-  tab = open_orders()
+  tab = open_orders(old_seed)
   enter(tab, "Clause 1 amount", "61")
   var versions = List<List<Text>>()
   changes: List<List<Str>> = [

@@ -1,7 +1,8 @@
 // The dialogs that open from the bar along the top.
 import test_tabs { BoundingBox, BrowserTab, css }
 import ../helpers/games { before_tenth_sailing }
-import ../helpers/player { enter, open_save, save_of, saved_moves }
+import ../helpers/player { enter, open_save }
+import ../helpers/saves { save_of, saved_moves }
 
 with test_tabs
 

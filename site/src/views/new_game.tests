@@ -1,21 +1,22 @@
-import test_tabs { BrowserTab, css, open_tab, role }
-import ../helpers/games { ten_years_json }
+import test_tabs { BrowserTab, css, role }
+import ../helpers/games { old_seed, ten_years, ten_years_json }
 import ../helpers/player {
-  enter, house_figures, open_game, open_orders, open_save, sail_a_year, storage_key,
+  enter, house_figures, open_first_game, open_game, open_orders, open_save, sail_a_year,
 }
+import ../helpers/saves { put_save, save_of, storage_key }
+import ../rules/game { Chronicle, Move }
 
 with test_tabs
 
 // These years go by with no ship sent.
 fn open_after(years: Size) -> BrowserTab {
-  tab = open_orders()
-  moves = List.filled(years, Text(`{"sail": []}`)).join(",")
-  tab.store(:local, storage_key, `{"chronicle": {"seed": 1402, "moves": [` + moves + "]}}")
+  tab = open_orders(old_seed)
+  put_save(tab, save_of(Chronicle { seed: old_seed, moves: List.filled(years, Move.sail([])) }))
   tab
 }
 
 test "the house gains a wing when it gains a rank, and only ships that are home are drawn" {
-  tab = open_game()
+  tab = open_game(old_seed)
   expect tab.texts(css(".standing b")) == ["Peddler"] and tab.count(css(".wing")) == 1
   for _ in 0..2 { sail_a_year(tab) }
   expect tab.texts(css(".standing")) == ["Trader Next: Merchant, at a worth of 12,000"]
@@ -46,7 +47,7 @@ test "the game ends when the last ship of the tenth year is home" {
 }
 
 test "starting again asks first, and works even while a year is going by" {
-  tab = open_game()
+  tab = open_game(old_seed)
   prices = tab.texts(css(".markets .price"))
   sail_a_year(tab)
   tab.click("Start again")
@@ -63,18 +64,18 @@ test "starting again asks first, and works even while a year is going by" {
 }
 
 test "a save that can't be read gives a new game" {
-  tab = open_game()
+  tab = open_game(old_seed)
   sail_a_year(tab)
-  tab.store(:local, storage_key, `{"chronicle": {"seed": 1, "moves": [{"hire": "sinbad"}]}}`)
+  put_save(tab, `{"chronicle": {"seed": 1, "moves": [{"hire": "sinbad"}]}}`)
   tab.reload()
   expect house_figures(tab) == ["1 of 10", "2,000", "0", "2,000"]
 }
 
 test "the player is told of a save that can't be read, and a copy of it is kept" {
-  tab = open_game()
+  tab = open_game(old_seed)
   expect tab.count(css(".alert")) == 0
   damaged = ten_years_json[..500]
-  tab.store(:local, storage_key, damaged)
+  put_save(tab, damaged)
   tab.reload()
   expect tab.texts(css(".alert")) == [
     "Your saved game couldn’t be read, so this is a new one. The browser will keep a copy of the old save.",
@@ -85,8 +86,8 @@ test "the player is told of a save that can't be read, and a copy of it is kept"
 }
 
 test "the main button of a finished game asks before it erases the house" {
-  tab = open_game()
-  tab.store(:local, storage_key, "\{\"chronicle\": {ten_years_json}}")
+  tab = open_game(old_seed)
+  put_save(tab, save_of(ten_years()))
   tab.click(css(".ending .primary"))
   expect house_figures(tab)[3] == "37,579"
   expect tab.is_visible("Your house, its letters and its journals will be lost.")
@@ -110,7 +111,7 @@ test "no button that's worded on the page erases a game in one click, even after
 fn kilwas_prices(tab: BrowserTab) -> List<Text> { tab.texts(css(".markets .price"))[..3] }
 
 test "the first game opens well, and has pirates even for a player who changes nothing" {
-  tab = open_tab("/")
+  tab = open_first_game()
   expect kilwas_prices(tab) == ["37", "51", "119"]
   tab.click("Orders")
   expect tab.texts(css(".forecast .gain")) == ["+739"]
@@ -128,7 +129,7 @@ test "the first game opens well, and has pirates even for a player who changes n
 }
 
 test "a saved game keeps its own seed, and so does a replay of its years" {
-  tab = open_save(each(`{"chronicle": {"seed": 1402, "moves": []}}`, `{"desk": {}}`))
+  tab = open_save(each(save_of(Chronicle { seed: old_seed }), `{"desk": {}}`))
   expect kilwas_prices(tab) == ["37", "59", "115"]
   tab.click("Start again")
   tab.click("Replay the same years")

@@ -1,5 +1,7 @@
 import test_tabs { BrowserTab, css }
-import ../helpers/player { enter, open_orders, open_save, sail_a_year, save_of }
+import ../helpers/games { old_seed }
+import ../helpers/player { enter, open_orders, open_save, sail_a_year }
+import ../helpers/saves { save_of }
 import ../rules/clauses { Clause, Order }
 import ../rules/game { Chronicle, Move, replay }
 import ../rules/voyage { Commission }
@@ -13,7 +15,7 @@ fn read_barakas_journal(tab: BrowserTab) {
 
 // Baraka's whole letter is "At Kilwa, sail for Cambay", so he's owed 9 months' wages at 6.
 fn send_empty(stake: Str) -> BrowserTab {
-  tab = open_orders()
+  tab = open_orders(old_seed)
   for clause in [4, 3, 1] { tab.click("Strike out clause {clause}") }
   enter(tab, "Stake", stake)
   tab
@@ -21,7 +23,7 @@ fn send_empty(stake: Str) -> BrowserTab {
 
 test "a crew's unpaid wages are warned of twice, and told in the reckoning and the journal" {
   warning = "The crew would go 53 dinars short of its wages."
-  tab = open_orders()
+  tab = open_orders(old_seed)
   enter(tab, "Stake", "1")
   expect tab.texts(css(".desk .caution")).has(warning)
   tab.click("Send the fleet")
@@ -57,7 +59,7 @@ test "a purse that just covers the wages is the house's loss alone" {
 }
 
 test "the help says who bears short wages" {
-  tab = open_orders()
+  tab = open_orders(old_seed)
   tab.click("How to play")
   expect tab.has_text(css("dialog"), "the crew takes what there is and goes short of the rest")
 }
@@ -70,7 +72,7 @@ test "every journal owns up to just what its crew wasn't paid, even if the ship 
     Commission { captain: :zuhura, stake: 40, letter },
   ]
 
-  chronicle = Chronicle { seed: 1402, moves: [Move.sail(sent)] }
+  chronicle = Chronicle { seed: old_seed, moves: [Move.sail(sent)] }
   tab = open_save(save_of(chronicle))
   for venture in replay(chronicle).house.ventures {
     Commission { captain, stake, .. } = venture.commission

@@ -1,10 +1,11 @@
 import test_tabs { BrowserTab, css }
-import ../helpers/player { enter, open_first_orders, open_orders, sail_a_year, write }
+import ../helpers/games { first_seed, old_seed }
+import ../helpers/player { enter, open_orders, sail_a_year, write }
 
 with test_tabs
 
 test "the forecast and the margin follow the letter as it's changed" {
-  tab = open_orders()
+  tab = open_orders(old_seed)
 
   // This was worked out apart from the game, with gold at 89 and cloth at 18 in Cambay.
   expect tab.texts(css(".forecast"))
@@ -24,14 +25,14 @@ test "the forecast and the margin follow the letter as it's changed" {
 }
 
 test "a letter that goes nowhere is pointed out again before it's sealed" {
-  tab = open_orders()
+  tab = open_orders(old_seed)
   tab.click("Strike out clause 2")
   tab.click("Send the fleet")
   expect tab.texts(css("dialog .caution")) == ["No clause takes Baraka out of Kilwa."]
 }
 
 test "a long wait and an idle stake are pointed out" {
-  tab = open_orders()
+  tab = open_orders(old_seed)
   enter(tab, "Stake", "2000")
   enter(tab, "Clause 1 amount", "10")
   tab.click("Add a clause")
@@ -45,7 +46,7 @@ test "a long wait and an idle stake are pointed out" {
 }
 
 test "a captain with no stake has no rehearsal" {
-  tab = open_orders()
+  tab = open_orders(old_seed)
   enter(tab, "Stake", "0")
   expect tab.is_visible("With no stake, Baraka stays in port this year.")
   expect tab.count(css(".forecast, .verdict, .route")) == 0
@@ -67,7 +68,7 @@ fn hidden_fields(tab: BrowserTab) -> List<Text> {
 }
 
 fn open_coasting_letter() -> BrowserTab {
-  tab = open_orders()
+  tab = open_orders(old_seed)
   tab.click("Copy from…")
   tab.click("Along the coast: Aden, Hormuz, Cambay")
   tab
@@ -95,7 +96,7 @@ fn is_covering(tab: BrowserTab) -> Bool {
 }
 
 test "on a phone, the forecast doesn't hide whose it is" {
-  tab = open_orders()
+  tab = open_orders(old_seed)
   tab.resize(390, 800)
   expect not is_covering(tab)
 }
@@ -132,7 +133,7 @@ test "the forecast is in sight while the middle of a long letter is being change
 
 test "a rehearsal knows that the house's own cargo has just lowered a price in Kilwa" {
   // Zuhura lingers, and sells her porcelain at home in the very April that Baraka sails again.
-  tab = open_orders()
+  tab = open_orders(old_seed)
   tab.click("Zuhura")
   tab.click("Add a clause")
   tab.type("Clause 5 order", "wait")
@@ -163,7 +164,7 @@ fn ask_after_malacca(tab: BrowserTab) {
 }
 
 test "a rehearsal dates its news by Kilwa's letter, and a journal by what was really heard" {
-  tab = open_first_orders()
+  tab = open_orders(first_seed)
   ask_after_malacca(tab)
   expect tab.texts(css(".verdict"))[4]
     == "My news of Malacca, from January 1404, put porcelain at 48."
@@ -174,7 +175,7 @@ test "a rehearsal dates its news by Kilwa's letter, and a journal by what was re
 }
 
 test "in a later year too, a rehearsal's news of prices and pirates is as old as Kilwa's" {
-  tab = open_first_orders()
+  tab = open_orders(first_seed)
   for _ in 0..2 { sail_a_year(tab) }
   tab.click("Orders")
   ask_after_malacca(tab)

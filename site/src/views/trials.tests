@@ -2,9 +2,8 @@
 import test_tabs { BrowserTab, css, role }
 import ../helpers/games { before_tenth_sailing, first_seed, usual_years }
 import ../helpers/letters { lingering_letter }
-import ../helpers/player {
-  enter, fits_sideways, house_figures, open_save, sail_a_year, save_of, storage_key,
-}
+import ../helpers/player { enter, fits_sideways, house_figures, open_save, sail_a_year }
+import ../helpers/saves { save_of, saved_text }
 import ../rules/game { Chronicle, Move }
 import ../rules/models { Model }
 
@@ -219,7 +218,7 @@ test "a trial of the real letter has the real journal, but says that it never ha
 }
 
 fn all_that_is_kept(tab: BrowserTab) -> List<Text> {
-  var kept = house_figures(tab) + [tab.stored(:local, storage_key) else ""]
+  var kept = house_figures(tab) + [saved_text(tab)]
   for name in ["Journals", "News", "Ledger", "Orders"] {
     tab.click(role(:tab, name))
     if name != "Orders" { kept.push(tab.screen()) }
@@ -311,12 +310,12 @@ test "a letter that's about to be sealed can be tried first, and nothing is sent
   tab.resize(390, 800)
   enter(tab, "Stake", "0")
   if each(false, true) { tab.click("Ledger") }
-  saved = tab.stored(:local, storage_key)
+  saved = saved_text(tab)
   tab.click("Send the fleet")
   expect tab.texts(css("dialog li button")) == [offer] and tab.is_focused(css("dialog h2"))
 
   tab.click("{offer}: Zuhura’s letter")
-  expect tab.count(css("dialog")) == 0 and tab.stored(:local, storage_key) == saved
+  expect tab.count(css("dialog")) == 0 and saved_text(tab) == saved
   expect tab.is_visible("If Zuhura had been sent with this letter and 1,200 dinars:")
   expect rows(tab).size == 2 and tab.is_focused(offer)
   expect 0.0 <= tab.bounding_box("Trial of 1406").y < 780.0

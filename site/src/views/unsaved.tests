@@ -1,6 +1,7 @@
 // What the player is told when the game can't be saved.
-import test_tabs { BrowserTab, css, open_tab, role }
-import ../helpers/player { enter, house_figures, sail_a_year, saved_moves }
+import test_tabs { BrowserTab, role }
+import ../helpers/player { enter, house_figures, open_another_tab, open_first_game, sail_a_year }
+import ../helpers/saves { saved_moves }
 
 with test_tabs
 
@@ -15,7 +16,7 @@ fn is_told(tab: BrowserTab) -> Bool {
 
 // The first year is saved, and the second isn't.
 fn open_unsaved_year() -> BrowserTab {
-  tab = open_tab("/")
+  tab = open_first_game()
   sail_a_year(tab)
   expect not is_told(tab)
   tab.set_storage_full(true)
@@ -37,7 +38,7 @@ test "a tab that fell behind another's save says so every year, and leaves that 
   tab = open_unsaved_year()
   tab.click("Dismiss")
   tab.set_storage_full(false)
-  other = open_tab("/")
+  other = open_another_tab()
   other.click("Orders")
   enter(other, "Stake", "500")
   other.close()
@@ -84,7 +85,7 @@ test "an unsaved game that comes back to its own last save gives way to another 
   tab = open_unsaved_year()
   start_again(tab)
   tab.set_storage_full(false)
-  other = open_tab("/")
+  other = open_another_tab()
   sail_a_year(other)
 
   for button in ["Send the fleet", "Seal and sail"] { tab.click(button) }
@@ -102,7 +103,7 @@ test "whatever is done in two tabs, a sailing is saved or else the player is tol
   interludes: Interludes,
 ) {
   set_time_limit(120s)
-  var tab = open_unsaved_year(), other = open_tab("/")
+  var tab = open_unsaved_year(), other = open_another_tab()
 
   // Whether each tab has a new game, which the player has agreed will replace the saved one.
   var is_new = false, is_other_new = false
@@ -140,7 +141,7 @@ test "whatever is done in two tabs, a sailing is saved or else the player is tol
     if is_told(tab) {
       expect after == before
     } else {
-      reopened = open_tab("/")
+      reopened = open_another_tab()
       expect year_and_worth(reopened) == year_and_worth(tab)
       reopened.close()
       is_new = false

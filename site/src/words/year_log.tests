@@ -1,3 +1,4 @@
+import ../helpers/games { old_seed }
 import ../rules/game { Chronicle, Move, replay }
 import ../rules/goods { Happening }
 import ../rules/ports { Port }
@@ -7,7 +8,7 @@ fn words_of(house: House) -> List<Text> {
 }
 
 test "the log says that Aden's cheap porcelain is gone, though a new coinage follows at once" {
-  words = words_of(replay(Chronicle { seed: 1402, moves: [Move.sail([])] }).house)
+  words = words_of(replay(Chronicle { seed: old_seed, moves: [Move.sail([])] }).house)
   expect words.filter(text => text.starts_with("From Aden")) == [
     "From Aden: The treasure fleet’s porcelain has all been sold.",
     "From Aden: A new coin is being struck, and the mint is hungry for gold.",
