@@ -1,11 +1,11 @@
 import test_tabs { BrowserTab, becomes_true, css, wait }
-import ./helpers/games { old_seed }
+import ./helpers/games { first_seed, old_seed }
 import ./helpers/player { house_figures, open_game }
 
 with test_tabs
 
-fn start_year() -> BrowserTab {
-  tab = open_game(old_seed)
+fn start_year(seed: Int) -> BrowserTab {
+  tab = open_game(seed)
   tab.set_frame_rate(10)
   tab.click("Send the fleet")
   tab.click("Seal and sail")
@@ -17,7 +17,7 @@ fn wait_until(tab: BrowserTab, date: Str) {
 }
 
 test "the page shows each month's knowledge, and nothing of a ship before it's home" {
-  tab = start_year()
+  tab = start_year(old_seed)
   expect tab.count(css(".vessel")) == 2 and house_figures(tab)[1..] == ["0", "2,000", "2,000"]
 
   wait_until(tab, "August 1405")
@@ -38,14 +38,14 @@ test "the page shows each month's knowledge, and nothing of a ship before it's h
 }
 
 test "a reload in the middle of the year doesn't take it back" {
-  tab = start_year()
+  tab = start_year(old_seed)
   wait(1s)
   tab.reload()
   expect house_figures(tab) == ["2 of 10", "3,518", "0", "3,518"]
 }
 
 test "no orders can be written while the year goes by" {
-  tab = start_year()
+  tab = start_year(old_seed)
   tab.click("Orders")
   expect tab.count(css(".sealed")) == 1 and not tab.is_visible("Stake it all")
   wait_until(tab, "February 1406")
@@ -55,4 +55,24 @@ test "no orders can be written while the year goes by" {
 
   tab.click("Skip to April")
   expect tab.is_visible("Stake it all") and not tab.is_disabled("Buy the ship for 1,200 dinars")
+}
+
+test "Orders shows each sealed letter, and what has been heard of its ship so far" {
+  tab = start_year(first_seed)
+  tab.click("Orders")
+  wait_until(tab, "June 1405")
+  expect tab.texts(css(".whereabouts"))
+    == ["Sent in April 1405 with 900 dinars. There has been no word."]
+  expect tab.texts(css(".sealed li")) == [
+    "At Kilwa, buy gold at 66 or less.",
+    "At Kilwa, sail for Cambay.",
+    "At Cambay, sell gold at 66 or more.",
+    "At Cambay, buy cloth at 26 or less.",
+  ]
+  expect tab.is_visible("Sealed. Nothing can change it until Baraka is home.")
+
+  wait_until(tab, "January 1406")
+  expect tab.is_visible("Last heard of at Cambay, in September 1405.")
+  tab.click("Zuhura")
+  expect tab.is_visible("Zuhura is home, and no ship sails from Kilwa now.")
 }

@@ -142,6 +142,20 @@ test "the new game goes on if it can't be saved, and the old text is still kept"
   expect house_figures(tab)[0] == "4 of 10" and tab.stored(:local, "{storage_key}.unread") == text
 }
 
+test "a second save that can't be read is told of too, and is kept beside the first" {
+  tab = open_first_game()
+  for text in ["first", "second"] {
+    put_save(tab, text)
+    tab.reload()
+    expect tab.texts(css(".alert")) == [unreadable_notice]
+    sail_a_year(tab)
+  }
+
+  expect tab.stored(:local, "{storage_key}.unread") == "first"
+  expect tab.stored(:local, "{storage_key}.unread.2") == "second"
+  expect house_figures(tab) == ["2 of 10", "3,963", "0", "3,963"]
+}
+
 test "the notice is in sight on a phone, however far the page had been scrolled" {
   tab = open_second_year()
   tab.resize(375, 667)

@@ -1,6 +1,6 @@
 import test_tabs { css }
 import ../helpers/games { first_seed }
-import ../helpers/player { open_orders, write }
+import ../helpers/player { copy_letter, open_orders, write }
 
 // The ports that a line on the chart comes near, in the order that it does so.
 fn ports_passed(line: [Point]) -> List<Port> {
@@ -28,7 +28,7 @@ test "the passage between Aden and Calicut is drawn along the coast, either way"
     each((coast, "−54", "January 1406"), (coast.reversed(), "−48", "December 1405"))
   (first, last) = (way[0], way[3])
   tab = open_orders(first_seed)
-  for button in ["Copy from…", "A blank sheet"] { tab.click(button) }
+  copy_letter(tab, "A blank sheet")
   write(tab, 1, [("port", "Kilwa"), ("order", "sail for"), ("place", first.label)])
   write(tab, 2, [("port", first.label), ("order", "sail for"), ("place", last.label)])
   expect tab.has_text(css(".forecast"), "{first.label} → {last.label}, and home in {home}")

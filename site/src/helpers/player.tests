@@ -41,6 +41,12 @@ pub fn write(tab: BrowserTab, number: Int, words: [(Str, Str)]) {
   for (field, typed) in words { enter(tab, "Clause {number} {field}", typed) }
 }
 
+// Replaces the letter on the desk with a model letter, or with another captain's.
+pub fn copy_letter(tab: BrowserTab, name: Str) {
+  tab.click("Copy from…")
+  tab.click(name)
+}
+
 pub fn sail_a_year(tab: BrowserTab) {
   tab.click("Send the fleet")
   tab.click("Seal and sail")

@@ -1,7 +1,8 @@
 import test_tabs { BrowserTab, css }
-import ../helpers/games { old_seed, ten_years }
+import ../helpers/games { first_seed, old_seed, ten_years }
 import ../helpers/player {
-  enter, house_figures, open_another_tab, open_game, open_orders, open_save, sail_a_year,
+  copy_letter, enter, house_figures, open_another_tab, open_game, open_orders, open_save,
+  sail_a_year,
 }
 import ../helpers/saves { save_of }
 import ../rules/game { Chronicle }
@@ -96,4 +97,49 @@ test "a next rank is named until the books are closed, and no longer" {
   tab = open_save(save_of(Chronicle { ..whole, moves }))
   expect tab.is_visible("The books are closed") == (moves == whole.moves)
   expect tab.has_text(css(".standing"), "Next: ") == (moves != whole.moves)
+}
+
+test "a year can go by with no ship sent" {
+  tab = open_orders(first_seed)
+  for captain in ["Baraka", "Zuhura"] {
+    tab.click(captain)
+    enter(tab, "Stake", "0")
+  }
+
+  tab.click("Send the fleet")
+  expect tab.is_visible("No ship will sail this year.")
+  expect tab.is_visible("That leaves 2,000 dinars in the strongbox.")
+  for button in ["Seal and sail", "Skip to April"] { tab.click(button) }
+  expect house_figures(tab) == ["2 of 10", "2,000", "0", "2,000"]
+  expect tab.is_visible("The year from April 1405") and tab.count(css(".ship")) == 0
+}
+
+test "a ship with a blank letter is home at once, and its gain of nothing isn't a loss" {
+  tab = open_orders(first_seed)
+  copy_letter(tab, "A blank sheet")
+  expect tab.texts(css(".forecast")) == ["Rehearsal, at the last known prices Never left Kilwa +0"]
+
+  sail_a_year(tab)
+  expect tab.texts(css(".log > li:has(.ship) :is(.month, p, .gain)"))
+    == ["Apr", "Baraka is home Never left Kilwa", "+0", "Jan", "Zuhura is home Calicut", "+1,278"]
+  expect tab.count(css(".gain.loss")) == 0 and house_figures(tab)[3] == "3,278"
+
+  tab.click("Read Baraka’s journal")
+  expect tab.texts(css(".verdicts li")) == ["The sheet was blank."]
+}
+
+test "a loss is marked wherever it's shown, and a gain isn't" {
+  tab = open_orders(first_seed)
+  for clause in [1, 4] { enter(tab, "Clause {clause} amount", "10") }
+  expect tab.texts(css(".forecast .gain.loss")) == ["−54"]
+
+  sail_a_year(tab)
+  for place in ["Harbor", "Ledger"] {
+    tab.click(place)
+    expect tab.texts(css(".gain.loss")) == ["−60"]
+    expect tab.texts(css(".gain:not(.loss)")) == ["+1,278"]
+  }
+
+  for button in ["Orders", "Try it in past years"] { tab.click(button) }
+  expect tab.texts(css(".trials .year .gain.loss")) == ["−60", "−60"]
 }

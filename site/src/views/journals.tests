@@ -1,7 +1,7 @@
 import test_tabs { BrowserTab, css, wait }
 import ../chart/courses
 import ../helpers/games { first_seed, old_seed }
-import ../helpers/player { enter, open_game, open_orders, sail_a_year, write }
+import ../helpers/player { copy_letter, enter, open_game, open_orders, sail_a_year, write }
 
 with test_tabs
 
@@ -145,4 +145,60 @@ test "a full hold isn't blamed for a clause that applied while it was being fill
   tab = open_postscript(("above", "14", "cloth"), ("buy", "porcelain", "100"))
   expect tab.texts(css(".verdict"))[4] == "Clause 4 came first."
   expect tab.texts(css(".forecast .gain")) == ["+739"]
+}
+
+fn read_barakas_first_journal() -> BrowserTab {
+  tab = open_game(first_seed)
+  tab.set_frame_rate(10)
+  sail_a_year(tab)
+  tab.click("Read Baraka’s journal")
+  tab
+}
+
+test "a line that went by custom passes over every clause" {
+  tab = read_barakas_first_journal()
+  tab.click(css(".deed", text: "Sailed for Kilwa."))
+  expect tab.texts(css("details[open] li")) == [
+    "1 At Kilwa, buy gold at 66 or less. It was for another port.",
+    "2 At Kilwa, sail for Cambay. It was for another port.",
+    "3 At Cambay, sell gold at 66 or more. I had no gold.",
+    "4 At Cambay, buy cloth at 26 or less. The hold was full.",
+    "No clause applied, so I went by custom.",
+  ]
+}
+
+test "the last line of a journal reads no clause" {
+  tab = read_barakas_first_journal()
+  tab.click(css(".stays > li:last-child details:last-of-type summary"))
+  expect tab.texts(css("details[open] p")) == [
+    "Cloth was 34, gold 57 and porcelain 115. I had 1,959 dinars.",
+    "We were home, where the letter has no more force.",
+  ]
+  expect tab.count(css("details[open] li")) == 0
+}
+
+test "the chart goes back to today after showing what the captain knew" {
+  tab = read_barakas_first_journal()
+  tab.click(css(".stays > li:nth-of-type(2) button", text: "What I knew here"))
+  expect tab.is_visible("As known at Cambay in July 1405")
+  tab.click("Back to today")
+  expect tab.is_visible("As known at Kilwa in April 1406")
+}
+
+test "the margin counts a clause's sailings, before and after the voyage" {
+  tab = open_orders(first_seed)
+  copy_letter(tab, "A blank sheet")
+  for at, (from, to) in [("Kilwa", "Cambay"), ("Cambay", "Hormuz"), ("Hormuz", "Cambay")] {
+    write(tab, at + 1, [("port", from), ("order", "sail for"), ("place", to)])
+  }
+
+  notes: List<Text> = ["sailed", "sailed 8 times", "sailed 7 times"]
+  expect tab.texts(css(".verdict")) == notes
+  expect tab.has_text(css(".forecast"), "and home in January 1407")
+  expect tab.texts(css(".forecast .gain")) == ["−126"]
+
+  for _ in 0..2 { sail_a_year(tab) }
+  tab.click("Read Baraka’s journal")
+  expect tab.texts(css(".verdict")) == notes
+  expect tab.has_text(css(".reckoning"), "The loss of 126 is yours alone.")
 }

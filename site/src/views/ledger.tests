@@ -1,6 +1,6 @@
-import test_tabs { css }
+import test_tabs { BrowserTab, css }
 import ../helpers/games { old_seed, ten_years }
-import ../helpers/player { open_game, sail_a_year }
+import ../helpers/player { open_game, open_save, sail_a_year }
 import ../helpers/saves { put_save, save_of }
 
 with test_tabs
@@ -40,4 +40,19 @@ test "a saved game of ten years opens to the same worths as ever" {
     "2,000", "3,710", "6,377", "7,802", "8,052", "7,877", "10,912", "12,314", "17,317", "25,125",
     "36,106", "37,579",
   ]
+}
+
+// The year, the captain and the gain of each voyage that's shown.
+fn voyages(tab: BrowserTab) -> List<Text> {
+  tab.texts(css(".voyages td")).chunks(5).map(cells => "{cells[0]} {cells[1]} {cells[4]}")
+}
+
+test "the voyages of ten years are shown 25 at a time, and can be sorted by their gain" {
+  tab = open_save(save_of(ten_years()))
+  tab.click("Ledger")
+  expect voyages(tab).size == 25
+  tab.click("Your gain")
+  expect voyages(tab)[..3] == ["1409 Zuhura −444", "1407 Zuhura −436", "1408 Zuhura −354"]
+  tab.click("Your gain")
+  expect voyages(tab)[..3] == ["1414 Mithqal +3,966", "1414 Baraka +2,751", "1414 Nadim +1,989"]
 }

@@ -1,6 +1,6 @@
 import test_tabs { BrowserTab, css, role }
 import ../helpers/games { old_seed }
-import ../helpers/player { enter, open_another_tab, open_orders, sail_a_year }
+import ../helpers/player { copy_letter, enter, open_another_tab, open_orders, sail_a_year }
 import ../helpers/saves { saved_letter }
 import ../words/phrases
 
@@ -8,8 +8,7 @@ with test_tabs
 
 fn start_blank() -> BrowserTab {
   tab = open_orders(old_seed)
-  tab.click("Copy from…")
-  tab.click("A blank sheet")
+  copy_letter(tab, "A blank sheet")
   tab
 }
 
@@ -124,8 +123,7 @@ test "a letter can be copied from another captain, and Undo doesn't cross betwee
   enter(tab, "Clause 1 amount", "61")
   tab.click("Zuhura")
   expect tab.is_disabled("Undo") and tab.value("Clause 1 amount") == "66"
-  tab.click("Copy from…")
-  tab.click("Baraka’s letter")
+  copy_letter(tab, "Baraka’s letter")
   expect saved_letter(tab, :zuhura) == saved_letter(tab, :baraka)
 }
 
@@ -142,8 +140,7 @@ test "a letter that was copied over can still be had back after a look at the ne
   tab = open_orders(old_seed)
   enter(tab, "Clause 1 amount", "61")
   written = saved_letter(tab, :baraka)
-  tab.click("Copy from…")
-  tab.click("The long run to Malacca")
+  copy_letter(tab, "The long run to Malacca")
   tab.click(role(:tab, "News"))
   tab.click("Orders")
   expect not tab.is_disabled("Undo")

@@ -1,6 +1,6 @@
 import test_tabs { BrowserTab, css }
 import ../helpers/games { first_seed, old_seed }
-import ../helpers/player { enter, open_orders, sail_a_year, write }
+import ../helpers/player { copy_letter, enter, open_orders, sail_a_year, write }
 
 with test_tabs
 
@@ -69,8 +69,7 @@ fn hidden_fields(tab: BrowserTab) -> List<Text> {
 
 fn open_coasting_letter() -> BrowserTab {
   tab = open_orders(old_seed)
-  tab.click("Copy from…")
-  tab.click("Along the coast: Aden, Hormuz, Cambay")
+  copy_letter(tab, "Along the coast: Aden, Hormuz, Cambay")
   tab
 }
 

@@ -2,7 +2,9 @@
 import test_tabs { BrowserTab, css, role }
 import ../helpers/games { before_tenth_sailing, first_seed, usual_years }
 import ../helpers/letters { lingering_letter }
-import ../helpers/player { enter, fits_sideways, house_figures, open_save, sail_a_year }
+import ../helpers/player {
+  copy_letter, enter, fits_sideways, house_figures, open_save, sail_a_year,
+}
 import ../helpers/saves { save_of, saved_text }
 import ../rules/game { Chronicle, Move }
 import ../rules/models { Model }
@@ -28,11 +30,6 @@ fn rows(tab: BrowserTab) -> List<Text> {
 }
 
 fn gains(tab: BrowserTab) -> List<Text> { tab.texts(css(".trials .year td:nth-child(3)")) }
-
-fn copy_letter(tab: BrowserTab, name: Str) {
-  tab.click("Copy from…")
-  tab.click(name)
-}
 
 // Makes the usual letter do as `lingering_letter` does, with its sailing as clause 5.
 fn write_wait_at_kilwa(tab: BrowserTab) {
