@@ -11,28 +11,19 @@ import ./views/masthead { Masthead }
 import ./views/orders { Orders }
 import ./views/outlook { Outlook }
 import ./views/refusals { Refusals }
-import ./views/unsaved { Unsaved }
+import ./views/save_notices { UnreadableSave, Unsaved }
 
 view Page() {
   <div class="page light">
     <Masthead/>
     <main>
-      if state.is_save_unreadable { <UnreadableSave/> }
+      <UnreadableSave/>
       <Outlook/>
       <Desk/>
     </main>
     <div class="notices"><Unsaved/><Refusals/></div>
     <tooltips.Tooltips/>
   </div>
-}
-
-view UnreadableSave() {
-  // Another tab can write such a save while this one is scrolled far down.
-  task come_into_view { Window.scroll_into_view("unreadable-save") }
-
-  <p id="unreadable-save" class="alert warning" role="alert">
-    "Your saved game couldn’t be read, so this is a new one. The browser will keep a copy of the old save."
-  </p>
 }
 
 view Desk() {

@@ -1,7 +1,8 @@
 import test_tabs { BrowserTab, css, wait }
-import ./helpers/games { old_seed, ten_years, ten_years_json }
+import ./helpers/games { first_seed, old_seed, ten_years, ten_years_json }
 import ./helpers/player { enter, house_figures, open_first_game, open_save, sail_a_year, write }
 import ./helpers/saves { put_save, save_of, saved_text, storage_key }
+import ./rules/desk { Desk }
 import ./rules/fortune { Fortune, Weather }
 import ./rules/ports { Port }
 import ./rules/voyage { Commission }

@@ -182,8 +182,8 @@ fn compare_with_model(chronicle: Chronicle) {
     // The game refuses any move that can't be made in full, and goes on with the part that can.
     made = model.play(move)
     if made != move {
-      var trial = copy game
-      expect trial.play(move) fails Refused {}
+      var scratch = copy game
+      expect scratch.play(move) fails Refused {}
     }
 
     if made is some(part) { game.play(part) }

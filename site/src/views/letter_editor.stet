@@ -2,6 +2,7 @@
 import icons { Icon }
 import extra/sortable { Sortable }
 import widgets/menus
+import ../draft_history
 import ../rules/captains { Captain }
 import ../rules/clauses { Clause }
 import ../rules/desk { Line, lines_of }
@@ -77,7 +78,7 @@ pub view LetterEditor(captain: Captain) {
       <Copybook captain={captain} on.pick={change(it => it = lines_of(value))}/>
       <button
         class="ghost small"
-        disabled={not state.can_undo(captain)}
+        disabled={not draft_history.can_undo(captain)}
         on.click={state.undo_change(captain)}
       >
         <Icon name={icons.undo_2}/>"Undo"

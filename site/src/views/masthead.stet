@@ -5,6 +5,7 @@ import ../passing
 import ../rules/calendar
 import ../rules/captains { Captain }
 import ../rules/house
+import ../saving
 import ../screen
 import ../state
 import ../words/phrases
@@ -27,7 +28,7 @@ pub view Masthead() {
       <div><dt>"Worth"</dt><dd>{state.house.worth().with_commas()}</dd></div>
     </dl>
     <div class="tools"><Help/><NewGame/></div>
-    <NextYear key={state.games_replaced}/>
+    <NextYear key={saving.games_replaced}/>
   </header>
 }
 
