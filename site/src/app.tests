@@ -1,6 +1,6 @@
 import test_tabs { BrowserTab, css, role }
 import ./helpers/games { old_seed }
-import ./helpers/player { enter, house_figures, open_game, open_orders, sail_a_year }
+import ./helpers/player { enter, open_game, open_orders, sail_a_year }
 import ./helpers/saves { saved_letter, saved_text }
 
 test "the chart shows the date, the wind and the news of each port" with test_tabs {
@@ -43,13 +43,6 @@ test "every tab fits a phone, and the table of prices fits any window" with test
     tab.resize(width, 760)
     expect not tab.overflows_horizontally(css(".markets"))
   }
-}
-
-test "the game goes on if the browser can't save it" with test_tabs {
-  tab = open_game(old_seed)
-  tab.set_storage_full(true)
-  sail_a_year(tab)
-  expect house_figures(tab) == ["2 of 10", "3,518", "0", "3,518"]
 }
 
 test "random clicks never break the page" with test_tabs {

@@ -56,6 +56,9 @@ pub fn sail_a_year(tab: BrowserTab) {
 // The year, the strongbox, the coin at sea and the house's worth.
 pub fn house_figures(tab: BrowserTab) -> List<Text> { tab.texts(css(".masthead dd")) }
 
+// The table of prices, row by row, so Kilwa's three come first.
+pub fn prices(tab: BrowserTab) -> List<Text> { tab.texts(css(".markets .price")) }
+
 // Neither the page nor this part of it has to be scrolled sideways.
 pub fn fits_sideways(tab: BrowserTab, part: Str) -> Bool {
   not tab.overflows_horizontally(css("html")) and not tab.overflows_horizontally(css(part))

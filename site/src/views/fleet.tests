@@ -1,6 +1,6 @@
 import test_tabs { css }
 import ../helpers/games { old_seed }
-import ../helpers/player { enter, open_orders }
+import ../helpers/player { open_orders }
 
 with test_tabs
 

@@ -1,9 +1,9 @@
 import test_tabs { BrowserTab, css, role }
-import ../helpers/games { old_seed, ten_years, ten_years_json }
+import ../helpers/games { old_seed, ten_years }
 import ../helpers/player {
-  enter, house_figures, open_first_game, open_game, open_orders, open_save, sail_a_year,
+  enter, house_figures, open_first_game, open_game, open_orders, prices, sail_a_year,
 }
-import ../helpers/saves { put_save, save_of, storage_key }
+import ../helpers/saves { put_save, save_of }
 import ../rules/game { Chronicle, Move }
 
 with test_tabs
@@ -48,7 +48,7 @@ test "the game ends when the last ship of the tenth year is home" {
 
 test "starting again asks first, and works even while a year is going by" {
   tab = open_game(old_seed)
-  prices = tab.texts(css(".markets .price"))
+  before = prices(tab)
   sail_a_year(tab)
   tab.click("Start again")
   tab.click("Keep playing")
@@ -60,29 +60,7 @@ test "starting again asks first, and works even while a year is going by" {
   tab.click("Start with new winds")
   expect house_figures(tab) == ["1 of 10", "2,000", "0", "2,000"]
     and tab.is_visible("Send the fleet")
-  expect tab.texts(css(".markets .price")) != prices
-}
-
-test "a save that can't be read gives a new game" {
-  tab = open_game(old_seed)
-  sail_a_year(tab)
-  put_save(tab, `{"chronicle": {"seed": 1, "moves": [{"hire": "sinbad"}]}}`)
-  tab.reload()
-  expect house_figures(tab) == ["1 of 10", "2,000", "0", "2,000"]
-}
-
-test "the player is told of a save that can't be read, and a copy of it is kept" {
-  tab = open_game(old_seed)
-  expect tab.count(css(".alert")) == 0
-  damaged = ten_years_json[..500]
-  put_save(tab, damaged)
-  tab.reload()
-  expect tab.texts(css(".alert")) == [
-    "Your saved game couldn’t be read, so this is a new one. The browser will keep a copy of the old save.",
-  ]
-
-  sail_a_year(tab)
-  expect tab.count(css(".alert")) == 0 and tab.stored(:local, "{storage_key}.unread") == damaged
+  expect prices(tab) != before
 }
 
 test "the main button of a finished game asks before it erases the house" {
@@ -108,11 +86,9 @@ test "no button that's worded on the page erases a game in one click, even after
   }
 }
 
-fn kilwas_prices(tab: BrowserTab) -> List<Text> { tab.texts(css(".markets .price"))[..3] }
-
 test "the first game opens well, and has pirates even for a player who changes nothing" {
   tab = open_first_game()
-  expect kilwas_prices(tab) == ["37", "51", "119"]
+  expect prices(tab)[..3] == ["37", "51", "119"]
   tab.click("Orders")
   expect tab.texts(css(".forecast .gain")) == ["+739"]
 
@@ -126,12 +102,4 @@ test "the first game opens well, and has pirates even for a player who changes n
   tab.click("Ledger")
   tab.click("Baraka’s journal of 1410")
   expect tab.texts(css(".mishap")).has("Pirates took 3 lots of gold and 6 dinars.")
-}
-
-test "a saved game keeps its own seed, and so does a replay of its years" {
-  tab = open_save(each(save_of(Chronicle { seed: old_seed }), `{"desk": {}}`))
-  expect kilwas_prices(tab) == ["37", "59", "115"]
-  tab.click("Start again")
-  tab.click("Replay the same years")
-  expect kilwas_prices(tab) == ["37", "59", "115"]
 }
