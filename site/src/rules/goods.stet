@@ -21,6 +21,14 @@ pub fn PerGood.of(self, good: Good) -> Int {
   }
 }
 
+pub fn PerGood.set(edit self, good: Good, number: Int) {
+  match good {
+    :cloth => @cloth = number
+    :gold => @gold = number
+    :porcelain => @porcelain = number
+  }
+}
+
 pub fn PerGood.add(edit self, good: Good, amount: Int) {
   match good {
     :cloth => @cloth += amount

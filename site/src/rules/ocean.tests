@@ -132,7 +132,7 @@ test "two ships in one market push up each other's price" {
     letter,
   }))
 
-  expect ocean.voyages[1].journal[0].coins < ocean.voyages[0].journal[0].coins
+  expect ocean.voyages[1].journal[0].coins() < ocean.voyages[0].journal[0].coins()
 }
 
 test "a rehearsal trades at the prices in the old letters, and not at the true ones" {
@@ -206,18 +206,17 @@ fn audit(voyage: Voyage) {
   for entry in voyage.journal {
     here = entry.situation
     expect (here.port(), here.month(), here.cargo, here.purse) == (port, month, cargo, purse)
-    purse += entry.coins
+    purse += entry.coins()
     order = voyage.commission.letter.get(entry.choice.clause else -1)?.order
-    expect entry.coins_by_lot.size == entry.lots and entry.coins_by_lot.sum() == entry.coins
     if order is some(:buy(_, limit)) {
-      expect entry.lots > 0 and entry.coins_by_lot.all(coins => 0 < -coins <= limit)
+      expect entry.lots() > 0 and entry.coins_by_lot.all(coins => 0 < -coins <= limit)
     }
 
     if order is some(:sell(_, limit)) { expect entry.coins_by_lot.all(coins => coins >= limit) }
 
     match entry.choice.step {
-      :buy(good) => cargo.add(good, entry.lots)
-      :sell(good) => cargo.add(good, -entry.lots)
+      :buy(good) => cargo.add(good, entry.lots())
+      :sell(good) => cargo.add(good, -entry.lots())
       :wait => month += 1
       :sail(to) => {
         passage = voyage.passages[passages]

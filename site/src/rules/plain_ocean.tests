@@ -274,7 +274,7 @@ pub fn deeds_of(voyage: Voyage) -> List<Deed> { deeds_in(voyage.journal) }
 pub fn deeds_in(journal: [Entry]) -> List<Deed> {
   journal.flat_map(entry => {
     here = entry.situation
-    by_lot: List<Int> = if entry.lots == 0 { [0] } else { entry.coins_by_lot }
+    by_lot: List<Int> = if entry.lots() == 0 { [0] } else { entry.coins_by_lot }
     by_lot.map(coins => Deed {
       port: here.port(),
       month: here.month(),

@@ -4,7 +4,7 @@ import ./captains { Captain, Talent }
 import ./clauses { Clause }
 import ./fortune { Weather }
 import ./goods { Good, PerGood }
-import ./letter { Choice, choose }
+import ./letter { Choice, Step, choose }
 import ./market { Market, usual_weight }
 import ./news { News }
 import ./ports { Port, can_sail, months_between }
@@ -18,33 +18,35 @@ pub data Commission { captain: Captain, stake: Coins, letter: List<Clause> }
 pub Commission is Json
 
 // One choice in a journal, with what the captain knew on making it. A run of lots that are traded
-// for the same reason is one entry, and `coins` is what they added to the purse.
-pub data Entry {
-  situation: Situation,
-  choice: Choice,
-  lots: Int = 0,
-  coins: Int = 0,
-  // The price moves with each lot, so the run's average doesn't show that a limit was kept.
-  coins_by_lot: List<Int> = [],
-}
+// for the same reason is one entry, and `coins_by_lot` has what each of them added to the purse.
+pub data Entry { situation: Situation, choice: Choice, coins_by_lot: List<Int> = [] }
+
+pub fn Entry.lots(self) -> Size { @coins_by_lot.size }
+
+// What the whole run added to the purse.
+pub fn Entry.coins(self) -> Int { @coins_by_lot.sum() }
 
 // What the captain knew at each reading of the letter that gave this choice, which for a run is
 // before each of its lots. Within a run, only the price of the good that's traded moves.
 pub fn Entry.readings(self) -> List<Situation> {
   var here = copy @situation, readings: List<Situation> = [@situation]
-  (good, lots) = match @choice.step {
-    :buy(good) => (good, 1)
-    :sell(good) => (good, -1)
-    else => return readings
-  }
-
-  for coins in @coins_by_lot[1..] {
-    _ = trade(edit here, good, lots)
-    here.prices.add(good, coins.abs() - here.prices.of(good))
+  lot = lot_traded(@choice.step) else return readings
+  for next_coins in @coins_by_lot[1..] {
+    _ = update_purse_and_hold(edit here, lot)
+    here.prices.set(lot.good, next_coins.abs())
     readings.push(here)
   }
 
   readings
+}
+
+// One lot of a good. `sign` is 1 if it comes aboard, and -1 if it's sold.
+data Lot { good: Good, sign: Int }
+
+table lot_traded(step: Step) -> Lot? {
+  :buy(good)  => Lot { good, sign: 1 }
+  :sell(good) => Lot { good, sign: -1 }
+  else        => none
 }
 
 // One crossing, with whatever storms and pirates took on the way.
@@ -76,7 +78,7 @@ pub type Voyage {
   // Every coin that has entered or left the purse is written down.
   claim @situation.purse
     == @commission.stake
-      + @journal.sum(entry => entry.coins)
+      + @journal.sum(entry => entry.coins_by_lot.sum())
       - @passages.sum(passage => passage.ransom)
   // So is every lot that has come aboard or left, and every month in port or at sea.
   claim every good: Good {
@@ -117,8 +119,8 @@ pub type Voyage {
 
 // This is negative for a sale.
 spec fn lots_loaded(entry: Entry, good: Good) -> Int {
-  if entry.choice.step == :buy(good) { return entry.lots }
-  if entry.choice.step == :sell(good) { -entry.lots } else { 0 }
+  if entry.choice.step == :buy(good) { return entry.lots() }
+  if entry.choice.step == :sell(good) { -entry.lots() } else { 0 }
 }
 
 spec fn has_line_at(journal: [Entry], port: Port, month: Int) -> Bool {
@@ -140,9 +142,7 @@ spec fn is_in_time(here: Situation) -> Bool {
 }
 
 spec fn keeps_limit_lot_by_lot(entry: Entry, letter: [Clause]) -> Bool {
-  entry.coins_by_lot.size == entry.lots
-    and entry.coins_by_lot.sum() == entry.coins
-    and every coins in entry.coins_by_lot { is_within_limit(coins, entry.choice, letter) }
+  every coins in entry.coins_by_lot { is_within_limit(coins, entry.choice, letter) }
 }
 
 // No lot is given or taken for nothing. Only custom, which just sells, has no limit.
@@ -204,7 +204,7 @@ pub fn Voyage.spend_month(edit self, edit market: Market, weather: Weather) {
     invariant @situation.has_sailed == old @situation.has_sailed and @stage == :in_port
 
     @situation.prices = market.prices()
-    entry = decide_and_trade(edit @situation, edit market, @commission)
+    entry = make_entry(edit @situation, edit market, @commission)
     step = entry.choice.step
     @journal.push(entry)
     match step {
@@ -221,9 +221,9 @@ pub fn Voyage.spend_month(edit self, edit market: Market, weather: Weather) {
   }
 }
 
-// Makes a choice. If it's to buy or sell, this does so a lot at a time, until reading the letter
-// again gives a different choice.
-fn decide_and_trade(edit here: Situation, edit market: Market, commission: Commission) -> Entry {
+// Reads the letter and writes down the choice. If that's to buy or sell, this does so a lot at a
+// time, until reading the letter again gives a different choice.
+fn make_entry(edit here: Situation, edit market: Market, commission: Commission) -> Entry {
   proved require is_shipshape(here)
     and market.port == here.port()
     and here.prices == market.prices()
@@ -231,7 +231,7 @@ fn decide_and_trade(edit here: Situation, edit market: Market, commission: Commi
   claim keeps_limit_lot_by_lot(result, commission.letter)
   claim result.situation == old here and result.choice == choose(commission.letter, old here)
   claim is_shipshape(here) and here.hold == old here.hold
-  claim here.purse == old here.purse + result.coins
+  claim here.purse == old here.purse + result.coins()
   claim every good: Good {
     here.cargo.of(good) == old here.cargo.of(good) + lots_loaded(result, good)
   }
@@ -257,39 +257,35 @@ fn decide_and_trade(edit here: Situation, edit market: Market, commission: Commi
       here.cargo.of(good) == entry.situation.cargo.of(good) + lots_loaded(entry, good)
     }
 
+    invariant here.purse == entry.situation.purse + entry.coins_by_lot.sum()
     invariant keeps_limit_lot_by_lot(entry, commission.letter)
 
-    (good, lots) = match entry.choice.step {
-      :buy(good) => (good, 1)
-      :sell(good) => (good, -1)
-      else => break
-    }
-
-    coins = deal(edit here, market, good, lots)
-    entry.coins += coins
-    entry.coins_by_lot.push(coins)
-    entry.lots += 1
-    market.press(good, lots * weight)
-    here.prices = market.prices()
+    lot = lot_traded(entry.choice.step) else break
+    entry.coins_by_lot.push(trade_in_market(edit here, edit market, lot, weight))
   }
 
   entry
 }
 
-fn deal(edit here: Situation, market: Market, good: Good, lots: Int) -> Int {
+// Trades one lot, which moves its price by the captain's `weight`. Returns what the purse gained.
+fn trade_in_market(edit here: Situation, edit market: Market, lot: Lot, weight: Int) -> Int {
   // The price that the captain judged by is this port's, as it stands after the last lot.
   proved require market.port == here.port() and here.prices == market.prices()
 
-  trade(edit here, good, lots)
+  coins = update_purse_and_hold(edit here, lot)
+  market.press(lot.good, lot.sign * weight)
+  here.prices = market.prices()
+  coins
 }
 
-// Takes lots aboard, or sells them if the number is negative. Returns what the purse gained.
-fn trade(edit here: Situation, good: Good, lots: Int) -> Int {
-  coins = -lots * here.prices.of(good)
+// The ship's side of a trade, at the price that the captain sees. Returns what the purse gained.
+fn update_purse_and_hold(edit here: Situation, lot: Lot) -> Int {
+  Lot { good, sign } = lot
+  coins = -sign * here.prices.of(good)
   here.purse += coins
-  here.cargo.add(good, lots)
-  if lots > 0 and not here.bought_here.has(good) { here.bought_here.push(good) }
-  if lots < 0 and not here.sold_here.has(good) { here.sold_here.push(good) }
+  here.cargo.add(good, sign)
+  if sign > 0 and not here.bought_here.has(good) { here.bought_here.push(good) }
+  if sign < 0 and not here.sold_here.has(good) { here.sold_here.push(good) }
   coins
 }
 

@@ -26,7 +26,7 @@ test "the letter is read again after every lot, and the run is one journal entry
   voyage = leave_for(:cambay, :baraka, :fair)
 
   // Seven lots cost 50 and three cost 51, as the price creeps up by 50/640 with each.
-  expect voyage.journal.map(entry => (entry.choice.clause else -1, entry.lots, entry.coins))
+  expect voyage.journal.map(entry => (entry.choice.clause else -1, entry.lots(), entry.coins()))
     == [(0, 10, -503), (1, 0, 0)]
   expect voyage.situation.purse == 497 and voyage.situation.cargo == PerGood { gold: 10 }
   expect voyage.passages == [Passage { from: :kilwa, to: :cambay, left: 0, landed: 3 }]
@@ -51,7 +51,7 @@ test "a run stops at the first lot that would break the limit, though its averag
 }
 
 test "a quiet dealer moves the price half as fast" {
-  expect leave_for(:cambay, :ramisht, :fair).journal[0].coins == -500
+  expect leave_for(:cambay, :ramisht, :fair).journal[0].coins() == -500
 }
 
 test "a calm adds a month, except for a star pilot or on a short hop" {

@@ -64,7 +64,7 @@ view Line(letter: List<Clause>, entry: Entry, unpaid_wages: Int) {
         if entry.choice.step is :buy(good) | :sell(good) { <GoodIcon good={good}/> }
         {journal.deed(letter, entry, unpaid_wages)}
       </span>
-      if entry.coins != 0 { <span class="coins">{phrases.signed(entry.coins)}</span> }
+      if entry.coins() != 0 { <span class="coins">{phrases.signed(entry.coins())}</span> }
       <span class="source">
         if entry.choice.clause is some(position) { "clause {position + 1}" } else { "custom" }
       </span>

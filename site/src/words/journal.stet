@@ -36,11 +36,11 @@ fn cargo_words(cargo: PerGood) -> List<Text> {
 
 // `unpaid_wages` is how far the crew went short at the end of this entry's voyage.
 pub fn deed(letter: [Clause], entry: Entry, unpaid_wages: Int) -> Text {
-  each = (F64(entry.coins.abs()) / F64(max(1, entry.lots))).to_fixed(0)
+  each = (F64(entry.coins().abs()) / F64(max(1, entry.lots()))).to_fixed(0)
   is_custom = entry.choice.clause is none
   match entry.choice.step {
-    :buy(good) => "Bought {lots(entry.lots, good)}, at about {each}."
-    :sell(good) => "Sold {lots(entry.lots, good)}, at about {each}."
+    :buy(good) => "Bought {lots(entry.lots(), good)}, at about {each}."
+    :sell(good) => "Sold {lots(entry.lots(), good)}, at about {each}."
     :sail(port) => "Sailed for {port.label}{why_chosen(port, letter, entry)}."
     :wait => if is_custom {
       "Waited a month for the wind home."

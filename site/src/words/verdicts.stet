@@ -15,7 +15,7 @@ pub fn verdict(voyage: Voyage, position: Size) -> Verdict {
     return Verdict { was_followed: false, text: why_unused(voyage, position) }
   }
 
-  lots = uses.sum(entry => entry.lots).with_noun("lot", "lots")
+  lots = uses.sum(entry => entry.lots()).with_noun("lot", "lots")
   text = match uses[0].choice.step {
     :buy(_) => "bought {lots}"
     :sell(_) => "sold {lots}"

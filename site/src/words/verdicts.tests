@@ -181,7 +181,7 @@ test "a journal's line doesn't only blame a condition that came true during its 
   (voyage, readings) = voyage_with_readings(seed)
   var start = 0
   for entry in voyage.journal {
-    run = readings[start..start + max(1, entry.lots)]
+    run = readings[start..start + max(1, entry.lots())]
     start += run.size
     for (position, text) in journal.passed_over(voyage.commission.letter, entry) {
       if only_blames_condition(text) { expect not run.any(it => it.met.has(position)) }
