@@ -141,12 +141,12 @@ pub fn passed_over(letter: [Clause], entry: Entry) -> List<(Int, Text)> {
   readings = entry.readings()
   List.filled_by(
     entry.choice.clause else letter.size,
-    position => (position, excuses(letter[position], readings)),
+    position => (position, reasons_over_run(letter[position], readings)),
   )
 }
 
 // What stands in a clause's way can change during a run of lots, and each change is told.
-fn excuses(clause: Clause, readings: [Situation]) -> Text {
+fn reasons_over_run(clause: Clause, readings: [Situation]) -> Text {
   var text = "", told: Obstacle? = none
   for traded, here in readings {
     obstacle = clause.obstacle(here) else panic("the captain skipped a clause")

@@ -26,27 +26,42 @@ pub fn verdict(voyage: Voyage, position: Size) -> Verdict {
   Verdict { was_followed: true, text }
 }
 
-// The lower this is, the nearer the clause came to being followed. An order to sell is judged where
-// its good was aboard, so "I had no cloth" is only said by a captain who had none there. Likewise a
-// condition is only blamed if it never came true.
-fn remoteness(clause: Clause, here: Situation) -> (Bool, Int, Int) {
+// The ways that a clause can miss being followed, from the nearest to the farthest. A condition is
+// late in the list, so that it's only blamed if it never came true.
+type Miss = price | only_the_homecoming | other_obstacle | condition | homecoming_and_more
+
+// How far a clause was from being followed at one reading, compared field by field. An order to
+// sell is judged where its good was aboard, so "I had no cloth" is only said by a captain who had
+// none there. `rank` is the position of its Miss, and `gap` is how far off a number was.
+data Remoteness { has_nothing_to_sell: Bool, rank: Int, gap: Int }
+Remoteness is Ordered
+
+fn remoteness(clause: Clause, here: Situation) -> Remoteness {
   has_nothing_to_sell = clause.order is :sell(good, _) and here.cargo.of(good) <= 0
-  (rank, gap) = match (clause.obstacle(here), clause.order) {
+  (miss, gap) = match (clause.obstacle(here), clause.order) {
     (some(:too_dear | :too_cheap), :buy(good, limit) | :sell(good, limit)) =>
-      (0, (here.prices.of(good) - limit).abs())
+      (Miss.price, (here.prices.of(good) - limit).abs())
     (some(:none_better), :sail_where(good, extreme)) => {
       best = best_quote(good, extreme, here.news) else panic("there was no port to choose")
-      (0, (here.prices.of(good) - best.price).abs())
+      (Miss.price, (here.prices.of(good) - best.price).abs())
     }
-    (some(:voyage_over), _) => {
-      would_apply_on_setting_out = clause.obstacle(Situation { ..here, has_sailed: false }) is none
-      (if would_apply_on_setting_out { 1 } else { 4 }, 0)
-    }
-    (some(:condition_unmet), _) => (3, distance_from_bound(clause.condition, here))
-    else => (2, 0)
+    (some(:voyage_over), _) => (miss_at_homecoming(clause, here), 0)
+    (some(:condition_unmet), _) => (Miss.condition, distance_from_bound(clause.condition, here))
+    else => (Miss.other_obstacle, 0)
   }
 
-  (has_nothing_to_sell, rank, gap)
+  Remoteness { has_nothing_to_sell, rank: Int(miss), gap }
+}
+
+// Being home stops every clause, and so hides whatever else stood in this one's way. To find that
+// out, this reads the clause as if the ship hadn't sailed yet, when the letter still has force.
+fn miss_at_homecoming(clause: Clause, here: Situation) -> Miss {
+  with_letter_in_force = Situation { ..here, has_sailed: false }
+  if clause.obstacle(with_letter_in_force) is none {
+    :only_the_homecoming
+  } else {
+    :homecoming_and_more
+  }
 }
 
 fn distance_from_bound(condition: Condition, here: Situation) -> Int {
