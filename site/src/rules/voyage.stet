@@ -17,6 +17,13 @@ part proofs/voyage
 pub data Commission { captain: Captain, stake: Coins, letter: List<Clause> }
 pub Commission is Json
 
+fn Commission.wages_due(self, end: Situation) -> Coins { @captain.wages * end.months_away }
+
+// How far the crew goes short, if this is how the voyage ends.
+pub fn Commission.unpaid_wages(self, end: Situation) -> Coins {
+  max(0, @wages_due(end) - end.purse)
+}
+
 // One choice in a journal, with what the captain knew on making it. A run of lots that are traded
 // for the same reason is one entry, and `coins_by_lot` has what each of them added to the purse.
 pub data Entry { situation: Situation, choice: Choice, coins_by_lot: List<Int> = [] }
@@ -92,6 +99,11 @@ pub type Voyage {
   // No sailing is left out of the journal, and nor is the end of the voyage.
   claim @journal.count(entry => entry.choice.step is :sail(_)) == @passages.size
   claim if @stage == :finished { @journal.last()?.choice.step == :finish }
+  // That last line has the purse and the months that the crew is paid from.
+  claim if @stage == :finished {
+    @journal.last()?.situation.purse == @situation.purse
+      and @journal.last()?.situation.months_away == @situation.months_away
+  }
   claim is_shipshape(@situation) and @situation.hold == @commission.captain.hold
   // The months that the crew is paid for are those since the letter was sealed.
   claim @situation.months_away == @situation.month() - @began and @situation.months_away >= 0
@@ -371,13 +383,12 @@ pub fn Voyage.settlement(self) -> Settlement {
   claim result.captain == gain * @commission.captain.qirats / 24 and result.crew == gain * 2 / 24
   claim result.house == gain * (22 - @commission.captain.qirats) / 24
 
-  shares.settle(@situation.purse, @commission.stake, @wages_due(), @commission.captain.qirats)
+  wages_due = @commission.wages_due(@situation)
+  shares.settle(@situation.purse, @commission.stake, wages_due, @commission.captain.qirats)
 }
 
 // What the house makes once the voyage has finished, which is negative for a loss.
 pub fn Voyage.gain(self) -> Int { @settlement().paid_to_house() - @commission.stake }
-
-fn Voyage.wages_due(self) -> Coins { @commission.captain.wages * @situation.months_away }
 
 // How far the crew goes short, once the voyage has finished.
 pub fn Voyage.unpaid_wages(self) -> Coins {
@@ -389,5 +400,5 @@ pub fn Voyage.unpaid_wages(self) -> Coins {
     @settlement().wages == @situation.purse and @settlement().paid_to_house() == 0
   }
 
-  @wages_due() - @settlement().wages
+  @commission.unpaid_wages(@situation)
 }

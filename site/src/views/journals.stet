@@ -39,7 +39,13 @@ view Journal(home: Homecoming) {
   <h3>"What came of your letter"</h3>
   <Verdicts voyage={home.voyage}/>
   <h3>"{captain.label}’s journal " <small>"Open a line to see why."</small></h3>
-  <Stays key={home.number} voyage={home.voyage} can_visit/>
+  <Stays
+    key={home.number}
+    commission={home.voyage.commission}
+    entries={home.voyage.journal}
+    passages={home.voyage.passages}
+    can_visit
+  />
 }
 
 fn title(home: Homecoming) -> Text {

@@ -12,7 +12,7 @@ import ./markets { MarketKey, Markets }
 pub view Outlook() {
   live open_journal = if screen.tab == :journals { screen.homecoming } else { none }
   live visited = if @open_journal is some(home) and screen.stay is some(position) {
-    journal.stays(home.voyage).get(position)?.on_landing().news
+    journal.stays(home.voyage.journal, home.voyage.passages).get(position)?.on_landing().news
   } else {
     none
   }

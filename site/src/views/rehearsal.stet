@@ -22,7 +22,7 @@ pub view Rehearsal(captain: Captain) {
     <Warnings voyage={voyage}/>
     <details class="steps">
       <summary>"This rehearsal, step by step"</summary>
-      <Stays voyage={voyage}/>
+      <Stays commission={voyage.commission} entries={voyage.journal} passages={voyage.passages}/>
     </details>
   } else {
     <p class="hint">"With no stake, {captain.label} stays in port this year."</p>

@@ -1,7 +1,7 @@
 // A journal, port by port. Each line opens to show which clauses were passed over, and why.
 import ../rules/calendar
 import ../rules/clauses { Clause }
-import ../rules/voyage { Commission, Entry, Voyage }
+import ../rules/voyage { Commission, Entry, Passage }
 import ../screen
 import ../words/instructions
 import ../words/journal { Stay }
@@ -9,24 +9,16 @@ import ../words/phrases
 import ./good_icon { GoodIcon }
 import ./portrait
 
-// With `can_visit`, each port has a button that shows the chart as the captain knew it there.
-pub view Stays(voyage: Voyage, can_visit: Bool = false) {
-  <StayList
-    commission={voyage.commission}
-    stays={journal.stays(voyage)}
-    unpaid_wages={voyage.unpaid_wages()}
-    can_visit={can_visit}
-  />
-}
-
-pub view StayList(
+// The journal may be a whole voyage's, or as much as an unfinished trial can tell. With
+// `can_visit`, each port has a button that shows the chart as the captain knew it there.
+pub view Stays(
   commission: Commission,
-  stays: List<Stay>,
-  unpaid_wages: Int = 0,
+  entries: List<Entry>,
+  passages: List<Passage>,
   can_visit: Bool = false,
 ) {
   <ol class="stays" style.border-color={portrait.color(commission.captain)}>
-    for position, stay in stays key position {
+    for position, stay in journal.stays(entries, passages) key position {
       <li class.visited={can_visit and screen.stay == position}>
         <Mishaps stay={stay}/>
         <header>
@@ -43,7 +35,7 @@ pub view StayList(
           }
         </header>
         for line, entry in stay.entries key line {
-          <Line letter={commission.letter} entry={entry} unpaid_wages={unpaid_wages}/>
+          <Line commission={commission} entry={entry}/>
         }
       </li>
     }
@@ -56,20 +48,20 @@ view Mishaps(stay: Stay) {
   for mishap in journal.mishaps(passage) { <p class="mishap">{mishap}</p> }
 }
 
-view Line(letter: List<Clause>, entry: Entry, unpaid_wages: Int) {
+view Line(commission: Commission, entry: Entry) {
   <details>
     <summary>
       <span class="month">{calendar.month_name(entry.situation.month())[..3]}</span>
       <span class="deed">
         if entry.choice.step is :buy(good) | :sell(good) { <GoodIcon good={good}/> }
-        {journal.deed(letter, entry, unpaid_wages)}
+        {journal.deed(commission, entry)}
       </span>
       if entry.coins() != 0 { <span class="coins">{phrases.signed(entry.coins())}</span> }
       <span class="source">
         if entry.choice.clause is some(position) { "clause {position + 1}" } else { "custom" }
       </span>
     </summary>
-    <Reasons letter={letter} entry={entry}/>
+    <Reasons letter={commission.letter} entry={entry}/>
   </details>
 }
 

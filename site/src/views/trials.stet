@@ -10,11 +10,10 @@ import ../rules/voyage { Commission }
 import ../screen
 import ../state
 import ../words/instructions
-import ../words/journal
 import ../words/phrases
 import ../words/year_log
 import ./reckoning { Reckoning }
-import ./stays { StayList, Stays }
+import ./stays { Stays }
 
 pub view Trials(commission: Commission) {
   <section id="trials" class="trials" aria-label="Trials in past years">
@@ -149,9 +148,9 @@ view Journal(trial: Trial, commission: Commission) {
     </p>
     if trial.outcome is :finished(voyage) {
       <Reckoning voyage={voyage} settlement={voyage.settlement()}/>
-      <Stays voyage={voyage}/>
+      <Stays commission={commission} entries={voyage.journal} passages={voyage.passages}/>
     } else if trial.outcome is :unfinished(entries, passages) {
-      <StayList commission={commission} stays={journal.stays_in(entries, passages)}/>
+      <Stays commission={commission} entries={entries} passages={passages}/>
       <p class="hint">
         "Your news doesn’t reach far enough to tell the rest. More may come in a later year."
       </p>

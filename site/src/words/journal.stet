@@ -5,7 +5,7 @@ import ../rules/clauses { Clause, Condition, Obstacle }
 import ../rules/goods { Good, PerGood }
 import ../rules/ports { Port }
 import ../rules/situation { Situation }
-import ../rules/voyage { Entry, Passage, Voyage }
+import ../rules/voyage { Commission, Entry, Passage }
 import ./phrases
 
 // One call at a port. The first, at Kilwa, has no passage before it.
@@ -13,10 +13,9 @@ pub data Stay { passage: Passage?, entries: List<Entry> }
 
 pub fn Stay.on_landing(self) -> read Situation { @entries[0].situation }
 
-pub fn stays(voyage: Voyage) -> List<Stay> { stays_in(voyage.journal, voyage.passages) }
-
-// An unfinished trial can end with a sailing, which then has no passage.
-pub fn stays_in(entries: [Entry], passages: [Passage]) -> List<Stay> {
+// Divides a journal into its calls. An unfinished trial's can end with a sailing, which then has no
+// passage and begins no call.
+pub fn stays(entries: [Entry], passages: [Passage]) -> List<Stay> {
   var calls: List<Stay> = [Stay { passage: none, entries: [] }]
   for position, entry in entries {
     calls[calls.size - 1].entries.push(entry)
@@ -34,23 +33,25 @@ fn cargo_words(cargo: PerGood) -> List<Text> {
   Good.all.filter(good => cargo.of(good) > 0).map(good => lots(cargo.of(good), good))
 }
 
-// `unpaid_wages` is how far the crew went short at the end of this entry's voyage.
-pub fn deed(letter: [Clause], entry: Entry, unpaid_wages: Int) -> Text {
+pub fn deed(commission: Commission, entry: Entry) -> Text {
   each = (F64(entry.coins().abs()) / F64(max(1, entry.lots()))).to_fixed(0)
   is_custom = entry.choice.clause is none
   match entry.choice.step {
     :buy(good) => "Bought {lots(entry.lots(), good)}, at about {each}."
     :sell(good) => "Sold {lots(entry.lots(), good)}, at about {each}."
-    :sail(port) => "Sailed for {port.label}{why_chosen(port, letter, entry)}."
+    :sail(port) => "Sailed for {port.label}{why_chosen(port, commission.letter, entry)}."
     :wait => if is_custom {
       "Waited a month for the wind home."
     } else {
       "Waited a month, as told."
     }
-    :finish if unpaid_wages > 0 =>
-      "Gave the crew what there was, and left it {phrases.dinars(unpaid_wages)} short."
-    :finish => "Paid off the crew, and brought you the purse."
+    :finish => paying_off(commission.unpaid_wages(entry.situation))
   }
+}
+
+fn paying_off(unpaid_wages: Int) -> Text {
+  if unpaid_wages == 0 { return "Paid off the crew, and brought you the purse." }
+  "Gave the crew what there was, and left it {phrases.dinars(unpaid_wages)} short."
 }
 
 // This is empty unless the letter left the captain to choose the port.

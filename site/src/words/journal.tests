@@ -71,8 +71,9 @@ test "any letter gives a journal that can be told in full" (
 ) {
   letter = clauses + [at(:kilwa, :sail(first_port))]
   voyage = voyage_of(old_seed, letter)
-  expect stays(voyage).flat_map(stay => stay.entries) == voyage.journal
-  for stay in stays(voyage) {
+  whole = stays(voyage.journal, voyage.passages)
+  expect whole.flat_map(stay => stay.entries) == voyage.journal
+  for stay in whole {
     expect stay.entries.all(entry => entry.situation.port() == (stay.passage?.to else :kilwa))
   }
 
@@ -80,7 +81,7 @@ test "any letter gives a journal that can be told in full" (
   for count in 1..voyage.journal.size {
     entries = voyage.journal[..count]
     passages = voyage.passages[..entries[..count - 1].count(it => it.choice.step is :sail(_))]
-    told = stays_in(entries, passages)
+    told = stays(entries, passages)
     expect told.flat_map(stay => stay.entries) == entries and told.all(it => it.entries.size > 0)
     expect told.filter_map(stay => stay.passage) == passages
   }
@@ -171,7 +172,7 @@ test "a line tells what the captain saw and had, and whether a wait was ordered"
   situation = at_cambay(3)
   expect circumstances(situation)
     == "Cloth was 20, gold 90 and porcelain 80. I had 500 dinars and 5 lots of gold."
-  letter = [at(:cambay, :wait(1))]
-  expect deed(letter, Entry { situation, choice: Choice { clause: 0, step: :wait } }, 0)
+  commission = Commission { captain: :baraka, stake: 900, letter: [at(:cambay, :wait(1))] }
+  expect deed(commission, Entry { situation, choice: Choice { clause: 0, step: :wait } })
     == "Waited a month, as told."
 }
