@@ -128,7 +128,7 @@ test "a saved game of ten years replays to the same figures as ever" {
 fn figures_of(books: House, captain: Captain) -> List<(Int, Int, Int)> {
   books.homecomings()
     .filter(home => home.voyage.commission.captain == captain)
-    .map(home => (home.month(), home.voyage.situation.purse, home.gain()))
+    .map(home => (home.month(), home.voyage.situation.purse, home.voyage.gain()))
 }
 
 // A plain model of the house's books, which calls none of the game's rules.
@@ -194,7 +194,7 @@ fn compare_with_model(chronicle: Chronicle) {
     expect books.news.reports.map(report => report.month) == model.ocean.dates[0]
   }
 
-  expect game.house.homecomings().map(home => (deeds_of(home.voyage), home.gain()))
+  expect game.house.homecomings().map(home => (deeds_of(home.voyage), home.voyage.gain()))
     == model.ocean.ships
       .filter(ship => ship.is_finished)
       .map(ship => (ship.deeds, paid_to_house(ship) - ship.commission.stake))

@@ -15,18 +15,16 @@ pub data Homecoming { number: Int, voyage: Voyage, settlement: Settlement }
 
 pub fn Homecoming.month(self) -> Int { @voyage.situation.month() }
 
-// What the house made on the voyage, which is negative for a loss.
-pub fn Homecoming.gain(self) -> Int { @settlement.paid_to_house() - @voyage.commission.stake }
-
 // A voyage as Kilwa sees it. Until the ship is home, there's only a copy of its commission.
 pub data Venture { commission: Commission, began: Int, homecoming: Homecoming? = none }
 
 pub fn Venture.is_away(self) -> Bool { @homecoming is none }
 
-// What the strongbox has gained by this venture so far.
-pub fn Venture.gain(self) -> Int {
-  repaid = if @homecoming is some(home) { home.settlement.paid_to_house() } else { 0 }
-  repaid - @commission.stake
+// What a venture has put into the strongbox, less what it took out. While the ship is away, that's
+// just the stake gone, which isn't yet a loss.
+spec fn effect_on_strongbox(venture: Venture) -> Int {
+  repaid = if venture.homecoming is some(home) { home.settlement.paid_to_house() } else { 0 }
+  repaid - venture.commission.stake
 }
 
 // A report from abroad, with the month in which it reached Kilwa.
@@ -44,7 +42,7 @@ pub type House {
   claim @news.place == :kilwa
   // The strongbox is never overdrawn, and holds just what the ships and the voyages account for.
   claim @coin >= 0
-  claim @coin == inheritance - @fleet.sum(it => it.price) + @ventures.sum(it => it.gain())
+  claim @coin == inheritance - @fleet.sum(it => it.price) + @ventures.sum(effect_on_strongbox)
   // A captain is never sent a second letter before coming home from the first.
   claim every later in 0..@ventures.size {
     every earlier in 0..later {

@@ -20,7 +20,9 @@ fn gains(trials: [Trial]) -> List<Int?> {
   trials.map(trial => trial.voyage().map(voyage => voyage.gain()))
 }
 
-fn real_gains(trials: [Trial]) -> List<Int?> { trials.map(it => it.real.map(home => home.gain())) }
+fn real_gains(trials: [Trial]) -> List<Int?> {
+  trials.map(it => it.real.map(home => home.voyage.gain()))
+}
 
 fn thrifty() -> Commission {
   letter = usual.letter[..3] + [Clause { port: :cambay, order: :buy(:cloth, 19) }]
@@ -241,7 +243,7 @@ test "any letter and stake that were really sent give just the voyage that came 
   for home in house.homecomings() {
     trial = past.trials(home.voyage.commission)[home.voyage.began / 12]
     expect trial.outcome == :finished(home.voyage) and trial.real == home
-    expect home.voyage.gain() == home.gain()
+    expect home.voyage.gain() == home.settlement.paid_to_house() - home.voyage.commission.stake
   }
 }
 

@@ -82,7 +82,9 @@ view ShipHome(home: Homecoming) {
   <div class="sheet ship home">
     <Portrait captain={@captain}/>
     <p><b>"{@captain.label} is home"</b><small>{year_log.itinerary(home.voyage)}</small></p>
-    <span class="gain" class.loss={home.gain() < 0}>{phrases.signed(home.gain())}</span>
+    <span class="gain" class.loss={home.voyage.gain() < 0}>
+      {phrases.signed(home.voyage.gain())}
+    </span>
     <button
       class="small"
       aria-label="Read {@captain.label}’s journal"

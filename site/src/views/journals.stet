@@ -35,7 +35,7 @@ view Journal(home: Homecoming) {
       <button on.click={screen.show_captain(captain)}>"Write to {captain.label}"</button>
     }
   </header>
-  <Reckoning voyage={home.voyage} settlement={home.settlement}/>
+  <Reckoning voyage={home.voyage}/>
   <h3>"What came of your letter"</h3>
   <Verdicts voyage={home.voyage}/>
   <h3>"{captain.label}’s journal " <small>"Open a line to see why."</small></h3>
@@ -49,7 +49,7 @@ view Journal(home: Homecoming) {
 }
 
 fn title(home: Homecoming) -> Text {
-  "{home.voyage.commission.captain.label}, {calendar.year_of(home.voyage.began)}: {phrases.signed(home.gain())}"
+  "{home.voyage.commission.captain.label}, {calendar.year_of(home.voyage.began)}: {phrases.signed(home.voyage.gain())}"
 }
 
 view Verdicts(voyage: Voyage) {

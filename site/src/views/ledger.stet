@@ -76,7 +76,7 @@ fn row_for(home: Homecoming) -> Row {
     captain: home.voyage.commission.captain.label,
     ports: year_log.itinerary(home.voyage),
     stake: home.voyage.commission.stake,
-    gain: home.gain(),
+    gain: home.voyage.gain(),
   }
 }
 

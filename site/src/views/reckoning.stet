@@ -16,23 +16,24 @@ pub fn payments(paid: Settlement, captain: Str) -> List<Payment> {
   ]
 }
 
-pub view Reckoning(voyage: Voyage, settlement: Settlement) {
+pub view Reckoning(voyage: Voyage) {
+  live settlement = voyage.settlement()
   live commission = voyage.commission
-  live loss = @commission.stake - settlement.stake_repaid
+  live loss = @commission.stake - @settlement.stake_repaid
   live unpaid = voyage.unpaid_wages()
   live outcome = if @unpaid > 0 {
     "The house lost {@loss.with_commas()}, and the crew went {@unpaid.with_commas()} short of its wages."
   } else if @loss > 0 {
     "The loss of {@loss.with_commas()} is yours alone."
   } else {
-    "After wages, the profit is {settlement.profit().with_commas()}."
+    "After wages, the profit is {@settlement.profit().with_commas()}."
   }
 
   <div class="sheet reckoning">
     <p>
       "Sent with {phrases.dinars(@commission.stake)}, and home in {phrases.months(voyage.situation.months_away)} with {voyage.situation.purse.with_commas()}. {@outcome}"
     </p>
-    <Division payments={payments(settlement, @commission.captain.label)}/>
+    <Division payments={payments(@settlement, @commission.captain.label)}/>
   </div>
 }
 

@@ -127,7 +127,7 @@ view Year(
           :finished(voyage) => <Gain coins={voyage.gain()}/>
         }
         "real_stake" => "{trial.real?.voyage.commission.stake.with_commas() else "—"}"
-        else => if trial.real is some(home) { <Gain coins={home.gain()}/> } else { "—" }
+        else => if trial.real is some(home) { <Gain coins={home.voyage.gain()}/> } else { "—" }
       }
     }
   </data_table.TableRow>
@@ -147,7 +147,7 @@ view Journal(trial: Trial, commission: Commission) {
       "It’s how this letter would have gone from {calendar.date(trial.april)}."
     </p>
     if trial.outcome is :finished(voyage) {
-      <Reckoning voyage={voyage} settlement={voyage.settlement()}/>
+      <Reckoning voyage={voyage}/>
       <Stays commission={commission} entries={voyage.journal} passages={voyage.passages}/>
     } else if trial.outcome is :unfinished(entries, passages) {
       <Stays commission={commission} entries={entries} passages={passages}/>
