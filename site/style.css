@@ -117,8 +117,6 @@ body { background: var(--night); }
 }
 .clauses .verdict.unused { color: var(--wax); font-style: italic; }
 .clauses .strike { color: var(--faded-ink); }
-.gain { color: var(--gain); font-weight: 700; }
-.gain.loss { color: var(--wax); }
 
 .tool { color: #cfe2df; }
 .tool:hover { background: #27505c; }

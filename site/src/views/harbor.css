@@ -29,7 +29,7 @@ h2 { font-size: 1.25rem; }
 }
 .ship p { flex: 1 1 8rem; line-height: 1.25; }
 .ship small { display: block; color: var(--faded-ink); font-size: 0.88rem; }
-.ship .gain { font-size: 1.25rem; }
+.ship :global(.gain) { font-size: 1.25rem; }
 .away { border: 1px dashed #a88f5c; border-radius: 3px; }
 
 .standing {

@@ -7,6 +7,7 @@ import ../screen
 import ../state
 import ../words/phrases
 import ../words/year_log
+import ./gain { Gain }
 import ./new_game { PlayAgain }
 import ./portrait { Portrait }
 import ./waterfront { Waterfront }
@@ -82,9 +83,7 @@ view ShipHome(home: Homecoming) {
   <div class="sheet ship home">
     <Portrait captain={@captain}/>
     <p><b>"{@captain.label} is home"</b><small>{year_log.itinerary(home.voyage)}</small></p>
-    <span class="gain" class.loss={home.voyage.gain() < 0}>
-      {phrases.signed(home.voyage.gain())}
-    </span>
+    <Gain coins={home.voyage.gain()}/>
     <button
       class="small"
       aria-label="Read {@captain.label}’s journal"

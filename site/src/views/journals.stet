@@ -4,9 +4,8 @@ import ../rules/house { Homecoming }
 import ../rules/voyage { Voyage }
 import ../screen
 import ../state
-import ../words/instructions
 import ../words/phrases
-import ../words/verdicts
+import ./letter_parts { ClauseList, Verdict }
 import ./portrait { Portrait }
 import ./reckoning { Reckoning }
 import ./stays { Stays }
@@ -53,23 +52,8 @@ fn title(home: Homecoming) -> Text {
 }
 
 view Verdicts(voyage: Voyage) {
-  <ol class="sheet clauses verdicts">
-    for position, clause in voyage.commission.letter key position {
-      <li>
-        <span class="numeral"></span>
-        <span class="sentence">{instructions.clause_text(clause)}</span>
-        <Verdict voyage={voyage} position={position}/>
-      </li>
-    }
+  <ClauseList class="sheet verdicts" letter={voyage.commission.letter}>
+    view margin(position) { <Verdict voyage={voyage} position={position}/> }
     if voyage.commission.letter.is_empty() { <li class="hint">"The sheet was blank."</li> }
-  </ol>
-}
-
-// A note in the margin, on what came of one clause.
-pub view Verdict(voyage: Voyage, position: Size) {
-  if position >= voyage.commission.letter.size { return }
-
-  verdict = verdicts.verdict(voyage, position)
-
-  <span class="verdict" class.unused={not verdict.was_followed}>{verdict.text}</span>
+  </ClauseList>
 }

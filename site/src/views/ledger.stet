@@ -8,6 +8,7 @@ import ../screen
 import ../state
 import ../words/phrases
 import ../words/year_log
+import ./gain { Gain }
 import ./reckoning { Division, payments }
 
 pub view Ledger() {
@@ -104,7 +105,7 @@ view Voyages(homecomings: List<Homecoming>) {
         </button>
         "ports" => <span class="ports">{row.ports}</span>
         "stake" => "{row.stake.with_commas()}"
-        else => <span class="gain" class.loss={row.gain < 0}>{phrases.signed(row.gain)}</span>
+        else => <Gain coins={row.gain}/>
       }
     }
   </data_table.Table>

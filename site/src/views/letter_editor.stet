@@ -10,7 +10,7 @@ import ../rules/models { Model }
 import ../rules/suggestions
 import ../state
 import ./clause_fields { ClauseFields }
-import ./journals { Verdict }
+import ./letter_parts { Postscript, Salutation, Verdict }
 
 pub view LetterEditor(captain: Captain) {
   live lines = state.drafts.lines(captain)
@@ -99,14 +99,4 @@ view Copybook(captain: Captain, on.pick: List<Clause>) {
       </menus.MenuItem>
     }
   </menus.Menu>
-}
-
-pub view Salutation(captain: Captain) {
-  <p class="formula">
-    "To {captain.label}, greetings. Follow the first clause that applies, and then read again from the top."
-  </p>
-}
-
-pub view Postscript() {
-  <p class="formula">"If none applies, come home when the wind serves, and sell what you carry."</p>
 }

@@ -10,11 +10,11 @@ import ../screen
 import ../state
 import ../words/phrases
 import ../words/year_log
+import ./cautions { Cautions }
 import ./help { Help }
 import ./new_game { NewGame }
 import ./portrait { Portrait }
-import ./rehearsal { Warnings }
-import ./sealed_letter { Seal }
+import ./seal { Seal }
 
 pub view Masthead() {
   live year = min(state.house.month() / calendar.months_in_year + 1, house.years_of_trade)
@@ -96,7 +96,7 @@ view Sending(captain: Captain, on.trial) {
       if state.rehearsal_of(captain) is some(voyage) {
         " takes {phrases.dinars(voyage.commission.stake)}."
         <p class="hint">{year_log.itinerary(voyage)}</p>
-        <Warnings voyage={voyage}/>
+        <Cautions voyage={voyage}/>
         <button
           class="link"
           aria-label="Try it in past years: {captain.label}’s letter"

@@ -21,14 +21,7 @@
   text-transform: uppercase;
   color: #2b5750;
 }
-.forecast .gain { font-size: 1.4rem; }
-
-.caution {
-  padding-inline-start: 0.5rem;
-  border-inline-start: 3px solid var(--wax);
-  color: var(--wax);
-  font-size: 0.92rem;
-}
+.forecast :global(.gain) { font-size: 1.4rem; }
 
 .steps { margin: 0; padding: 0; border: 0; }
 .steps > summary {

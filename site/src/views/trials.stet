@@ -9,9 +9,10 @@ import ../rules/trials { Trial }
 import ../rules/voyage { Commission }
 import ../screen
 import ../state
-import ../words/instructions
 import ../words/phrases
 import ../words/year_log
+import ./gain { Gain }
+import ./letter_parts { ClauseList, MarginNote }
 import ./reckoning { Reckoning }
 import ./stays { Stays }
 
@@ -54,17 +55,12 @@ view Summary(tried: List<Trial>, letter: List<Clause>) {
         <div><dt>"Average gain"</dt><dd><Gain coins={tally.average}/></dd></div>
         <div><dt>"Worst gain"</dt><dd><Gain coins={tally.worst}/></dd></div>
       </dl>
-      <ol class="clauses">
-        for position, count in tally.followed key position {
-          <li>
-            <span class="numeral"></span>
-            <span class="sentence">{instructions.clause_text(letter[position])}</span>
-            <span class="verdict" class.unused={count == 0}>
-              "followed in {count} of {tally.finished}"
-            </span>
-          </li>
+      <ClauseList letter={letter}>
+        view margin(position) {
+          count = tally.followed[position]
+          <MarginNote text="followed in {count} of {tally.finished}" was_followed={count > 0}/>
         }
-      </ol>
+      </ClauseList>
     </div>
   } else {
     <p class="hint">"No trial finished."</p>
@@ -173,8 +169,4 @@ view Route(trial: Trial, captain: Captain) {
       :finished(voyage) => "{year_log.itinerary(voyage)}"
     }
   </div>
-}
-
-view Gain(coins: Int) {
-  <span class="gain" class.loss={coins < 0}>{phrases.signed(coins)}</span>
 }

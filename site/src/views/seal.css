@@ -1,0 +1,1 @@
+.seal { width: 2.8rem; height: 2.8rem; flex: none; }
