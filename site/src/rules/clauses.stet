@@ -10,8 +10,13 @@ import ./situation { Situation }
 // forever.
 pub const term_months = 18
 
-pub type Amount = Int where 0 <= it <= 99_999, "Enter a whole number from 0 to 99,999."
-pub type Months = Int where 1 <= it <= 12, "Enter from 1 to 12 months."
+pub const least_amount = 0
+pub const greatest_amount = 99_999
+pub const shortest_wait = 1
+pub const longest_wait = 12
+
+pub type Amount = Int where least_amount <= it <= greatest_amount
+pub type Months = Int where shortest_wait <= it <= longest_wait
 
 pub type Side = above | below
 

@@ -6,6 +6,7 @@ import ../rules/goods { Good }
 import ../rules/news { News }
 import ../rules/ports { Port }
 import ../rules/suggestions { ConditionKind, OrderKind }
+import ../words/number_fields { NumberField }
 
 // `name` is what a screen reader calls the clause, such as "Clause 2".
 pub view ClauseFields(name: Str, clause: Clause, known: News, on.change: Clause) {
@@ -150,7 +151,7 @@ view OrderFields(name: Str, clause: Clause, known: News, on.change: Order) {
     :wait(months) => {
       "up to"
       <input
-        aria-label="{name} months"
+        aria-label={NumberField.months.label_in(name)}
         inputmode="numeric"
         value={months}
         on.change={on.change(:wait(value))}
@@ -180,7 +181,7 @@ view SideField(name: Str, side: Side, on.change: Side) {
 
 view AmountField(name: Str, amount: Amount, on.change: Amount) {
   <input
-    aria-label="{name} amount"
+    aria-label={NumberField.amount.label_in(name)}
     inputmode="numeric"
     value={amount}
     on.change={on.change(value)}

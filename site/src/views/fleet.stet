@@ -3,6 +3,7 @@ import ../rules/captains { Captain }
 import ../rules/shares { Coins }
 import ../screen
 import ../state
+import ../words/number_fields { NumberField }
 import ../words/phrases
 import ./portrait { Portrait, color }
 
@@ -63,7 +64,7 @@ pub view StakeField(captain: Captain) {
   fn set(coins: Coins) { state.set_stake(captain, min(coins, state.house.coin)) }
 
   <div class="stake">
-    <label for="stake">"Stake"</label>
+    <label for="stake">{NumberField.stake.word}</label>
     <input
       type="range"
       aria-label="Stake slider"
