@@ -86,18 +86,26 @@ test "no button that's worded on the page erases a game in one click, even after
   }
 }
 
+test "the first year goes just as README.md shows it" {
+  tab = open_first_game()
+  tab.click("Orders")
+  expect tab.texts(css(".fleet small"))[..2] == ["900 dinars", "1,100 dinars"]
+  expect tab.texts(css(".forecast"))
+    == ["Rehearsal, at the last known prices Cambay, and home in January 1406 +739"]
+
+  sail_a_year(tab)
+  expect tab.texts(css(".log > li:has(.ship) :is(.month, p, .gain)"))
+    == ["Jan", "Zuhura is home Calicut", "+1,214", "Feb", "Baraka is home Cambay", "+749"]
+  expect house_figures(tab) == ["2 of 10", "3,963", "0", "3,963"]
+
+  tab.click("Read Baraka’s journal")
+  expect tab.texts(css(".mishap")) == ["We lay becalmed, and lost a month."]
+}
+
 test "the first game opens well, and has pirates even for a player who changes nothing" {
   tab = open_first_game()
   expect prices(tab)[..3] == ["37", "51", "119"]
-  tab.click("Orders")
-  expect tab.texts(css(".forecast .gain")) == ["+739"]
-
-  sail_a_year(tab)
-  expect tab.texts(css(".log > li:has(.ship) :is(.month, b, .gain)"))
-    == ["Jan", "Zuhura is home", "+1,214", "Feb", "Baraka is home", "+749"]
-  expect house_figures(tab)[1] == "3,963"
-
-  for _ in 0..5 { sail_a_year(tab) }
+  for _ in 0..6 { sail_a_year(tab) }
   expect house_figures(tab)[1] == "12,589"
   tab.click("Ledger")
   tab.click("Baraka’s journal of 1410")
